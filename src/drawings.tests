@@ -1,5 +1,6 @@
-// Small maps for tests.
+// Small maps and games for tests.
 import ./forest { Forest }
+import ./game { Dolphin, Game, Move }
 import ./grid { Square, square_count }
 import ./pools { Heights }
 
@@ -23,4 +24,16 @@ pub fn lagoon() -> Forest {
     "002999999",
     "005119999",
   ])
+}
+
+pub fn move(from: Str, to: Str) -> Move { Move { from: at(from), to: at(to) } }
+
+// Each text lists the squares of one pod's dolphins.
+pub fn lagoon_game(pods: [Str]) -> Game {
+  var dolphins = List<Dolphin>()
+  for pod, names in pods {
+    for name in names.words() { dolphins.push(Dolphin { pod, square: at(name) }) }
+  }
+
+  Game(lagoon(), pods.size, dolphins)
 }

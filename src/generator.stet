@@ -66,7 +66,7 @@ fn river_course(edit rng: Rng) -> List<Square> {
 data Hollow { center: Square, floor: Int, rim: Int }
 
 fn pick_hollows(river: [Square], edit rng: Rng) -> List<Hollow> {
-  var squares: List<Square> = List.filled_by(square_count, square => square)
+  var squares = copy grid.squares
   rng.shuffle(edit squares)
   var hollows = List<Hollow>()
   for center in squares {

@@ -7,6 +7,8 @@ pub const square_count = width * height
 // Squares are numbered row by row, from the top left.
 pub type Square = Int where 0 <= it < square_count
 
+pub const squares: List<Square> = List.filled_by(square_count, square => square)
+
 // Squares touch along a side. A corner isn't enough.
 pub spec fn touches(a: Square, b: Square) -> Bool {
   (a % width - b % width).abs() + (a / width - b / width).abs() == 1

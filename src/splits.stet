@@ -1,6 +1,6 @@
 // The tree of future splits: what each pool becomes as the water falls.
 import ./forest { Forest, Level }
-import ./grid { Square, square_count }
+import ./grid { Square }
 
 pub data Pool {
   level: Level,
@@ -11,7 +11,7 @@ pub data Pool {
 
 // Returns the pools at this level, each with its whole future.
 pub fn pools_at(forest: Forest, level: Level) -> List<Pool> {
-  pools_among(forest, level, List.filled_by(square_count, square => square))
+  pools_among(forest, level, grid.squares)
 }
 
 fn pools_among(forest: Forest, level: Level, area: [Square]) -> List<Pool> {

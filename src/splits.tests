@@ -19,7 +19,7 @@ test "a pool that's already cut off is listed as the next drop leaves it" {
 }
 
 fn check_tree(forest: Forest, pool: Pool) {
-  for square in 0..square_count {
+  for square in grid.squares {
     expect pool.squares.has(square) == forest.share_pool(pool.level, pool.squares[0], square)
   }
 

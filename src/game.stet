@@ -1,0 +1,139 @@
+// The rules: whose turn it is, where dolphins may swim, and what happens when the water falls.
+import ./forest { Distances, Forest, Level, top_level }
+import ./generator
+import ./grid { Square }
+import ./majority { Pod, max_pods }
+
+pub const pod_size = 5
+pub const moves_per_turn = 3
+pub const swim_range = 4
+
+pub type PodCount = Int where 2 <= it <= max_pods
+
+pub data Dolphin { pod: Pod, square: Square }
+pub data Move { from: Square, to: Square }
+
+pub type Game {
+  pub readonly forest: Frozen<Forest>,
+  pub readonly pod_count: PodCount,
+  pub readonly dolphins: List<Dolphin>,
+  pub readonly level: Level = top_level,
+  pub readonly turns_taken: Pod = 0,    // in this round
+  pub readonly moves: List<Move> = [],  // in this turn
+}
+  claim @moves.size <= moves_per_turn
+
+pub fn Game.new(take forest: Forest, pod_count: PodCount, take dolphins: List<Dolphin>) -> Game {
+  Game { forest: Frozen.of(forest), pod_count, dolphins }
+}
+
+pub fn Game.from_seed(seed: i128, pod_count: PodCount) -> Game {
+  setup = generator.generate(seed)
+  Game(setup.forest, pod_count, starting_dolphins(setup.forest, pod_count))
+}
+
+// Spreads the pods evenly along the river, so that each has dolphins near every pool.
+fn starting_dolphins(forest: Forest, pod_count: PodCount) -> List<Dolphin> {
+  river = grid.squares
+    .filter(square => forest.reaches_river(0, square))
+    .sorted_by(square => square % grid.width)
+  total = pod_size * pod_count
+  List.filled_by(total, i => {
+    Dolphin { pod: i % pod_count, square: river[(2 * i + 1) * river.size / (2 * total)] }
+  })
+}
+
+pub fn Game.is_over(self) -> Bool { @level == 0 }
+
+// Moving last is an advantage, so a different pod starts each round.
+pub fn Game.turn_order(self) -> List<Pod> {
+  List.filled_by(@pod_count, i => (top_level - @level + i) % @pod_count)
+}
+
+pub fn Game.current_pod(self) -> Pod { @turn_order()[@turns_taken] }
+
+pub fn Game.pod_at(self, square: Square) -> Pod? {
+  @dolphins.first_where(dolphin => dolphin.square == square)?.pod
+}
+
+pub fn Game.squares_of(self, pod: Pod) -> List<Square> {
+  @dolphins.filter(dolphin => dolphin.pod == pod).map(dolphin => dolphin.square)
+}
+
+pub type Refusal =
+  | game_over
+  | no_moves_left
+  | not_your_dolphin
+  | already_moved
+  | occupied
+  | dry_land
+  | out_of_range
+
+pub fn Game.refusal(self, move: Move) -> Refusal? {
+  @refusal_to_leave(move.from)
+    else @refusal_to_enter(move.to, @forest.distances(@level, [move.from]))
+}
+
+// Returns the squares that the dolphin here may swim to now.
+pub fn Game.destinations(self, from: Square) -> List<Square> {
+  if @refusal_to_leave(from) is not none { return [] }
+  distances = @forest.distances(@level, [from])
+  grid.squares.filter(to => @refusal_to_enter(to, distances) is none)
+}
+
+fn Game.refusal_to_leave(self, from: Square) -> Refusal? {
+  if @is_over() { return :game_over }
+  if @moves.size == moves_per_turn { return :no_moves_left }
+  if @pod_at(from) != @current_pod() { return :not_your_dolphin }
+  if @moves.any(earlier => earlier.to == from) { return :already_moved }
+  none
+}
+
+fn Game.refusal_to_enter(self, to: Square, distances: Distances) -> Refusal? {
+  if @forest.terrain(@level, to) is :dry_land { return :dry_land }
+  if not is_in_range(distances[to]) { return :out_of_range }
+  if @pod_at(to) is not none { return :occupied }
+  none
+}
+
+pub fn is_in_range(distance: Int?) -> Bool { distance is some(steps) and steps <= swim_range }
+
+pub fn Game.swim(edit self, move: Move) {
+  claim if fails { identical(self, old self) }
+  claim if succeeds { @moves == old @moves + [move] }
+  claim identical(self, Game { ..old self, dolphins: @dolphins, moves: @moves })
+
+  // Only one dolphin moves. It belongs to the pod whose turn it is, and goes to an empty square.
+  claim if succeeds {
+    any i in 0..@dolphins.size {
+      (old @dolphins)[i] == Dolphin { pod: (old self).current_pod(), square: move.from }
+        and @dolphins == (old @dolphins).with_item_at(i, Dolphin {
+          pod: (old self).current_pod(),
+          square: move.to,
+        })
+    }
+  }
+
+  claim if succeeds {
+    every dolphin in old @dolphins { dolphin.square != move.to }
+  }
+
+  if @refusal(move) is some(refusal) { fail refusal }
+  at = @dolphins.find_where(dolphin => dolphin.square == move.from) else panic("it wasn't refused")
+  @dolphins[at].square = move.to
+  @moves.push(move)
+}
+
+// The water falls after the last turn of a round.
+pub fn Game.end_turn(edit self) {
+  require not @is_over()
+
+  @moves.clear()
+  if @turns_taken + 1 < @pod_count {
+    @turns_taken += 1
+    return
+  }
+
+  @turns_taken = 0
+  @level -= 1
+}

@@ -1,0 +1,45 @@
+import ./drawings { at, lagoon_game, move }
+
+test "each pod starts with all its dolphins in the river, one to a square" {
+  game = Game.from_seed(each(1, 2), each(2, 3, 4))
+  for pod in 0..game.pod_count { expect game.squares_of(pod).size == pod_size }
+  expect game.dolphins.all(dolphin => game.forest.ground[dolphin.square] == 0)
+  expect Set.of(game.dolphins.map(dolphin => dolphin.square)).size == game.dolphins.size
+}
+
+test "a dolphin swims up to four steps, past other dolphins, to an empty square" {
+  var game = lagoon_game(["a1", "b1 a2"])
+  expect game.swim(move("a1", "f1")) fails :out_of_range
+  expect game.swim(move("a1", "b1")) fails :occupied
+  expect game.swim(move("a1", "a1")) fails :occupied
+  expect game.swim(move("a1", "a5")) fails :dry_land
+  expect game.swim(move("b1", "c1")) fails :not_your_dolphin
+  expect game.swim(move("c1", "d1")) fails :not_your_dolphin
+  game.swim(move("a1", "e1"))
+  expect game.squares_of(0) == [at("e1")]
+}
+
+test "a dolphin can't jump over trees" {
+  expect lagoon_game(["e2", "a1"]).refusal(move("e2", "e4")) == :out_of_range
+}
+
+test "a turn moves three different dolphins at most" {
+  var game = lagoon_game(["a1 a2 a3 a4", "c1"])
+  game.swim(move("a1", "b1"))
+  expect game.swim(move("b1", "a1")) fails :already_moved
+  game.swim(move("a2", "a1"))
+  game.swim(move("a3", "b3"))
+  expect game.swim(move("a4", "b4")) fails :no_moves_left
+  expect game.destinations(at("a4")).is_empty()
+}
+
+test "the pods take turns to start, for eight rounds" {
+  var game = lagoon_game(["a1", "a2", "a3"]), order = ""
+  while not game.is_over() {
+    order.add("{game.current_pod()}")
+    game.end_turn()
+  }
+
+  expect order == "012120201012120201012120"
+  expect game.refusal(move("a1", "b1")) == :game_over
+}
