@@ -1,6 +1,6 @@
 // Small maps and games for tests.
 import ./forest { Forest }
-import ./game { Dolphin, Game, Move }
+import ./game { Dolphin, Drop, Game, Move }
 import ./grid { Square, square_count }
 import ./pools { Heights }
 
@@ -36,4 +36,11 @@ pub fn lagoon_game(pods: [Str]) -> Game {
   }
 
   Game(lagoon(), pods.size, dolphins)
+}
+
+// Every pod that has yet to move passes.
+pub fn finish_round(edit game: Game) -> Drop {
+  loop {
+    if game.end_turn() is some(drop) { return drop }
+  }
 }

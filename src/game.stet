@@ -3,6 +3,7 @@ import ./forest { Distances, Forest, Level, top_level }
 import ./generator
 import ./grid { Square }
 import ./majority { Pod, max_pods }
+import ./pools { water_connects }
 
 pub const pod_size = 5
 pub const moves_per_turn = 3
@@ -17,6 +18,7 @@ pub type Game {
   pub readonly forest: Frozen<Forest>,
   pub readonly pod_count: PodCount,
   pub readonly dolphins: List<Dolphin>,
+  pub readonly stranded: List<Dolphin> = [],
   pub readonly level: Level = top_level,
   pub readonly turns_taken: Pod = 0,    // in this round
   pub readonly moves: List<Move> = [],  // in this turn
@@ -124,16 +126,67 @@ pub fn Game.swim(edit self, move: Move) {
   @moves.push(move)
 }
 
+// What happened when the water fell to this level.
+pub data Drop { level: Level, stranded: List<Dolphin> }
+
 // The water falls after the last turn of a round.
-pub fn Game.end_turn(edit self) {
+pub fn Game.end_turn(edit self) -> Drop? {
   require not @is_over()
+  claim (result is not none) == (old @turns_taken + 1 >= @pod_count)
+  claim if result is none {
+    identical(self, Game { ..old self, turns_taken: old @turns_taken + 1, moves: [] })
+  }
+
+  claim if result is some(drop) { has_fallen(self, old self, drop) }
 
   @moves.clear()
   if @turns_taken + 1 < @pod_count {
     @turns_taken += 1
-    return
+    return none
   }
 
+  stranded = @dolphins.filter(dolphin => @would_strand(dolphin.square))
+  @dolphins = @dolphins.filter(dolphin => not @would_strand(dolphin.square))
+  @stranded.extend(stranded)
   @turns_taken = 0
   @level -= 1
+  Drop { level: @level, stranded }
+}
+
+// After a drop, the ground one step above the water is mud.
+pub spec fn has_way_to_river(forest: Forest, level_after_drop: Int, square: Square) -> Bool {
+  water_connects(forest.ground, level_after_drop + 1, square, forest.river)
+}
+
+spec fn has_fallen(after: Game, before: Game, drop: Drop) -> Bool {
+  after.level == before.level - 1
+    and drop.level == after.level
+    and after.dolphins
+      == before.dolphins.filter(each => has_way_to_river(before.forest, drop.level, each.square))
+    and drop.stranded == before.dolphins.filter(
+      each => not has_way_to_river(before.forest, drop.level, each.square)
+    )
+    and after.stranded == before.stranded + drop.stranded
+}
+
+// Says whether the next drop would strand a dolphin on this square.
+pub fn Game.would_strand(self, square: Square) -> Bool {
+  claim result == not has_way_to_river(@forest, @level - 1, square)
+
+  not @forest.reaches_river(@level, square)
+}
+
+// A trapped dolphin outlasts the next drop, but is then too far from open water to get out in time.
+pub type Danger = stranded | trapped
+
+pub fn Game.danger(self, square: Square) -> Danger? {
+  claim (result == :stranded) == not has_way_to_river(@forest, @level - 1, square)
+
+  if @would_strand(square) { return :stranded }
+  if @level <= 1 { return none }  // The next drop ends the game.
+  after = @level - 1
+  distances = @forest.distances(after, [square])
+  can_leave =
+    grid.squares.any(to => is_in_range(distances[to]) and @forest.reaches_river(after, to))
+  if can_leave { none } else { :trapped }
 }

@@ -1,4 +1,4 @@
-import ./drawings { at, lagoon_game, move }
+import ./drawings { at, finish_round, lagoon_game, move }
 
 test "each pod starts with all its dolphins in the river, one to a square" {
   game = Game.from_seed(each(1, 2), each(2, 3, 4))
@@ -37,9 +37,48 @@ test "the pods take turns to start, for eight rounds" {
   var game = lagoon_game(["a1", "a2", "a3"]), order = ""
   while not game.is_over() {
     order.add("{game.current_pod()}")
-    game.end_turn()
+    _ = game.end_turn()
   }
 
   expect order == "012120201012120201012120"
   expect game.refusal(move("a1", "b1")) == :game_over
+}
+
+test "a dolphin has one turn to leave a pool that's cut off, over the mud" {
+  var game = lagoon_game(["a1", "e1 e2"])
+  expect finish_round(edit game).stranded.is_empty()
+  game.swim(move("e1", "c1"))
+  expect finish_round(edit game).stranded == [Dolphin { pod: 1, square: at("e2") }]
+  expect game.squares_of(1) == [at("c1")]
+}
+
+test "a dolphin that stays on mud is stranded" {
+  var game = lagoon_game(["d1", "a1"])
+  expect game.danger(at("d1")) is none
+  _ = finish_round(edit game)
+  expect game.danger(at("d1")) == :stranded
+  expect finish_round(edit game).stranded == [Dolphin { pod: 0, square: at("d1") }]
+}
+
+test "the far end of the lagoon is a trap" {
+  game = lagoon_game(["a1", "a2"])
+  expect game.danger(at("g1")) is none
+  expect game.danger(at("h1")) == :trapped
+}
+
+test "a lone dolphin can outlast two drops exactly when it isn't in danger" {
+  var game = Game.from_seed(each(1, 2), 2)
+  while game.level >= 2 {
+    for square in grid.squares {
+      if game.forest.terrain(game.level, square) is :dry_land { continue }
+      var lone = Game { ..game, dolphins: [Dolphin { pod: 0, square }] }
+      _ = finish_round(edit lone)
+      if lone.current_pod() != 0 { _ = lone.end_turn() }
+      survives = not lone.dolphins.is_empty()
+        and (lone.destinations(square) + [square]).any(to => not lone.would_strand(to))
+      expect survives == (game.danger(square) is none)
+    }
+
+    _ = finish_round(edit game)
+  }
 }
