@@ -1,4 +1,5 @@
 // Small maps and games for tests.
+import ./fishery { Fish }
 import ./forest { Forest }
 import ./game { Dolphin, Drop, Game, Move }
 import ./grid { Square, square_count }
@@ -24,6 +25,14 @@ pub fn lagoon() -> Forest {
     "002999999",
     "005119999",
   ])
+}
+
+pub fn lagoon_fish() -> Fish {
+  var fish: Fish = [0; square_count]
+  fish[at("e1")] = 3
+  fish[at("i1")] = 4
+  fish[at("e4")] = 5
+  fish
 }
 
 pub fn move(from: Str, to: Str) -> Move { Move { from: at(from), to: at(to) } }

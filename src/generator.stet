@@ -1,5 +1,6 @@
 // Makes a map from a seed: a winding river, with hollows on both sides that hold the fish.
 import random { Rng }
+import ./fishery { Fish }
 import ./forest { Forest, top_level }
 import ./grid { Square, square_count }
 import ./pools { Height, Heights }
@@ -7,9 +8,6 @@ import ./splits { Pool }
 
 const candidate_count = 60
 const smallest_pool_with_fish = 3
-
-pub type Shoal = Int where 0 <= it <= 9
-pub type Fish = [Shoal; square_count]
 
 pub data Setup { forest: Forest, fish: Fish }
 
