@@ -1,8 +1,9 @@
 // Small maps and games for tests.
 import ./fishery { Fish }
 import ./forest { Forest }
-import ./game { Dolphin, Drop, Game, Move }
+import ./game { Drop, Game, Move }
 import ./grid { Square, square_count }
+import ./majority { Dolphin }
 import ./pools { Heights }
 
 pub fn at(name: Str) -> Square { grid.parse(name) else panic("not a square") }
@@ -44,7 +45,7 @@ pub fn lagoon_game(pods: [Str]) -> Game {
     for name in names.words() { dolphins.push(Dolphin { pod, square: at(name) }) }
   }
 
-  Game(lagoon(), pods.size, dolphins)
+  Game(lagoon(), lagoon_fish(), pods.size, dolphins)
 }
 
 // Every pod that has yet to move passes.

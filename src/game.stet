@@ -1,22 +1,24 @@
 // The rules: whose turn it is, where dolphins may swim, and what happens when the water falls.
+import ./fishery { Award, Fish, Fishery, is_settled }
 import ./forest { Distances, Forest, Level, top_level }
 import ./generator
 import ./grid { Square }
-import ./majority { Pod, max_pods }
+import ./majority { Dolphin, Pod, max_pods }
 import ./pools { water_connects }
 
 pub const pod_size = 5
 pub const moves_per_turn = 3
 pub const swim_range = 4
+pub const stranding_cost = 3
 
 pub type PodCount = Int where 2 <= it <= max_pods
 
-pub data Dolphin { pod: Pod, square: Square }
 pub data Move { from: Square, to: Square }
 
 pub type Game {
   pub readonly forest: Frozen<Forest>,
   pub readonly pod_count: PodCount,
+  pub readonly fishery: Fishery,
   pub readonly dolphins: List<Dolphin>,
   pub readonly stranded: List<Dolphin> = [],
   pub readonly level: Level = top_level,
@@ -25,13 +27,18 @@ pub type Game {
 }
   claim @moves.size <= moves_per_turn
 
-pub fn Game.new(take forest: Forest, pod_count: PodCount, take dolphins: List<Dolphin>) -> Game {
-  Game { forest: Frozen.of(forest), pod_count, dolphins }
+pub fn Game.new(
+  take forest: Forest,
+  fish: Fish,
+  pod_count: PodCount,
+  take dolphins: List<Dolphin>,
+) -> Game {
+  Game { forest: Frozen.of(forest), pod_count, fishery: Fishery(fish), dolphins }
 }
 
 pub fn Game.from_seed(seed: i128, pod_count: PodCount) -> Game {
   setup = generator.generate(seed)
-  Game(setup.forest, pod_count, starting_dolphins(setup.forest, pod_count))
+  Game(setup.forest, setup.fish, pod_count, starting_dolphins(setup.forest, pod_count))
 }
 
 // Spreads the pods evenly along the river, so that each has dolphins near every pool.
@@ -60,6 +67,20 @@ pub fn Game.pod_at(self, square: Square) -> Pod? {
 
 pub fn Game.squares_of(self, pod: Pod) -> List<Square> {
   @dolphins.filter(dolphin => dolphin.pod == pod).map(dolphin => dolphin.square)
+}
+
+pub fn Game.stranded_count(self, pod: Pod) -> Size {
+  @stranded.count(dolphin => dolphin.pod == pod)
+}
+
+pub fn Game.score(self, pod: Pod) -> Int {
+  @fishery.taken[pod] - stranding_cost * @stranded_count(pod)
+}
+
+// Returns the pods with the highest score.
+pub fn Game.leaders(self) -> List<Pod> {
+  pods = @turn_order().sorted()
+  pods.filter(pod => pods.all(other => @score(other) <= @score(pod)))
 }
 
 pub type Refusal =
@@ -127,7 +148,7 @@ pub fn Game.swim(edit self, move: Move) {
 }
 
 // What happened when the water fell to this level.
-pub data Drop { level: Level, stranded: List<Dolphin> }
+pub data Drop { level: Level, awards: List<Award>, stranded: List<Dolphin> }
 
 // The water falls after the last turn of a round.
 pub fn Game.end_turn(edit self) -> Drop? {
@@ -145,12 +166,14 @@ pub fn Game.end_turn(edit self) -> Drop? {
     return none
   }
 
+  // A dolphin that's stranded by this drop still counts toward its pod's size.
+  awards = @fishery.settle(@dolphins, @forest, @level - 1)
   stranded = @dolphins.filter(dolphin => @would_strand(dolphin.square))
   @dolphins = @dolphins.filter(dolphin => not @would_strand(dolphin.square))
   @stranded.extend(stranded)
   @turns_taken = 0
   @level -= 1
-  Drop { level: @level, stranded }
+  Drop { level: @level, awards, stranded }
 }
 
 // After a drop, the ground one step above the water is mud.
@@ -167,6 +190,9 @@ spec fn has_fallen(after: Game, before: Game, drop: Drop) -> Bool {
       each => not has_way_to_river(before.forest, drop.level, each.square)
     )
     and after.stranded == before.stranded + drop.stranded
+    and is_settled(
+      after.fishery, before.fishery, drop.awards, before.dolphins, before.forest, drop.level,
+    )
 }
 
 // Says whether the next drop would strand a dolphin on this square.

@@ -82,3 +82,33 @@ test "a lone dolphin can outlast two drops exactly when it isn't in danger" {
     _ = finish_round(edit game)
   }
 }
+
+test "the largest pod takes a pool as it's cut off, and not again when it splits" {
+  var game = lagoon_game(["e1 f1 d1", "e2 h1 i1"])
+  expect finish_round(edit game).awards
+    == [Award { square: at("e1"), fish: 7, sizes: [2, 3, 0, 0], shares: [0, 7, 0, 0] }]
+  while not game.is_over() { expect finish_round(edit game).awards.is_empty() }
+  expect game.score(0) == -9 and game.score(1) == -2
+  expect game.leaders() == [1]
+}
+
+test "a pool that still reaches the river isn't awarded" {
+  var game = lagoon_game(["e4", "a1"])
+  for _ in 0..3 { expect finish_round(edit game).awards.is_empty() }
+  expect finish_round(edit game).awards.map(award => award.shares) == [[5, 0, 0, 0]]
+}
+
+test "fish that nobody took can be raided, at the cost of a dolphin" {
+  var game = lagoon_game(["a1", "c1"])
+  expect finish_round(edit game).awards.is_empty()
+  game.swim(move("c1", "f1"))
+  drop = finish_round(edit game)
+  expect drop.awards.map(award => award.shares) == [[0, 7, 0, 0]]
+  expect drop.stranded.size == 1 and game.score(1) == 4
+}
+
+test "pods with the same score share the lead" {
+  var game = lagoon_game(["e1", "a1", "e2"])
+  _ = finish_round(edit game)
+  expect game.leaders() == [0, 2]
+}

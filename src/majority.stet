@@ -2,10 +2,41 @@
 
 import arrays
 
+import ./forest { Forest, Level }
+import ./grid { Square }
+
 pub const max_pods = 4
 
 pub type Pod = Int where 0 <= it < max_pods
 pub type PerPod = [Size; max_pods]
+
+pub data Dolphin { pod: Pod, square: Square }
+
+pub spec fn are_sizes_in(
+  sizes: PerPod,
+  dolphins: [Dolphin],
+  forest: Forest,
+  level: Level,
+  square: Square,
+) -> Bool {
+  every pod in 0..max_pods {
+    sizes[pod]
+      == dolphins.count(each => each.pod == pod and forest.share_pool(level, each.square, square))
+  }
+}
+
+// Counts each pod's dolphins in this square's pool.
+pub fn sizes_in(dolphins: [Dolphin], forest: Forest, level: Level, square: Square) -> PerPod {
+  claim are_sizes_in(result, dolphins, forest, level, square)
+
+  var sizes: PerPod = [0; max_pods]
+  for pod in 0..max_pods {
+    sizes[pod] =
+      dolphins.count(each => each.pod == pod and forest.share_pool(level, each.square, square))
+  }
+
+  sizes
+}
 
 pub spec fn is_largest(sizes: PerPod, pod: Pod) -> Bool {
   sizes[pod] > 0 and every other in 0..max_pods { sizes[other] <= sizes[pod] }
