@@ -69,6 +69,9 @@ pub fn Game.squares_of(self, pod: Pod) -> List<Square> {
   @dolphins.filter(dolphin => dolphin.pod == pod).map(dolphin => dolphin.square)
 }
 
+// Says whether the dolphin on this square swam there in this turn.
+pub fn Game.has_moved(self, square: Square) -> Bool { @moves.any(move => move.to == square) }
+
 pub fn Game.stranded_count(self, pod: Pod) -> Size {
   @stranded.count(dolphin => dolphin.pod == pod)
 }
@@ -108,7 +111,7 @@ fn Game.refusal_to_leave(self, from: Square) -> Refusal? {
   if @is_over() { return :game_over }
   if @moves.size == moves_per_turn { return :no_moves_left }
   if @pod_at(from) != @current_pod() { return :not_your_dolphin }
-  if @moves.any(earlier => earlier.to == from) { return :already_moved }
+  if @has_moved(from) { return :already_moved }
   none
 }
 

@@ -1,0 +1,53 @@
+import ./drawings { at, finish_round, lagoon_game, move }
+
+// It's Slate's turn, and the lagoon has just been cut off.
+fn after_first_drop(slate: Str) -> Referee {
+  var game = lagoon_game(["a1", slate])
+  _ = finish_round(edit game)
+  Referee(game)
+}
+
+test "a move that the next drop would strand waits for a yes" {
+  var referee = after_first_drop("c1")
+  risky = move("c1", "e1")
+  warning = Reply.warned(:swim(risky), [Risk { square: at("e1"), danger: :stranded }])
+  expect referee.handle(:act(:swim(risky))) == warning
+  expect referee.handle(:decline) == :declined
+  expect referee.handle(:agree) == :nothing_asked
+  expect referee.game.squares_of(1) == [at("c1")]
+
+  expect referee.handle(:act(:swim(risky))) == warning
+  expect referee.handle(:agree) == :swam(risky)
+  expect referee.handle(:act(:end_turn)) == :turn_ended(none)
+}
+
+test "a safe move and a forbidden one get no warning" {
+  var referee = after_first_drop("c1")
+  expect referee.handle(:act(:swim(move("c1", "i1")))) == :refused(:out_of_range)
+  expect referee.handle(:act(:swim(move("c1", "c2")))) == :swam(move("c1", "c2"))
+}
+
+test "a move into a trap gets a warning" {
+  var referee = Referee(lagoon_game(["e1", "a1"]))
+  expect referee.handle(:act(:swim(move("e1", "h1"))))
+    == :warned(:swim(move("e1", "h1")), [Risk { square: at("h1"), danger: :trapped }])
+}
+
+test "ending a turn warns of each dolphin that's left behind" {
+  var referee = after_first_drop("d1 e1 e2 c3")
+  _ = referee.handle(:act(:swim(move("e2", "c2"))))
+  left = ["d1", "e1"].map(name => Risk { square: at(name), danger: :stranded })
+  expect referee.handle(:act(:end_turn)) == :warned(:end_turn, left)
+  expect referee.handle(:agree) == :turn_ended(none)
+}
+
+test "moves can be taken back until the turn ends" {
+  var referee = after_first_drop("c1 c2")
+  _ = referee.handle(:act(:swim(move("c1", "b1"))))
+  _ = referee.handle(:act(:swim(move("c2", "b2"))))
+  expect referee.handle(:undo) == :undone
+  expect referee.game.moves == [move("c1", "b1")]
+  expect referee.game.squares_of(1) == [at("b1"), at("c2")]
+  _ = referee.handle(:act(:end_turn))
+  expect referee.handle(:undo) == :nothing_to_undo
+}
