@@ -1,0 +1,122 @@
+// Puts what happens in a game into words.
+import ./fishery { Award }
+import ./game { Drop, Game, Move, Refusal, moves_per_turn, swim_range }
+import ./grid { Square }
+import ./majority { Pod, max_pods }
+import ./referee { Action, Risk }
+import ./view { pod_name }
+
+pub fn refusal(reason: Refusal) -> Text {
+  match reason {
+    :game_over => "The game is over."
+    :no_moves_left => "You've made your {moves_per_turn} moves. Type done or undo."
+    :not_your_dolphin => "You have no dolphin on that square."
+    :already_moved => "That dolphin has already moved in this turn."
+    :occupied => "A dolphin is already there."
+    :dry_land => "That's dry land."
+    :out_of_range => "That isn't within {swim_range} steps over water and mud."
+  }
+}
+
+pub fn warning(action: Action, risks: [Risk]) -> List<Text> {
+  question = match action {
+    :swim(_) => "Swim there anyway? (yes or no)"
+    :end_turn => "End your turn anyway? (yes or no)"
+  }
+
+  risks.map(risk => risk_line(risk)) + [question]
+}
+
+fn risk_line(risk: Risk) -> Text {
+  place = grid.name(risk.square)
+  match risk.danger {
+    :stranded => "Warning: the next drop would strand a dolphin on {place}."
+    :trapped => "Warning: the next drop would leave a dolphin on {place} too far in to get out."
+  }
+}
+
+pub fn swim(pod: Pod, move: Move) -> Text {
+  "{pod_name(pod)} swims {grid.name(move.from)} to {grid.name(move.to)}"
+}
+
+pub fn drop(event: Drop) -> List<Text> {
+  var lines: List<Text> = ["", "The water falls to {event.level}."]
+  for each in event.awards { lines.push(award(each)) }
+  for dolphin in event.stranded {
+    lines.push("A {pod_name(dolphin.pod)} dolphin is stranded on {grid.name(dolphin.square)}.")
+  }
+
+  lines
+}
+
+fn award(event: Award) -> Text {
+  pods: List<Pod> = List.filled_by(max_pods, pod => pod)
+  present = pods.filter(pod => event.sizes[pod] > 0).sorted_by(pod => -event.sizes[pod])
+  largest = present.filter(pod => event.sizes[pod] == event.sizes[present[0]])
+  share = event.shares[largest[0]]
+  rest = event.fish - event.shares.sum()
+  contest = present.map(pod => "{pod_name(pod)} {event.sizes[pod]}").join(", ")
+  outcome = if largest is [winner] {
+    "{pod_name(winner)} takes {share} fish."
+  } else if rest == 0 {
+    "{pod_list(largest)} take {share} fish each."
+  } else {
+    "{pod_list(largest)} take {share} fish each, and {rest.with_noun("gets", "get")} away."
+  }
+
+  "Pool {grid.name(event.square)} is cut off ({contest}). {outcome}"
+}
+
+pub fn result(game: Game) -> Text {
+  leaders = game.leaders()
+  if leaders is [winner] {
+    "{pod_name(winner)} wins."
+  } else {
+    "{pod_list(leaders)} share the win."
+  }
+}
+
+// Says who is to move, who follows before the drop, and which dolphins need to leave.
+pub fn turn(game: Game) -> List<Text> {
+  pod = game.current_pod()
+  later = game.turn_order()[game.turns_taken + 1..]
+  then = if later.is_empty() { "the water falls" } else { pod_list(later) }
+  squares = game.squares_of(pod)
+  var lines: List<Text> = [
+    "{pod_name(pod)} to move, then {then}. Dolphins: {square_list(squares)}.",
+  ]
+  urgent = squares.filter(square => game.danger(square) is not none)
+  if not urgent.is_empty() {
+    lines.push("Move now or be stranded: {square_list(urgent)}.")
+  }
+
+  lines
+}
+
+pub fn prompt(game: Game) -> Text {
+  left = moves_per_turn - game.moves.size
+  choices = if left == 0 { "done or undo" } else { "FROM TO, done or help" }
+  "{pod_name(game.current_pod())}, {left.with_noun("move", "moves")} left. Type {choices}:"
+}
+
+// Lists where a dolphin may swim, with the dangerous squares apart.
+pub fn destinations(game: Game, from: Square) -> List<Text> {
+  squares = game.destinations(from)
+  safe = squares.filter(square => game.danger(square) is none)
+  risky = squares.filter(square => game.danger(square) is not none)
+  ["Safe: {square_list(safe)}.", "Dangerous: {square_list(risky)}."]
+}
+
+fn square_list(squares: [Square]) -> Text {
+  if squares.is_empty() { return "none" }
+  squares
+    .sorted_by(square => (square % grid.width, square))
+    .map(square => grid.name(square))
+    .join(" ")
+}
+
+fn pod_list(pods: [Pod]) -> Text {
+  names = pods.map(pod => pod_name(pod))
+  last = names.size - 1
+  if last == 0 { names[0] } else { "{names[..last].join(", ")} and {names[last]}" }
+}

@@ -1,0 +1,26 @@
+import ./drawings { at, finish_round, lagoon_game }
+
+fn first_drop(pods: [Str]) -> List<Text> {
+  var game = lagoon_game(pods)
+  copy drop(finish_round(edit game))[2..]
+}
+
+test "an award names the pods that were there, and what each took" {
+  expect first_drop(["e1", "e2 f1"])
+    == ["Pool e1 is cut off (Slate 2, Rose 1). Slate takes 7 fish."]
+  expect first_drop(["e1", "a1", "e2"])
+    == ["Pool e1 is cut off (Rose 1, Pearl 1). Rose and Pearl take 3 fish each, and 1 gets away."]
+}
+
+test "a turn begins by naming the dolphins that have to leave" {
+  var game = lagoon_game(["a1", "e1 c1", "a2"])
+  _ = finish_round(edit game)
+  expect turn(game)
+    == ["Slate to move, then Pearl and Rose. Dolphins: c1 e1.", "Move now or be stranded: e1."]
+  expect destinations(game, at("e1"))
+    == ["Safe: b1 b2 c2 c3.", "Dangerous: d1 d2 e2 f1 f2 g1 g2 h1 h2 i1."]
+}
+
+test "a draw is shared" {
+  expect result(lagoon_game(["a1", "a2", "a3"])) == "Rose, Slate and Pearl share the win."
+}
