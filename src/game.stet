@@ -107,7 +107,7 @@ pub fn Game.destinations(self, from: Square) -> List<Square> {
   grid.squares.filter(to => @refusal_to_enter(to, distances) is none)
 }
 
-fn Game.refusal_to_leave(self, from: Square) -> Refusal? {
+pub fn Game.refusal_to_leave(self, from: Square) -> Refusal? {
   if @is_over() { return :game_over }
   if @moves.size == moves_per_turn { return :no_moves_left }
   if @pod_at(from) != @current_pod() { return :not_your_dolphin }

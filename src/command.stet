@@ -1,0 +1,66 @@
+// Reads what a player types.
+import ./forest { Level }
+import ./game { Move, moves_per_turn, stranding_cost, swim_range }
+import ./grid { Square }
+import ./referee { Request }
+
+pub type Command = play(Request) | reach(Square) | map(Level?) | tree | help | rules | quit
+
+pub fn parse(line: Str) -> Command? {
+  lower = line.lower_ascii()
+  match lower.words().list() {
+    ["done"] => :play(:act(:end_turn))
+    ["undo"] => :play(:undo)
+    ["yes"] | ["y"] => :play(:agree)
+    ["no"] | ["n"] => :play(:decline)
+    ["map"] => :map(none)
+    ["map", level] => :map(try Level.of(try level.to_int()))
+    ["tree"] => :tree
+    ["help"] | ["?"] => :help
+    ["rules"] => :rules
+    ["quit"] => :quit
+    [square] => :reach(try grid.parse(square))
+    [from, to] => :play(:act(:swim(Move { from: try grid.parse(from), to: try grid.parse(to) })))
+    else => none
+  }
+}
+
+pub const help: Text = """
+  c6 e4    swim the dolphin on c6 to e4
+  c6       list where that dolphin can swim
+  done     end your turn
+  undo     take back your last move of this turn
+  map      show the map again; map 3 looks ahead to level 3
+  tree     show the tree of future splits
+  rules    explain the game
+  quit     stop playing
+
+  Left map:   4 water over ground of height 4   ~ the river   * fish
+  Right map:  ~ water that reaches the river    o a pool that's cut off   7 seven fish
+  Both:       . mud   # dry land   R S P A a dolphin of Rose, Slate, Pearl or Amber
+  """
+
+pub const rules: Text = """
+  In a turn, move up to {moves_per_turn} of your dolphins, each up to {swim_range} steps along rows and
+  columns, over water and mud. They can pass other dolphins, but not share a square.
+  When every pod has had a turn, the water falls by one, and a new pod starts.
+
+  Ground that a drop uncovers is mud for one round, and then dry land.
+  After each drop, the largest pod in each pool that's cut off from the river takes
+  all its fish. Tied pods get equal shares, rounded down, and the rest get away.
+
+  Then you have one turn to slip out over the mud. A dolphin that's on mud, or in
+  a pool that's already cut off, is stranded when the water falls again.
+
+  Each fish scores 1, and each stranded dolphin costs {stranding_cost}. The highest score wins
+  when the water reaches 0.
+  """
+
+expect parse("  A1   n11 ") == :play(:act(:swim(Move { from: 0, to: grid.square_count - 1 })))
+expect parse("b1") == :reach(1)
+expect parse("map 3") == :map(3)
+expect parse("n") == :play(:decline)
+
+test "anything else isn't a command" {
+  expect parse(each("", "a1 z9", "a1 b1 c1", "map 9", "map -1", "map x", "yes please")) is none
+}

@@ -1,0 +1,101 @@
+// A game as a conversation: each line that's typed gets some lines in reply.
+import ./command { Command }
+import ./forest { Level }
+import ./game { Game }
+import ./grid { Square }
+import ./narration
+import ./referee { Referee, Reply }
+import ./view
+
+pub type Session { referee: Referee, has_quit: Bool = false }
+
+pub fn Session.new(take game: Game) -> Session { Session { referee: Referee(game) } }
+
+pub fn Session.is_finished(self) -> Bool { @has_quit or @referee.game.is_over() }
+
+pub fn Session.start(self) -> List<Text> { @begin_turn() + @prompt() }
+
+pub fn Session.answer(edit self, line: Str) -> List<Text> {
+  typed = command.parse(line)
+
+  // Anything but an answer to a warning counts as no, so that a later yes can't be a surprise.
+  var lines = List<Text>()
+  if @referee.held is not none and typed is not some(:play(:agree | :decline)) {
+    lines = @report(@referee.handle(:decline))
+  }
+
+  if typed is some(known) {
+    lines.append(@obey(known))
+  } else if not line.is_blank() {
+    lines.push("I don't understand that. Type help for the commands.")
+  }
+
+  lines + @prompt()
+}
+
+fn Session.obey(edit self, typed: Command) -> List<Text> {
+  match typed {
+    :play(request) => @report(@referee.handle(request))
+    :reach(square) => @reach(square)
+    :map(none) => @board()
+    :map(some(level)) => @look_ahead(level)
+    :tree => view.tree(@referee.game)
+    :help => [command.help]
+    :rules => [command.rules]
+    :quit => {
+      @has_quit = true
+      ["The game is left unfinished."]
+    }
+  }
+}
+
+fn Session.report(self, reply: Reply) -> List<Text> {
+  match reply {
+    :refused(reason) => [narration.refusal(reason)]
+    :warned(action, risks) => narration.warning(action, risks)
+    :swam(move) => ["{narration.swim(@referee.game.current_pod(), move)}."]
+    :turn_ended(none) => @begin_turn()
+    :turn_ended(some(drop)) => narration.drop(drop) + @begin_turn()
+    :declined => ["Canceled."]
+    :nothing_asked => ["There's no question to answer."]
+    :undone => ["Your last move is taken back."]
+    :nothing_to_undo => ["You haven't moved in this turn."]
+  }
+}
+
+fn Session.begin_turn(self) -> List<Text> {
+  game = @referee.game
+  if game.is_over() {
+    return ["", "=== Only the river is left. ==="] + view.scores(game) + [narration.result(game)]
+  }
+
+  @board()
+}
+
+fn Session.board(self) -> List<Text> {
+  game = @referee.game
+  sections: List<List<Text>> = [
+    ["", view.heading(game)],
+    view.maps(game, game.level - 1),
+    view.forecast(game),
+    view.scores(game) + narration.turn(game),
+  ]
+  sections.join([""])
+}
+
+fn Session.look_ahead(self, level: Level) -> List<Text> {
+  game = @referee.game
+  if level > game.level { return ["The water is already below {level}."] }
+  view.maps(game, level)
+}
+
+fn Session.reach(self, square: Square) -> List<Text> {
+  if @referee.game.refusal_to_leave(square) is some(reason) { return [narration.refusal(reason)] }
+  narration.destinations(@referee.game, square)
+}
+
+// A warning ends with its own question.
+fn Session.prompt(self) -> List<Text> {
+  if @is_finished() or @referee.held is not none { return [] }
+  [narration.prompt(@referee.game)]
+}

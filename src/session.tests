@@ -1,0 +1,56 @@
+import ./drawings { at, lagoon_game }
+
+fn Session.say(edit self, line: Str) -> Text { @answer(line).join("\n") }
+
+// It's Slate's turn, and the lagoon has just been cut off with nobody in it.
+fn after_first_drop() -> Session {
+  var session = Session(lagoon_game(["a1", "c1"]))
+  for _ in 0..2 { _ = session.answer("done") }
+  session
+}
+
+test "a raid is warned of, agreed to, paid and punished" {
+  var session = after_first_drop()
+  expect session.say("c1 e1")
+    == "Warning: the next drop would strand a dolphin on e1.\nSwim there anyway? (yes or no)"
+  expect session.say("yes")
+    == "Slate swims c1 to e1.\nSlate, 2 moves left. Type FROM TO, done or help:"
+  _ = session.answer("done")
+  expect session.answer("done").first_items(4) == [
+    "",
+    "The water falls to 6.",
+    "Pool e1 is cut off (Slate 1). Slate takes 7 fish.",
+    "A Slate dolphin is stranded on e1.",
+  ]
+}
+
+test "only a yes straight after a warning makes the move" {
+  var session = after_first_drop()
+  _ = session.answer("c1 e1")
+  expect session.answer(each("no", "", "map", "yess", "undo", "c1 a1"))[0] == "Canceled."
+  expect session.answer("yes")[0] == "There's no question to answer."
+  expect session.referee.game.squares_of(1) == [at("c1")]
+}
+
+test "questions and mistakes leave the game as it was" {
+  var session = after_first_drop()
+  (line, reply) = each(
+    ("a1", "You have no dolphin on that square."),
+    ("c1", "Safe: a2 a3 b1 b2 b3 b4 c2 c3 c4 d4."),
+    ("c1 d3", "That's dry land."),
+    ("map 8", "The water is already below 8."),
+    ("tree", "The water at 7"),
+    ("undo", "You haven't moved in this turn."),
+    ("splash", "I don't understand that. Type help for the commands."),
+  )
+  before = session.say("map")
+  expect session.answer(line)[0] == reply
+  expect session.say("map") == before
+}
+
+test "no line upsets the session" (lines: List<Text>) {
+  var session = after_first_drop()
+  for line in lines {
+    if not session.is_finished() { expect not session.answer(line).is_empty() }
+  }
+}
