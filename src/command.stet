@@ -4,7 +4,7 @@ import ./game { Move, moves_per_turn, stranding_cost, swim_range }
 import ./grid { Square }
 import ./referee { Request }
 
-pub type Command = play(Request) | reach(Square) | map(Level?) | tree | help | rules | quit
+pub type Command = play(Request) | reach(Square) | map(Level?) | tree | hint | help | rules | quit
 
 pub fn parse(line: Str) -> Command? {
   lower = line.lower_ascii()
@@ -16,6 +16,7 @@ pub fn parse(line: Str) -> Command? {
     ["map"] => :map(none)
     ["map", level] => :map(try Level.of(try level.to_int()))
     ["tree"] => :tree
+    ["hint"] => :hint
     ["help"] | ["?"] => :help
     ["rules"] => :rules
     ["quit"] => :quit
@@ -32,6 +33,7 @@ pub const help: Text = """
   undo     take back your last move of this turn
   map      show the map again; map 3 looks ahead to level 3
   tree     show the tree of future splits
+  hint     ask what the computer would do
   rules    explain the game
   quit     stop playing
 

@@ -1,14 +1,16 @@
 import cli
 import io
 import ./game { Game }
-import ./session { Session }
+import ./majority { max_pods }
+import ./session { Player, Session }
 
 // Dolphins in the Falling Flood: a majority game in a flooded forest.
 data Options {
-  seed: u64?,  // which map to play, or a random one if it's left out
-}
+  players: List<Player>,  // who plays each of 2 to 4 pods, or human computer if none are named
+  seed: u64?,             // which map to play, or a random one if it's left out
+} where players.size == 0 or 2 <= players.size <= max_pods, "name 2 to 4 players"
 
-Options is cli.Cli { seed as "-s --seed N" }
+Options is cli.Cli { players as "PLAYER", seed as "-s --seed N" }
 
 fn print_lines(lines: [Text]) {
   for line in lines { Console.print(line) }
@@ -28,7 +30,13 @@ fn main() -> u8 {
   seed = options.seed else u64(Random.below(1_000_000))
   Console.print("Dolphins in the Falling Flood, map {seed}")
   Console.print("New here? Type rules to learn the game, and help for the commands and the key.")
-  var session = Session(Game.from_seed(seed, 2))
+  players: List<Player> = if options.players.is_empty() {
+    [:human, :computer]
+  } else {
+    options.players
+  }
+
+  var session = Session(Game.from_seed(seed, players.size), players)
   play(edit session) catch e { return io.report(1, "dolphins: {e}") }
   0
 }

@@ -5,7 +5,7 @@ fn with_tool(scene: fn()) { scenarios.run(main, autostart: false, scene) }
 
 test "a game where nobody moves is a draw" with scenarios {
   with_tool(() => {
-    run = run_command("--seed 1", input: "done\n".repeat(16))
+    run = run_command("--seed 1 human human", input: "done\n".repeat(16))
     expect run.exit_code == 0 and run.stderr == ""
     expect run.stdout.ends_with("Rose and Slate share the win.\n")
   })
@@ -21,6 +21,33 @@ test "the end of the input is the same as quit" with scenarios {
 
 test "a wrong option is refused" with scenarios {
   with_tool(() => {
-    expect run_command(each("--seed x", "--seed -1", "--size 3")).exit_code == 2
+    expect run_command(
+      each(
+        "--seed x",
+        "--seed -1",
+        "--size 3",
+        "human",
+        "human robot",
+        "human human human human human",
+      )
+    ).exit_code == 2
+  })
+}
+
+test "the computer beats a person who never moves" with scenarios {
+  with_tool(() => {
+    // A yes that follows no warning is harmless.
+    run = run_command("--seed 1", input: "done\nyes\n".repeat(8))
+    expect run.stdout.contains("Rose: human, Slate: computer.\n")
+    expect run.exit_code == 0 and run.stdout.ends_with("Slate wins.\n")
+  })
+}
+
+test "computers play a whole game with no input, and a seed repeats it" with scenarios {
+  with_tool(() => {
+    run = run_command("--seed 2 computer computer computer")
+    expect run.exit_code == 0 and run.stdout.contains("=== Only the river is left. ===")
+    expect run.stdout.count("=== Round") == 8
+    expect run_command("--seed 2 computer computer computer") == run
   })
 }

@@ -1,10 +1,11 @@
 // Puts what happens in a game into words.
+import ./computer
 import ./fishery { Award }
 import ./game { Drop, Game, Move, Refusal, moves_per_turn, swim_range }
 import ./grid { Square }
 import ./majority { Pod, max_pods }
 import ./referee { Action, Risk }
-import ./view { pod_name }
+import ./view { pod_name, pool_name }
 
 pub fn refusal(reason: Refusal) -> Text {
   match reason {
@@ -37,6 +38,25 @@ fn risk_line(risk: Risk) -> Text {
 
 pub fn swim(pod: Pod, move: Move) -> Text {
   "{pod_name(pod)} swims {grid.name(move.from)} to {grid.name(move.to)}"
+}
+
+// Words a move that the computer has chosen and not yet made, with its reason.
+pub fn planned_swim(game: Game, move: Move) -> Text {
+  reason = match computer.purpose(game, move) {
+    some(:contest(pool)) => ", for the fish in pool {pool_name(game, pool)}"
+    some(:escape) => ", getting out in time"
+    some(:approach(pool)) => ", with an eye on pool {pool_name(game, pool)}"
+    none => ""
+  }
+
+  cost = if game.danger(move.to) is none { "" } else { ", with no way back" }
+  "{swim(game.current_pod(), move)}{reason}{cost}."
+}
+
+pub fn hint(game: Game) -> List<Text> {
+  moves = computer.plan(game)
+  if moves.is_empty() { return ["Hint: end your turn."] }
+  moves.map(move => "Hint: {planned_swim(game, move)}")
 }
 
 pub fn drop(event: Drop) -> List<Text> {

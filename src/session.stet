@@ -1,19 +1,29 @@
 // A game as a conversation: each line that's typed gets some lines in reply.
 import ./command { Command }
+import ./computer
 import ./forest { Level }
 import ./game { Game }
 import ./grid { Square }
 import ./narration
-import ./referee { Referee, Reply }
+import ./referee { Action, Referee, Reply }
 import ./view
 
-pub type Session { referee: Referee, has_quit: Bool = false }
+pub type Player = human | computer
 
-pub fn Session.new(take game: Game) -> Session { Session { referee: Referee(game) } }
+pub type Session { referee: Referee, players: List<Player>, has_quit: Bool = false }
+
+pub fn Session.new(take game: Game, take players: List<Player>) -> Session {
+  require players.size == game.pod_count
+
+  Session { referee: Referee(game), players }
+}
 
 pub fn Session.is_finished(self) -> Bool { @has_quit or @referee.game.is_over() }
 
-pub fn Session.start(self) -> List<Text> { @begin_turn() + @prompt() }
+pub fn Session.start(edit self) -> List<Text> {
+  seats = List.filled_by(@players.size, pod => "{view.pod_name(pod)}: {@players[pod].name}")
+  ["{seats.join(", ")}."] + @begin_turn() + @prompt()
+}
 
 pub fn Session.answer(edit self, line: Str) -> List<Text> {
   typed = command.parse(line)
@@ -40,6 +50,7 @@ fn Session.obey(edit self, typed: Command) -> List<Text> {
     :map(none) => @board()
     :map(some(level)) => @look_ahead(level)
     :tree => view.tree(@referee.game)
+    :hint => narration.hint(@referee.game)
     :help => [command.help]
     :rules => [command.rules]
     :quit => {
@@ -49,7 +60,7 @@ fn Session.obey(edit self, typed: Command) -> List<Text> {
   }
 }
 
-fn Session.report(self, reply: Reply) -> List<Text> {
+fn Session.report(edit self, reply: Reply) -> List<Text> {
   match reply {
     :refused(reason) => [narration.refusal(reason)]
     :warned(action, risks) => narration.warning(action, risks)
@@ -63,13 +74,41 @@ fn Session.report(self, reply: Reply) -> List<Text> {
   }
 }
 
-fn Session.begin_turn(self) -> List<Text> {
-  game = @referee.game
-  if game.is_over() {
-    return ["", "=== Only the river is left. ==="] + view.scores(game) + [narration.result(game)]
+// Plays the computer's turns, until a person has to move or the game is over.
+fn Session.begin_turn(edit self) -> List<Text> {
+  var lines = List<Text>()
+  while not @referee.game.is_over() {
+    if @players[@referee.game.current_pod()] is :human { return lines + @board() }
+
+    // Someone who's only watching sees the map once in each round.
+    if not @players.has(:human) and @referee.game.turns_taken == 0 { lines.append(@board()) }
+    lines.append(@play_computer_turn())
   }
 
-  @board()
+  game = @referee.game
+  lines + ["", "=== Only the river is left. ==="] + view.scores(game) + [narration.result(game)]
+}
+
+fn Session.play_computer_turn(edit self) -> List<Text> {
+  var lines: List<Text> = [""]
+  moves = computer.plan(@referee.game)
+  if moves.is_empty() {
+    lines.push("{view.pod_name(@referee.game.current_pod())} waits.")
+  }
+
+  for move in moves {
+    lines.push(narration.planned_swim(@referee.game, move))
+    :swam(_) = @insist(:swim(move)) else panic("the computer plans only legal moves")
+  }
+
+  if @insist(:end_turn) is :turn_ended(some(drop)) { lines.append(narration.drop(drop)) }
+  lines
+}
+
+// The computer goes through the same referee as a person, and has already weighed any warning.
+fn Session.insist(edit self, action: Action) -> Reply {
+  reply = @referee.handle(:act(action))
+  if reply is :warned(_, _) { @referee.handle(:agree) } else { reply }
 }
 
 fn Session.board(self) -> List<Text> {

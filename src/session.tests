@@ -4,7 +4,7 @@ fn Session.say(edit self, line: Str) -> Text { @answer(line).join("\n") }
 
 // It's Slate's turn, and the lagoon has just been cut off with nobody in it.
 fn after_first_drop() -> Session {
-  var session = Session(lagoon_game(["a1", "c1"]))
+  var session = Session(lagoon_game(["a1", "c1"]), [:human, :human])
   for _ in 0..2 { _ = session.answer("done") }
   session
 }
@@ -39,6 +39,7 @@ test "questions and mistakes leave the game as it was" {
     ("c1", "Safe: a2 a3 b1 b2 b3 b4 c2 c3 c4 d4."),
     ("c1 d3", "That's dry land."),
     ("map 8", "The water is already below 8."),
+    ("hint", "Hint: Slate swims c1 to e1, for the fish in pool e1, with no way back."),
     ("tree", "The water at 7"),
     ("undo", "You haven't moved in this turn."),
     ("splash", "I don't understand that. Type help for the commands."),
@@ -53,4 +54,18 @@ test "no line upsets the session" (lines: List<Text>) {
   for line in lines {
     if not session.is_finished() { expect not session.answer(line).is_empty() }
   }
+}
+
+test "the computer moves between a person's turns, and says why" {
+  var session = Session(lagoon_game(["a1", "c1"]), [:human, :computer])
+  expect session.answer("done").first_items(7) == [
+    "",
+    "Slate swims c1 to e1, for the fish in pool e1.",
+    "",
+    "The water falls to 7.",
+    "Pool e1 is cut off (Slate 1). Slate takes 7 fish.",
+    "",
+    "Slate swims e1 to c1, getting out in time.",
+  ]
+  expect session.answer("undo")[0] == "You haven't moved in this turn."
 }
