@@ -5,7 +5,7 @@ fn with_tool(scene: fn()) { scenarios.run(main, autostart: false, scene) }
 
 test "a game where nobody moves is a draw" with scenarios {
   with_tool(() => {
-    run = run_command("--seed 1 human human", input: "done\n".repeat(16))
+    run = run_command("--seed 1 human human", input: "done\n".repeat(14))
     expect run.exit_code == 0 and run.stderr == ""
     expect run.stdout.ends_with("Rose and Slate share the win.\n")
   })

@@ -2,7 +2,7 @@
 import ./command { Command }
 import ./computer
 import ./forest { Level }
-import ./game { Game }
+import ./game { Game, Move }
 import ./grid { Square }
 import ./narration
 import ./referee { Action, Referee, Reply }
@@ -74,24 +74,36 @@ fn Session.report(edit self, reply: Reply) -> List<Text> {
   }
 }
 
-// Plays the computer's turns, until a person has to move or the game is over.
+// Plays on until a person has something to decide, or the game is over.
 fn Session.begin_turn(edit self) -> List<Text> {
   var lines = List<Text>()
   while not @referee.game.is_over() {
-    if @players[@referee.game.current_pod()] is :human { return lines + @board() }
+    if @players[@referee.game.current_pod()] is :human and has_choice(@referee.game) {
+      return lines + @board()
+    }
 
     // Someone who's only watching sees the map once in each round.
     if not @players.has(:human) and @referee.game.turns_taken == 0 { lines.append(@board()) }
-    lines.append(@play_computer_turn())
+    is_computer = @players[@referee.game.current_pod()] is :computer
+    lines.append(@play_turn(if is_computer { computer.plan(@referee.game) } else { List<Move>() }))
   }
 
   game = @referee.game
   lines + ["", "=== Only the river is left. ==="] + view.scores(game) + [narration.result(game)]
 }
 
-fn Session.play_computer_turn(edit self) -> List<Text> {
+// The last drop cuts nothing off, so a pod that's safe has nothing to do in the last round.
+fn has_choice(game: Game) -> Bool {
+  squares = game.squares_of(game.current_pod())
+  if game.level > 1 {
+    not squares.is_empty()
+  } else {
+    squares.any(square => game.would_strand(square))
+  }
+}
+
+fn Session.play_turn(edit self, moves: [Move]) -> List<Text> {
   var lines: List<Text> = [""]
-  moves = computer.plan(@referee.game)
   if moves.is_empty() {
     lines.push("{view.pod_name(@referee.game.current_pod())} waits.")
   }

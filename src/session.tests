@@ -69,3 +69,22 @@ test "the computer moves between a person's turns, and says why" {
   ]
   expect session.answer("undo")[0] == "You haven't moved in this turn."
 }
+
+test "the last round asks only those with a dolphin to save" {
+  var game = lagoon_game(["a1", "c3"])
+  while game.level > 2 { _ = game.end_turn() }
+  var session = Session(game, [:human, :human])
+  _ = session.answer("done")
+  reply = session.answer("done")
+  expect reply.has("Move now or be stranded: c3.")
+  _ = session.answer("c3 b3")
+  expect session.answer("done").first_items(2) == ["", "Rose waits."]
+  expect session.is_finished()
+}
+
+test "a pod with no dolphins left is passed over" {
+  var session = Session(lagoon_game(["", "a1"]), [:human, :human])
+  lines = session.start()
+  expect lines.has("Rose waits.")
+  expect lines.last() == "Slate, 3 moves left. Type FROM TO, done or help:"
+}
