@@ -3,6 +3,7 @@ import io
 import ./game { Game }
 import ./majority { max_pods }
 import ./session { Player, Session }
+import ./view { Style }
 
 // Dolphins in the Falling Flood: a majority game in a flooded forest.
 data Options {
@@ -11,6 +12,11 @@ data Options {
 } where players.size == 0 or 2 <= players.size <= max_pods, "name 2 to 4 players"
 
 Options is cli.Cli { players as "PLAYER", seed as "-s --seed N" }
+
+fn style() -> Style {
+  is_color_wanted = (Env.get("NO_COLOR")?.size else 0) == 0 and Env.get("TERM") != "dumb"
+  if is_color_wanted and Terminal.is_terminal(:output) { :colored } else { :plain }
+}
 
 fn print_lines(lines: [Text]) {
   for line in lines { Console.print(line) }
@@ -36,7 +42,7 @@ fn main() -> u8 {
     options.players
   }
 
-  var session = Session(Game.from_seed(seed, players.size), players)
+  var session = Session(Game.from_seed(seed, players.size), players, style())
   play(edit session) catch e { return io.report(1, "dolphins: {e}") }
   0
 }

@@ -1,5 +1,5 @@
 // These tests run the real main on a simulated machine.
-import server/scenarios { run_command }
+import server/scenarios { run_command, start_command }
 
 fn with_tool(scene: fn()) { scenarios.run(main, autostart: false, scene) }
 
@@ -49,5 +49,15 @@ test "computers play a whole game with no input, and a seed repeats it" with sce
     expect run.exit_code == 0 and run.stdout.contains("=== Only the river is left. ===")
     expect run.stdout.count("=== Round") == 8
     expect run_command("--seed 2 computer computer computer") == run
+  })
+}
+
+test "only a terminal gets color" with scenarios {
+  with_tool(() => {
+    expect not run_command("--seed 1", input: "quit\n").stdout.contains("\u{1b}")
+    process = start_command("--seed 1", has_terminal: true)
+    process.type_text("quit\n")
+    expect process.wait_for_exit(1m) == 0
+    expect process.terminal_output().contains("\u{1b}[38;5;")
   })
 }

@@ -6,16 +6,16 @@ import ./game { Game, Move }
 import ./grid { Square }
 import ./narration
 import ./referee { Action, Referee, Reply }
-import ./view
+import ./view { Style }
 
 pub type Player = human | computer
 
-pub type Session { referee: Referee, players: List<Player>, has_quit: Bool = false }
+pub type Session { referee: Referee, players: List<Player>, style: Style, has_quit: Bool = false }
 
-pub fn Session.new(take game: Game, take players: List<Player>) -> Session {
+pub fn Session.new(take game: Game, take players: List<Player>, style: Style = :plain) -> Session {
   require players.size == game.pod_count
 
-  Session { referee: Referee(game), players }
+  Session { referee: Referee(game), players, style }
 }
 
 pub fn Session.is_finished(self) -> Bool { @has_quit or @referee.game.is_over() }
@@ -127,7 +127,7 @@ fn Session.board(self) -> List<Text> {
   game = @referee.game
   sections: List<List<Text>> = [
     ["", view.heading(game)],
-    view.maps(game, game.level - 1),
+    view.maps(game, game.level - 1, @style),
     view.forecast(game),
     view.scores(game) + narration.turn(game),
   ]
@@ -137,7 +137,7 @@ fn Session.board(self) -> List<Text> {
 fn Session.look_ahead(self, level: Level) -> List<Text> {
   game = @referee.game
   if level > game.level { return ["The water is already below {level}."] }
-  view.maps(game, level)
+  view.maps(game, level, @style)
 }
 
 fn Session.reach(self, square: Square) -> List<Text> {

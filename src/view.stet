@@ -1,5 +1,5 @@
 // Shows the state of a game as lines of text.
-import ./forest { Level, top_level }
+import ./forest { Level, Terrain, top_level }
 import ./game { Game }
 import ./grid { Square }
 import ./majority { Pod }
@@ -11,12 +11,14 @@ pub fn pod_name(pod: Pod) -> Text { pod_names[pod] }
 
 fn pod_letter(pod: Pod) -> Text { pod_names[pod].first_bytes(1) }
 
+pub type Style = plain | colored
+
 pub fn heading(game: Game) -> Text {
   "=== Round {top_level - game.level + 1} of {top_level}. The water is at {game.level}. ==="
 }
 
 // Draws the map as it is, and beside it the water as it will lie at a later level.
-pub fn maps(game: Game, later: Level) -> List<Text> {
+pub fn maps(game: Game, later: Level, style: Style = :plain) -> List<Text> {
   letters = List.filled_by(grid.width, column => "{grid.column_letter(column)}")
   var lines: List<Text> = [
     "    Now, with the height of the ground".pad_end(3 * grid.width + 8)
@@ -25,36 +27,72 @@ pub fn maps(game: Game, later: Level) -> List<Text> {
   ]
   for row, squares in grid.squares.chunks(grid.width).list() {
     label = "{row + 1}".pad_start(2)
-    now = squares.map(square => present_cell(game, square)).join("")
-    then = squares.map(square => future_cell(game, later, square)).join("")
+    now = squares.map(square => present_cell(game, square, style)).join("")
+    then = squares.map(square => future_cell(game, later, square, style)).join("")
     lines.push("{label} {now} {label} {then}")
   }
 
   lines
 }
 
-fn dolphin_mark(game: Game, square: Square) -> Text {
-  game.pod_at(square).map(pod => pod_letter(pod)) else " "
-}
-
-fn present_cell(game: Game, square: Square) -> Text {
+fn present_cell(game: Game, square: Square, style: Style) -> Text {
+  terrain = game.forest.terrain(game.level, square)
   height = game.forest.ground[square]
   fish = if game.fishery.in_water[square] > 0 { "*" } else { " " }
-  dolphin_mark(game, square) + match game.forest.terrain(game.level, square) {
+  symbols = match terrain {
     :open_water | :cut_off_water => if height == 0 { "~{fish}" } else { "{height}{fish}" }
     :mud => ". "
     :dry_land => "# "
   }
+
+  cell(game, square, terrain, symbols, style)
 }
 
-fn future_cell(game: Game, level: Level, square: Square) -> Text {
+fn future_cell(game: Game, level: Level, square: Square, style: Style) -> Text {
+  terrain = game.forest.terrain(level, square)
   fish = game.fishery.in_water[square]
-  dolphin_mark(game, square) + match game.forest.terrain(level, square) {
+  symbol = match terrain {
     :open_water => "~"
     :cut_off_water => if fish > 0 { "{fish}" } else { "o" }
     :mud => "."
     :dry_land => "#"
   }
+
+  cell(game, square, terrain, symbol, style)
+}
+
+// These are numbers in a terminal's palette of 256 colors.
+const pod_colors = [218, 252, 159, 214]
+const black = 16
+const fish_color = 226
+
+table background(terrain: Terrain) -> Int {
+  :open_water    => 25
+  :cut_off_water => 30
+  :mud           => 94
+  :dry_land      => 22
+}
+
+table foreground(terrain: Terrain) -> Int {
+  :open_water    => 153
+  :cut_off_water => 158
+  :mud           => 180
+  :dry_land      => 64
+}
+
+// Puts the letter of any dolphin that's there before the square's own symbols.
+fn cell(game: Game, square: Square, terrain: Terrain, symbols: Str, style: Style) -> Text {
+  dolphin = game.pod_at(square)
+  letter = dolphin.map(pod => pod_letter(pod)) else " "
+  if style is :plain { return "{letter}{symbols}" }
+  has_shoal = game.fishery.in_water[square] > 0 and terrain is :open_water | :cut_off_water
+  behind_letter = dolphin.map(pod => pod_colors[pod]) else background(terrain)
+  ink = if has_shoal { fish_color } else { foreground(terrain) }
+  paint(letter, black, behind_letter) + paint(symbols, ink, background(terrain))
+}
+
+fn paint(text: Str, ink: Int, paper: Int) -> Text {
+  "\u{1b}[38;5;{ink};48;5;{paper}m{text}\u{1b}[0m"
 }
 
 // A pool is named for the first of its squares that has fish.

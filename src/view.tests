@@ -30,3 +30,12 @@ test "fish that are taken leave the forecast, and join the score" {
   _ = finish_round(edit game)
   expect scores(game) == ["Rose    4  (7 fish, 1 stranded)", "Slate  -3  (0 fish, 1 stranded)"]
 }
+
+test "the colored maps have the same characters as the plain ones" {
+  game = Game.from_seed(1, 4)
+  colored = maps(game, 5, :colored).join("\n")
+  pieces = colored.split_text("\u{1b}[").list()
+  expect pieces.size > grid.square_count
+  expect pieces[0] + pieces[1..].map(piece => piece.cut('m').1 else "").join("")
+    == maps(game, 5).join("\n")
+}
