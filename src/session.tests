@@ -1,4 +1,6 @@
+import random { Rng }
 import ./drawings { at, lagoon_game }
+import ./model { Model }
 
 fn Session.say(edit self, line: Str) -> Text { @answer(line).join("\n") }
 
@@ -87,4 +89,60 @@ test "a pod with no dolphins left is passed over" {
   lines = session.start()
   expect lines.has("Rose waits.")
   expect lines.last() == "Slate, 3 moves left. Type FROM TO, done or help:"
+}
+
+fn model_of(game: Game) -> Model {
+  Model {
+    ground: grid.squares.map(square => Int(game.forest.ground[square])),
+    fish: grid.squares.flat_map(square => List.filled(game.fishery.in_water[square], Int(square))),
+    dolphins: Map.of(game.dolphins, dolphin => (Int(dolphin.square), Int(dolphin.pod))),
+    scores: List.filled(game.pod_count, 0),
+  }
+}
+
+// Types a move that may well be illegal, and checks the reply against the model.
+fn try_move(edit session: Session, edit model: Model, edit rng: Rng) {
+  from = rng.choice(model.dolphins.keys()) else return
+  to = from + rng.between(-3, 3) * grid.width + rng.between(-3, 3)
+  if not (0 <= to < grid.square_count) { return }
+  reply = session.say("{grid.name(from)} {grid.name(to)}")
+  is_allowed = model.allows(from, to)
+  expect reply.contains("would strand") == (is_allowed and model.is_cut_off(to))
+  expect (reply.starts_with("Warning") or reply.contains(" swims ")) == is_allowed
+  if not is_allowed { return }
+  if reply.starts_with("Warning") {
+    is_agreed = rng.below(3) == 0
+    _ = session.answer(if is_agreed { "yes" } else { "no" })
+    if not is_agreed { return }
+  }
+
+  model.swim(from, to)
+}
+
+test "whole games of random typing match the model" {
+  set_time_limit(120s)
+  seed = each(0..24)
+  game = Game.from_seed(seed, 2 + seed % 3)
+  var session = Session(game, List.filled(game.pod_count, Player.human))
+  var model = model_of(game), rng = random.new(seed)
+  while not session.is_finished() {
+    for _ in 0..40 { try_move(edit session, edit model, edit rng) }
+    leaves_one = model.dolphins.any((square, pod) => {
+      pod == model.pod() and not model.arrivals.has(square) and model.is_cut_off(square)
+    })
+
+    reply = session.say("done")
+    expect reply.contains("would strand") == leaves_one
+    if reply.starts_with("Warning") { _ = session.answer("yes") }
+
+    // The session passes over the turns in which there's nothing to decide.
+    now = session.referee.game
+    model.end_turn()
+    while model.level != now.level or model.turn != now.turns_taken { model.end_turn() }
+    expect model_of(now).dolphins == model.dolphins
+    expect model_of(now).fish == model.fish
+    expect List.filled_by(now.pod_count, pod => now.score(pod)) == model.scores
+  }
+
+  expect model.level == 0
 }

@@ -1,0 +1,82 @@
+// The rules as README.md words them, written slowly and plainly. It calls none of the game's code.
+const columns = 14
+const rows = 11
+
+pub data Model {
+  ground: List<Int>,
+  fish: List<Int>,          // a square for each fish that's still in the water
+  dolphins: Map<Int, Int>,  // the pod on each square
+  scores: List<Int>,
+  level: Int = 8,
+  turn: Int = 0,
+  arrivals: List<Int> = [],
+}
+
+// Returns the squares within this many steps, over ground that's no higher than the limit.
+fn Model.spread(self, from: Int, limit: Int, steps: Int) -> Set<Int> {
+  var found = Set<Int>(), edge: List<Int> = [from]
+  for _ in 0..=steps {
+    var next = List<Int>()
+    for square in edge {
+      if @ground[square] > limit or found.has(square) { continue }
+      found.add(square)
+      (x, y) = (square % columns, square / columns)
+      for (a, b) in [(x - 1, y), (x + 1, y), (x, y - 1), (x, y + 1)] {
+        if 0 <= a < columns and 0 <= b < rows { next.push(b * columns + a) }
+      }
+    }
+
+    edge = next
+  }
+
+  found
+}
+
+fn Model.pool(self, square: Int) -> Set<Int> { @spread(square, @level, columns * rows) }
+
+pub fn Model.is_cut_off(self, square: Int) -> Bool {
+  not @pool(square).any(each => @ground[each] == 0)
+}
+
+pub fn Model.pod(self) -> Int { (8 - @level + @turn) % @scores.size }
+
+pub fn Model.allows(self, from: Int, to: Int) -> Bool {
+  @dolphins.get(from) == @pod()
+    and not @dolphins.has(to)
+    and @arrivals.size < 3
+    and not @arrivals.has(from)
+    and @spread(from, min(@level + 1, 8), 4).has(to)
+}
+
+pub fn Model.swim(edit self, from: Int, to: Int) {
+  @dolphins[to] = @dolphins.swap_remove(from) else panic("no dolphin")
+  @arrivals.push(to)
+}
+
+pub fn Model.end_turn(edit self) {
+  @arrivals.clear()
+  @turn = (@turn + 1) % @scores.size
+  if @turn != 0 { return }
+  lost = @dolphins.keys().filter(square => @is_cut_off(square))
+  @level -= 1
+  for square in @dolphins.keys() {
+    if @is_cut_off(square) { @award(@pool(square)) }
+  }
+
+  for square in lost {
+    @scores[@dolphins.swap_remove(square) else panic("no dolphin")] -= 3
+  }
+}
+
+// The fish are dealt out a round at a time, while there's one for each of the largest pods.
+fn Model.award(edit self, pool: Set<Int>) {
+  pods = List.filled_by(@scores.size, pod => pod)
+  sizes = pods.map(pod => @dolphins.count((square, owner) => owner == pod and pool.has(square)))
+  largest = pods.filter(pod => sizes[pod] == sizes.max())
+  var left = @fish.count(square => pool.has(square))
+  @fish.retain(square => not pool.has(square))
+  while left >= largest.size {
+    for pod in largest { @scores[pod] += 1 }
+    left -= largest.size
+  }
+}
