@@ -1,7 +1,5 @@
 // The pods, and how a pool's fish are shared among them.
 
-import arrays
-
 import ./forest { Forest, Level }
 import ./grid { Square }
 
@@ -65,7 +63,12 @@ pub fn shares(fish: Size, sizes: PerPod) -> PerPod {
   largest = max(max(sizes[0], sizes[1]), max(sizes[2], sizes[3]))
   if largest == 0 { return [0; max_pods] }
   share = fish / sizes.count(size => size == largest)
-  arrays.map(sizes, size => if size == largest { share } else { 0 })
+  var taken: PerPod = [0; max_pods]
+  for pod in 0..max_pods {
+    if sizes[pod] == largest { taken[pod] = share }
+  }
+
+  taken
 }
 
 expect shares(7, [1, 2, 0, 1]) == [0, 7, 0, 0]
