@@ -17,3 +17,19 @@
 5. I'm warned before a move that the next drop would strand, and it's made only if I agree.
 6. Nobody cheats, not even the computer: a pod moves only its own dolphins, only a few in a turn,
    and only as far as they can swim.
+
+## Other rules that a player would notice
+- A dolphin that a drop strands still counts toward its pod's size in that drop's awards.
+- Fish don't move. Those that nobody takes are lost when their square dries.
+- A dolphin that the last drop leaves on mud, with a way to the river, is safe.
+- Pods with the same highest score share the win.
+- You're also warned if the next drop would leave a dolphin more than one move from water that
+  reaches the river. That warning ignores other dolphins. Nothing warns you that they may fill the
+  squares outside, or that you'll have more dolphins to get out than moves.
+- Ending a turn doesn't warn again about a dolphin whose move you agreed to.
+- After a warning, anything but `yes` or `y` cancels the action.
+- Undo reaches back only to the start of your turn.
+- Your turn is passed over if you have no dolphins, or if it's the last round and all are safe.
+- Dolphins start spread along the river. A pool is named for its first square with fish, reading row
+  by row, and the forecast and the tree leave out pools with no fish.
+- The end of the input is the same as `quit`, and both exit with 0. A game can't be saved.
