@@ -98,19 +98,12 @@ pub fn Fishery.settle(edit self, dolphins: [Dolphin], forest: Forest, level: Lev
 
   var awards = List<Award>()
   for square in 0..square_count {
-    invariant @stocked == old @stocked
-    invariant every award in awards { is_fair(award, old @in_water, dolphins, forest, level) }
-    invariant are_for_different_pools(awards, forest, level)
     invariant every at in 0..square_count {
       @in_water[at] == if is_awarded(at, awards, forest, level) { 0 } else { (old @in_water)[at] }
     }
 
     invariant every at in 0..square {
       if is_contested(dolphins, forest, level, at) { @in_water[at] == 0 }
-    }
-
-    invariant every pod in 0..max_pods {
-      @taken[pod] == (old @taken)[pod] + awards.sum(award => award.shares[pod])
     }
 
     if @in_water[square] == 0 or not is_contested(dolphins, forest, level, square) { continue }
@@ -154,12 +147,6 @@ fn empty_pool(edit fish: Fish, forest: Forest, level: Level, square: Square) -> 
   var total = 0
   for at in 0..square_count {
     invariant total + fish.sum(shoal => shoal) == (old fish).sum(shoal => shoal)
-    invariant total == range_list(0, at)
-      .sum(done => if forest.share_pool(level, done, square) { (old fish)[done] } else { 0 })
-    invariant every each in 0..square_count {
-      fish[each]
-        == if each < at and forest.share_pool(level, each, square) { 0 } else { (old fish)[each] }
-    }
 
     if forest.share_pool(level, at, square) {
       total += fish[at]

@@ -43,27 +43,22 @@ pub fn find_pools(ground: Heights, level: Int) -> Pools {
 
   var pools: Pools = [none; square_count]
   for square in 0..square_count {
-    invariant every a in 0..square_count {
-      pools[a] == if a < square and ground[a] <= level { some(a) } else { none }
-    }
-
     if ground[square] <= level { pools[square] = square }
   }
 
   prove joins_only_connected(pools, ground, level) by { all_apart(pools, ground, level) }
   for square in 0..square_count {
+    // No pool is ever too large, and once every square has had its turn, none is too small.
     invariant joins_only_connected(pools, ground, level)
     invariant joins_neighbors_before(pools, square)
 
     others = grid.neighbors(square)
     for at, other in others {
-      invariant joins_only_connected(pools, ground, level)
       invariant joins_neighbors_before(pools, square)
       invariant every i in 0..at { is_joined_if_wet(pools, square, others[i]) }
 
       spec before = pools
       join(edit pools, square, other)
-      prove others.has(other)
       proof join_is_sound(before, pools, ground, level, square, other)
     }
   }

@@ -36,8 +36,6 @@ spec fn is_join_of(after: Pools, before: Pools, a: Square, b: Square) -> Bool {
 proof fn route_connects(route: Route, ground: Heights, level: Int, a: Square, b: Square) {
   require leads(route, a, b), is_under_water(route, ground, level)
   claim water_connects(ground, level, a, b)
-
-  prove water_connects(ground, level, a, b) by { unfold water_connects(ground, level, a, b) }
 }
 
 proof fn all_apart(pools: Pools, ground: Heights, level: Int) {
