@@ -1,8 +1,10 @@
 // The rules: whose turn it is, where dolphins may swim, and what happens when the water falls.
+part proofs/game
+
 import ./fishery { Award, Fish, Fishery, is_settled }
-import ./forest { Distances, Forest, Level, top_level }
+import ./forest { Distances, Forest, Level, can_swim, top_level }
 import ./generator
-import ./grid { Square }
+import ./grid { Square, square_count }
 import ./majority { Dolphin, Pod, max_pods }
 import ./pools { water_connects }
 
@@ -26,6 +28,16 @@ pub type Game {
   pub readonly moves: List<Move> = [],  // in this turn
 }
   claim @moves.size <= moves_per_turn
+  claim @turns_taken < @pod_count
+
+  // Two dolphins never share a square.
+  claim are_apart(@dolphins)
+
+pub spec fn are_apart(dolphins: [Dolphin]) -> Bool {
+  every j in 0..dolphins.size {
+    every i in 0..j { dolphins[i].square != dolphins[j].square }
+  }
+}
 
 pub fn Game.new(
   take forest: Forest,
@@ -33,23 +45,71 @@ pub fn Game.new(
   pod_count: PodCount,
   take dolphins: List<Dolphin>,
 ) -> Game {
+  proved require are_apart(dolphins)
+  claim result.forest.ground == forest.ground and result.forest.river == forest.river
+  claim result.pod_count == pod_count and result.dolphins == dolphins
+  claim result.fishery.in_water == fish and is_at_start(result)
+
   Game { forest: Frozen.of(forest), pod_count, fishery: Fishery(fish), dolphins }
 }
 
+pub spec fn is_at_start(game: Game) -> Bool {
+  game.level == 8
+    and game.turns_taken == 0
+    and game.moves.is_empty()
+    and game.stranded.is_empty()
+    and every pod in 0..max_pods { game.fishery.taken[pod] == 0 }
+}
+
+// Counts a pod's dolphins, swimming and stranded.
+pub spec fn head_count(game: Game, pod: Int) -> Int {
+  game.dolphins.count(each => each.pod == pod) + game.stranded.count(each => each.pod == pod)
+}
+
+pub spec fn has_full_pods(game: Game) -> Bool {
+  every pod in 0..max_pods {
+    head_count(game, pod) == if pod < game.pod_count { 5 } else { 0 }
+  }
+}
+
 pub fn Game.from_seed(seed: i128, pod_count: PodCount) -> Game {
+  claim result.pod_count == pod_count and is_at_start(result) and has_full_pods(result)
+
   setup = generator.generate(seed)
   Game(setup.forest, setup.fish, pod_count, starting_dolphins(setup.forest, pod_count))
 }
 
 // Spreads the pods evenly along the river, so that each has dolphins near every pool.
 fn starting_dolphins(forest: Forest, pod_count: PodCount) -> List<Dolphin> {
+  claim are_apart(result)
+  claim every pod in 0..max_pods {
+    result.count(each => each.pod == pod) == if pod < pod_count { 5 } else { 0 }
+  }
+
+  proof grid.lists_each_square()
   river = grid.squares
     .filter(square => forest.reaches_river(0, square))
     .sorted_by(square => square % grid.width)
   total = pod_size * pod_count
-  List.filled_by(total, i => {
+  if river.size < total { panic("the river has room for every dolphin") }
+  prove every j in 0..river.size {
+    every i in 0..j { river[i] != river[j] }
+  }
+
+  dolphins = List.filled_by(total, i => {
     Dolphin { pod: i % pod_count, square: river[(2 * i + 1) * river.size / (2 * total)] }
   })
+
+  proof dealt_in_turn(dolphins, pod_count)
+  prove every j in 0..total {
+    every i in 0..j {
+      (2 * i + 1) * river.size / (2 * total) < (2 * j + 1) * river.size / (2 * total)
+    }
+  } by {
+    spread_apart(i, j, river.size, total)
+  }
+
+  dolphins
 }
 
 pub fn Game.is_over(self) -> Bool { @level == 0 }
@@ -59,7 +119,15 @@ pub fn Game.turn_order(self) -> List<Pod> {
   List.filled_by(@pod_count, i => (top_level - @level + i) % @pod_count)
 }
 
-pub fn Game.current_pod(self) -> Pod { @turn_order()[@turns_taken] }
+pub fn Game.current_pod(self) -> Pod {
+  claim result == pod_to_move(self)
+
+  @turn_order()[@turns_taken]
+}
+
+pub spec fn pod_to_move(game: Game) -> Int {
+  (top_level - game.level + game.turns_taken) % game.pod_count
+}
 
 pub fn Game.pod_at(self, square: Square) -> Pod? {
   @dolphins.first_where(dolphin => dolphin.square == square)?.pod
@@ -95,15 +163,34 @@ pub type Refusal =
   | dry_land
   | out_of_range
 
+// The rule for a move. Its numbers are written out, so that it also checks the constants.
+pub spec fn is_legal(game: Game, move: Move) -> Bool {
+  game.level > 0
+    and game.moves.size < 3
+    and (any each in game.dolphins { each.square == move.from and each.pod == pod_to_move(game) })
+    and (every earlier in game.moves { earlier.to != move.from })
+    and (every each in game.dolphins { each.square != move.to })
+    and can_swim(game.forest.ground, game.level, [move.from], move.to, 4)
+}
+
 pub fn Game.refusal(self, move: Move) -> Refusal? {
+  claim (result is none) == is_legal(self, move)
+
   @refusal_to_leave(move.from)
     else @refusal_to_enter(move.to, @forest.distances(@level, [move.from]))
 }
 
 // Returns the squares that the dolphin here may swim to now.
 pub fn Game.destinations(self, from: Square) -> List<Square> {
+  claim every to in 0..square_count { result.has(to) == is_legal(self, Move { from, to }) }
+
   if @refusal_to_leave(from) is not none { return [] }
   distances = @forest.distances(@level, [from])
+  proof grid.lists_each_square()
+  prove every to in 0..square_count {
+    (@refusal_to_enter(to, distances) is none) == is_legal(self, Move { from, to })
+  }
+
   grid.squares.filter(to => @refusal_to_enter(to, distances) is none)
 }
 
@@ -126,6 +213,7 @@ pub fn is_in_range(distance: Int?) -> Bool { distance is some(steps) and steps <
 
 pub fn Game.swim(edit self, move: Move) {
   claim if fails { identical(self, old self) }
+  claim succeeds == is_legal(old self, move)
   claim if succeeds { @moves == old @moves + [move] }
   claim identical(self, Game { ..old self, dolphins: @dolphins, moves: @moves })
 

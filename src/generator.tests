@@ -10,6 +10,7 @@ test "the flood starts as one lake, and ends as one river from side to side" (se
   expect splits.pools_at(forest, top_level).size == 1
   river = splits.pools_at(forest, 0)
   expect river.size == 1 and river[0].has_river
+  expect river[0].squares.size >= 20  // Four pods of five have to fit in it.
   for column in 0..grid.width {
     expect river[0].squares.any(square => square % grid.width == column)
   }

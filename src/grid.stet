@@ -9,6 +9,10 @@ pub type Square = Int where 0 <= it < square_count
 
 pub const squares: List<Square> = List.filled_by(square_count, square => square)
 
+pub proof fn lists_each_square() {
+  claim squares.size == square_count and every at in 0..square_count { squares[at] == at }
+}
+
 // Squares touch along a side. A corner isn't enough.
 pub spec fn touches(a: Square, b: Square) -> Bool {
   (a % width - b % width).abs() + (a / width - b / width).abs() == 1
