@@ -33,6 +33,31 @@ pub type Game {
   // Two dolphins never share a square.
   claim are_apart(@dolphins)
 
+  // This turn's moves were made by different dolphins of the pod whose turn it is.
+  claim every move in @moves {
+    any each in @dolphins { each.square == move.to and each.pod == pod_to_move(self) }
+  }
+
+  claim every j in 0..@moves.size {
+    every i in 0..j {
+      @moves[i].to != @moves[j].from and @moves[i].to != @moves[j].to
+    }
+  }
+
+  claim every method { continues(self, old self) }
+
+// What nothing in a game may do: change the map or the pods, make or lose a dolphin, raise the
+// water, bring back a stranded dolphin, put a fish back in the water, or take one from a pod.
+pub spec fn continues(after: Game, before: Game) -> Bool {
+  identical(after.forest, before.forest)
+    and after.pod_count == before.pod_count
+    and (every pod in 0..max_pods { head_count(after, pod) == head_count(before, pod) })
+    and after.level <= before.level
+    and before.stranded.is_prefix_of(after.stranded)
+    and (every at in 0..square_count { after.fishery.in_water[at] <= before.fishery.in_water[at] })
+    and every pod in 0..max_pods { after.fishery.taken[pod] >= before.fishery.taken[pod] }
+}
+
 pub spec fn are_apart(dolphins: [Dolphin]) -> Bool {
   every j in 0..dolphins.size {
     every i in 0..j { dolphins[i].square != dolphins[j].square }
@@ -211,28 +236,40 @@ fn Game.refusal_to_enter(self, to: Square, distances: Distances) -> Refusal? {
 
 pub fn is_in_range(distance: Int?) -> Bool { distance is some(steps) and steps <= swim_range }
 
+// One dolphin of the pod whose turn it is has made this move, and nothing else has changed.
+pub spec fn has_swum(after: Game, before: Game, move: Move) -> Bool {
+  is_legal(before, move)
+    and is_same_turn(after, before)
+    and after.moves == before.moves + [move]
+    and any i in 0..before.dolphins.size {
+      before.dolphins[i] == Dolphin { pod: pod_to_move(before), square: move.from }
+        and after.dolphins
+          == before.dolphins.with_item_at(i, Dolphin { pod: pod_to_move(before), square: move.to })
+    }
+}
+
+// At most the swimming dolphins and the list of moves differ.
+pub spec fn is_same_turn(after: Game, before: Game) -> Bool {
+  identical(after.forest, before.forest)
+    and after.pod_count == before.pod_count
+    and identical(after.fishery, before.fishery)
+    and after.stranded == before.stranded
+    and after.level == before.level
+    and after.turns_taken == before.turns_taken
+}
+
 pub fn Game.swim(edit self, move: Move) {
-  claim if fails { identical(self, old self) }
   claim succeeds == is_legal(old self, move)
-  claim if succeeds { @moves == old @moves + [move] }
+  claim if succeeds { has_swum(self, old self, move) } else { identical(self, old self) }
   claim identical(self, Game { ..old self, dolphins: @dolphins, moves: @moves })
 
-  // Only one dolphin moves. It belongs to the pod whose turn it is, and goes to an empty square.
+  // Whatever its route, a dolphin never ends up on dry land, or more than four squares away.
   claim if succeeds {
-    any i in 0..@dolphins.size {
-      (old @dolphins)[i] == Dolphin { pod: (old self).current_pod(), square: move.from }
-        and @dolphins == (old @dolphins).with_item_at(i, Dolphin {
-          pod: (old self).current_pod(),
-          square: move.to,
-        })
-    }
-  }
-
-  claim if succeeds {
-    every dolphin in old @dolphins { dolphin.square != move.to }
+    @forest.ground[move.to] <= min(@level + 1, 8) and grid.squares_apart(move.from, move.to) <= 4
   }
 
   if @refusal(move) is some(refusal) { fail refusal }
+  proof forest.swims_no_further(@forest.ground, @level, move.from, move.to, 4)
   at = @dolphins.find_where(dolphin => dolphin.square == move.from) else panic("it wasn't refused")
   @dolphins[at].square = move.to
   @moves.push(move)
@@ -244,12 +281,7 @@ pub data Drop { level: Level, awards: List<Award>, stranded: List<Dolphin> }
 // The water falls after the last turn of a round.
 pub fn Game.end_turn(edit self) -> Drop? {
   require not @is_over()
-  claim (result is not none) == (old @turns_taken + 1 >= @pod_count)
-  claim if result is none {
-    identical(self, Game { ..old self, turns_taken: old @turns_taken + 1, moves: [] })
-  }
-
-  claim if result is some(drop) { has_fallen(self, old self, drop) }
+  claim has_ended_turn(self, old self, result)
 
   @moves.clear()
   if @turns_taken + 1 < @pod_count {
@@ -272,8 +304,31 @@ pub spec fn has_way_to_river(forest: Forest, level_after_drop: Int, square: Squa
   water_connects(forest.ground, level_after_drop + 1, square, forest.river)
 }
 
+pub spec fn has_ended_turn(after: Game, before: Game, drop: Drop?) -> Bool {
+  if drop is some(event) {
+    before.turns_taken + 1 == before.pod_count and has_fallen(after, before, event)
+  } else {
+    before.turns_taken + 1 < before.pod_count and has_passed_on(after, before)
+  }
+}
+
+spec fn has_passed_on(after: Game, before: Game) -> Bool {
+  identical(after.forest, before.forest)
+    and after.pod_count == before.pod_count
+    and identical(after.fishery, before.fishery)
+    and after.dolphins == before.dolphins
+    and after.stranded == before.stranded
+    and after.level == before.level
+    and after.turns_taken == before.turns_taken + 1
+    and after.moves.is_empty()
+}
+
 spec fn has_fallen(after: Game, before: Game, drop: Drop) -> Bool {
-  after.level == before.level - 1
+  identical(after.forest, before.forest)
+    and after.pod_count == before.pod_count
+    and after.turns_taken == 0
+    and after.moves.is_empty()
+    and after.level == before.level - 1
     and drop.level == after.level
     and after.dolphins
       == before.dolphins.filter(each => has_way_to_river(before.forest, drop.level, each.square))

@@ -13,10 +13,13 @@ pub proof fn lists_each_square() {
   claim squares.size == square_count and every at in 0..square_count { squares[at] == at }
 }
 
-// Squares touch along a side. A corner isn't enough.
-pub spec fn touches(a: Square, b: Square) -> Bool {
-  (a % width - b % width).abs() + (a / width - b / width).abs() == 1
+// Counts the steps along rows and columns, whatever is in the way.
+pub spec fn squares_apart(a: Square, b: Square) -> Int {
+  (a % width - b % width).abs() + (a / width - b / width).abs()
 }
+
+// Squares touch along a side. A corner isn't enough.
+pub spec fn touches(a: Square, b: Square) -> Bool { squares_apart(a, b) == 1 }
 
 pub fn neighbors(square: Square) -> List<Square> {
   claim every other in 0..square_count { result.has(other) == touches(square, other) }

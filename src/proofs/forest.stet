@@ -215,3 +215,23 @@ proof fn search_ends(distances: Distances, ground: Heights, level: Int, starts: 
     route_is_found(route, route.squares.size - 1, distances, ground, level, starts)
   }
 }
+
+proof fn route_goes_no_further(route: Route, at: Int) {
+  require every i in 1..route.squares.size { touches(route.squares[i - 1], route.squares[i]) }
+  require 0 <= at < route.squares.size
+  claim grid.squares_apart(route.squares[0], route.squares[at]) <= at
+  decreases at
+
+  if at > 0 { route_goes_no_further(route, at - 1) }
+}
+
+pub proof fn swims_no_further(ground: Heights, level: Int, from: Square, to: Square, steps: Int) {
+  require can_swim(ground, level, [from], to, steps)
+  claim grid.squares_apart(from, to) <= steps and ground[to] <= mud_line(level)
+
+  prove every route: Route {
+    if is_swim(route, ground, level, [from], to, steps) { grid.squares_apart(from, to) <= steps }
+  } by {
+    route_goes_no_further(route, route.squares.size - 1)
+  }
+}
