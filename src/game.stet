@@ -169,13 +169,32 @@ pub fn Game.stranded_count(self, pod: Pod) -> Size {
   @stranded.count(dolphin => dolphin.pod == pod)
 }
 
+pub spec fn score_of(game: Game, pod: Pod) -> Int {
+  game.fishery.taken[pod] - 3 * game.stranded.count(each => each.pod == pod)
+}
+
 pub fn Game.score(self, pod: Pod) -> Int {
+  claim result == score_of(self, pod)
+
   @fishery.taken[pod] - stranding_cost * @stranded_count(pod)
+}
+
+pub spec fn is_leader(game: Game, pod: Pod) -> Bool {
+  pod < game.pod_count
+    and every other in 0..game.pod_count { score_of(game, other) <= score_of(game, pod) }
 }
 
 // Returns the pods with the highest score.
 pub fn Game.leaders(self) -> List<Pod> {
-  pods = @turn_order().sorted()
+  claim every pod in 0..max_pods { result.has(pod) == is_leader(self, pod) }
+
+  // Somebody always wins, and nobody is listed twice.
+  claim result.size > 0
+  claim every j in 0..result.size {
+    every i in 0..j { result[i] < result[j] }
+  }
+
+  pods: List<Pod> = List.filled_by(@pod_count, pod => pod)
   pods.filter(pod => pods.all(other => @score(other) <= @score(pod)))
 }
 
@@ -282,6 +301,17 @@ pub data Drop { level: Level, awards: List<Award>, stranded: List<Dolphin> }
 pub fn Game.end_turn(edit self) -> Drop? {
   require not @is_over()
   claim has_ended_turn(self, old self, result)
+
+  // A score changes only by the shares and the strandings that the drop reports.
+  claim every pod in 0..max_pods {
+    score_of(self, pod) - score_of(old self, pod)
+      == if result is some(drop) {
+        drop.awards.sum(award => award.shares[pod])
+          - 3 * drop.stranded.count(each => each.pod == pod)
+      } else {
+        0
+      }
+  }
 
   @moves.clear()
   if @turns_taken + 1 < @pod_count {

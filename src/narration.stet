@@ -1,7 +1,7 @@
 // Puts what happens in a game into words.
 import ./computer
 import ./fishery { Award }
-import ./game { Drop, Game, Move, Refusal, moves_per_turn, swim_range }
+import ./game { Drop, Game, Move, Refusal, is_leader, moves_per_turn, score_of, swim_range }
 import ./grid { Square }
 import ./majority { Pod, max_pods }
 import ./referee { Action, Risk }
@@ -88,6 +88,20 @@ fn award(event: Award) -> Text {
 }
 
 pub fn result(game: Game) -> Text {
+  claim every pod in 0..game.pod_count {
+    if every other in 0..game.pod_count {
+      other == pod or score_of(game, other) < score_of(game, pod)
+    } {
+      result == "{pod_name(pod)} wins."
+    }
+  }
+
+  claim every pod in 0..game.pod_count {
+    if any other in 0..pod { is_leader(game, other) and is_leader(game, pod) } {
+      result == "{pod_list(game.leaders())} share the win."
+    }
+  }
+
   leaders = game.leaders()
   if leaders is [winner] {
     "{pod_name(winner)} wins."
