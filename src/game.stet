@@ -381,13 +381,27 @@ pub fn Game.would_strand(self, square: Square) -> Bool {
 // A trapped dolphin outlasts the next drop, but is then too far from open water to get out in time.
 pub type Danger = stranded | trapped
 
+// After the next drop, one move from here could reach a square that outlasts the drop after it.
+spec fn has_way_out(forest: Forest, level: Level, square: Square) -> Bool {
+  opaque
+  any to in 0..square_count {
+    can_swim(forest.ground, level - 1, [square], to, 4) and has_way_to_river(forest, level - 2, to)
+  }
+}
+
+pub spec fn danger_on(forest: Forest, level: Level, square: Square) -> Danger? {
+  if not has_way_to_river(forest, level - 1, square) { return :stranded }
+  if level > 1 and not has_way_out(forest, level, square) { :trapped } else { none }
+}
+
 pub fn Game.danger(self, square: Square) -> Danger? {
-  claim (result == :stranded) == not has_way_to_river(@forest, @level - 1, square)
+  claim result == danger_on(@forest, @level, square)
 
   if @would_strand(square) { return :stranded }
   if @level <= 1 { return none }  // The next drop ends the game.
   after = @level - 1
   distances = @forest.distances(after, [square])
+  proof grid.lists_each_square()
   can_leave =
     grid.squares.any(to => is_in_range(distances[to]) and @forest.reaches_river(after, to))
   if can_leave { none } else { :trapped }

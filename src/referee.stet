@@ -1,6 +1,6 @@
 // Stands between the players and the game. It holds back a dangerous action until the player agrees
 // to it, and lets a player take back the moves of the turn.
-import ./game { Danger, Drop, Game, Move, Refusal, has_way_to_river }
+import ./game { Danger, Drop, Game, Move, Refusal, danger_on, has_way_to_river, pod_to_move }
 import ./grid { Square }
 
 pub type Action = swim(Move) | end_turn
@@ -35,7 +35,7 @@ spec fn would_strand_a_dolphin(game: Game, action: Action) -> Bool {
   match action {
     :swim(move) => would_be_stranded(game, move.to)
     :end_turn => any dolphin in game.dolphins {
-      dolphin.pod == game.current_pod()
+      dolphin.pod == pod_to_move(game)
         and would_be_stranded(game, dolphin.square)
         and every move in game.moves { move.to != dolphin.square }
     }
@@ -78,7 +78,27 @@ fn Referee.consider(edit self, action: Action) -> Reply {
   :warned(action, found)
 }
 
+// The action puts a dolphin on this square, or leaves one there that it could have moved.
+spec fn exposes(game: Game, action: Action, square: Square) -> Bool {
+  match action {
+    :swim(move) => square == move.to
+    :end_turn => (any each in game.dolphins {
+      each.pod == pod_to_move(game) and each.square == square
+    }) and every move in game.moves { move.to != square }
+  }
+}
+
+pub spec fn is_risk(game: Game, action: Action, risk: Risk) -> Bool {
+  exposes(game, action, risk.square)
+    and danger_on(game.forest, game.level, risk.square) == risk.danger
+}
+
+pub spec fn are_risks_of(found: [Risk], game: Game, action: Action) -> Bool {
+  every risk: Risk { found.has(risk) == is_risk(game, action, risk) }
+}
+
 pub fn risks(game: Game, action: Action) -> List<Risk> {
+  claim are_risks_of(result, game, action)
   claim if would_strand_a_dolphin(game, action) { result.size > 0 }
 
   squares: List<Square> = match action {
