@@ -1,6 +1,9 @@
 // Stands between the players and the game. It holds back a dangerous action until the player agrees
 // to it, and lets a player take back the moves of the turn.
-import ./game { Danger, Drop, Game, Move, Refusal, danger_on, has_way_to_river, pod_to_move }
+import ./game {
+  Danger, Drop, Game, Move, Refusal, continues, danger_on, has_ended_turn, has_swum,
+  has_way_to_river, is_legal, is_same_turn, pod_to_move,
+}
 import ./grid { Square }
 
 pub type Action = swim(Move) | end_turn
@@ -23,8 +26,71 @@ pub type Referee {
   pub readonly held: Action? = none,  // what the last reply warned about
   earlier: List<Game> = [],           // the game before each move of this turn
 }
+  claim if @held is some(action) { is_allowed(@game, action) and is_risky(@game, action) }
 
-pub fn Referee.new(take game: Game) -> Referee { Referee { game } }
+  // Each game that's kept for undo is from this turn, and is one move behind the next.
+  claim @earlier.size == @game.moves.size
+  claim every i in 1..@earlier.size { is_one_move_on(@earlier[i], @earlier[i - 1]) }
+  claim if @earlier.last() is some(previous) { is_one_move_on(@game, previous) }
+
+  // Not even undo can raise the water, or put a fish back in it.
+  claim every method { continues(@game, old @game) }
+
+pub fn Referee.new(take game: Game) -> Referee {
+  proved require game.moves.is_empty()
+  claim identical(result.game, game) and result.held is none
+
+  Referee { game }
+}
+
+spec fn is_one_move_on(after: Game, before: Game) -> Bool {
+  after.moves.last() is some(move) and has_swum(after, before, move)
+}
+
+pub spec fn is_allowed(game: Game, action: Action) -> Bool {
+  match action {
+    :swim(move) => is_legal(game, move)
+    :end_turn => game.level > 0
+  }
+}
+
+pub spec fn is_risky(game: Game, action: Action) -> Bool {
+  any risk: Risk { is_risk(game, action, risk) }
+}
+
+spec fn says_done(reply: Reply, action: Action) -> Bool {
+  match action {
+    :swim(move) => reply == :swam(move)
+    :end_turn => reply is :turn_ended(_)
+  }
+}
+
+// The reply that each request gets.
+pub spec fn is_reply_to(reply: Reply, request: Request, game: Game, held: Action?) -> Bool {
+  match request {
+    :act(action) => if not is_allowed(game, action) {
+      reply is :refused(_)
+    } else if is_risky(game, action) {
+      reply is :warned(about, found) and about == action and are_risks_of(found, game, action)
+    } else {
+      says_done(reply, action)
+    }
+    :agree => if held is some(action) { says_done(reply, action) } else { reply is :nothing_asked }
+    :decline => if held is none { reply is :nothing_asked } else { reply is :declined }
+    :undo => if game.moves.is_empty() { reply is :nothing_to_undo } else { reply is :undone }
+  }
+}
+
+// The game has changed just as the reply says.
+pub spec fn is_as_reported(after: Game, before: Game, reply: Reply) -> Bool {
+  match reply {
+    :swam(move) => has_swum(after, before, move)
+    :turn_ended(drop) => has_ended_turn(after, before, drop)
+    :undone => is_one_move_on(before, after)
+    :refused(_) | :warned(_, _) | :declined | :nothing_asked | :nothing_to_undo =>
+      identical(after, before)
+  }
+}
 
 spec fn would_be_stranded(game: Game, square: Square) -> Bool {
   not has_way_to_river(game.forest, game.level - 1, square)
@@ -43,6 +109,12 @@ spec fn would_strand_a_dolphin(game: Game, action: Action) -> Bool {
 }
 
 pub fn Referee.handle(edit self, request: Request) -> Reply {
+  claim is_reply_to(result, request, old @game, old @held)
+  claim is_as_reported(@game, old @game, result)
+
+  // Undo never reaches back past a drop, or into another pod's turn.
+  claim if request is :undo { is_same_turn(@game, old @game) }
+
   // Asking for something that would strand a dolphin never does it, but gets a warning or a
   // refusal.
   claim if request is :act(action) and would_strand_a_dolphin(old @game, action) {
@@ -70,10 +142,13 @@ pub fn Referee.handle(edit self, request: Request) -> Reply {
 }
 
 fn Referee.consider(edit self, action: Action) -> Reply {
+  proved require @held is none
+
   if action is :swim(move) and @game.refusal(move) is some(refusal) { return :refused(refusal) }
   if @game.is_over() { return :refused(:game_over) }
   found = risks(@game, action)
   if found.is_empty() { return @perform(action) }
+  prove is_risk(@game, action, found[0])
   @held = action
   :warned(action, found)
 }
@@ -110,6 +185,10 @@ pub fn risks(game: Game, action: Action) -> List<Risk> {
 }
 
 fn Referee.perform(edit self, action: Action) -> Reply {
+  proved require @held is none and is_allowed(@game, action)
+  claim says_done(result, action) and is_as_reported(@game, old @game, result)
+  claim @held is none
+
   match action {
     :swim(move) => {
       before = @game

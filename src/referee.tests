@@ -51,3 +51,23 @@ test "moves can be taken back until the turn ends" {
   _ = referee.handle(:act(:end_turn))
   expect referee.handle(:undo) == :nothing_to_undo
 }
+
+test "undo can't put back the fish that a drop has awarded" {
+  var referee = Referee(lagoon_game(["a1", "c1"]))
+  _ = referee.handle(:act(:end_turn))
+  _ = referee.handle(:act(:swim(move("c1", "e1"))))
+  expect referee.handle(:act(:end_turn)) is :turn_ended(some(_))
+
+  // Slate ended the last round and starts this one, so only the drop lies between its turns.
+  expect referee.game.current_pod() == 1
+  expect referee.handle(:undo) == :nothing_to_undo
+  expect referee.game.score(1) == 7 and referee.game.fishery.in_water[at("e1")] == 0
+}
+
+test "nothing is accepted once the game is over" {
+  var referee = Referee(lagoon_game(["a1", "a2"]))
+  while not referee.game.is_over() { _ = referee.handle(:act(:end_turn)) }
+  action = each(Action.end_turn, Action.swim(move("a1", "b1")))
+  expect referee.handle(:act(action)) == :refused(:game_over)
+  expect referee.handle(:undo) == :nothing_to_undo
+}

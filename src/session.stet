@@ -14,6 +14,7 @@ pub type Session { referee: Referee, players: List<Player>, style: Style, has_qu
 
 pub fn Session.new(take game: Game, take players: List<Player>, style: Style = :plain) -> Session {
   require players.size == game.pod_count
+  proved require game.moves.is_empty()
 
   Session { referee: Referee(game), players, style }
 }
