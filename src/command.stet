@@ -6,7 +6,13 @@ import ./referee { Request }
 
 pub type Command = play(Request) | reach(Square) | map(Level?) | tree | hint | help | rules | quit
 
+pub spec fn is_yes(line: Str) -> Bool {
+  line.lower_ascii().word_list() is [word] and (word == "yes" or word == "y")
+}
+
 pub fn parse(line: Str) -> Command? {
+  claim (result is some(:play(:agree))) == is_yes(line)
+
   lower = line.lower_ascii()
   match lower.words().list() {
     ["done"] => :play(:act(:end_turn))

@@ -23,6 +23,8 @@ fn print_lines(lines: [Text]) {
 }
 
 fn play(edit session: Session) {
+  proved require session.referee.held is none
+
   var input = io.stdin()
   print_lines(session.start())
   while not session.is_finished() {

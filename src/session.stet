@@ -1,20 +1,49 @@
 // A game as a conversation: each line that's typed gets some lines in reply.
-import ./command { Command }
+import ./command { Command, is_yes }
 import ./computer
 import ./forest { Level }
-import ./game { Game, Move }
+import ./game { Game, Move, continues, has_way_to_river, is_same_turn, pod_to_move }
 import ./grid { Square }
 import ./narration
-import ./referee { Action, Referee, Reply }
+import ./referee { Action, Referee, Reply, Request, is_risky }
 import ./view { Style }
 
 pub type Player = human | computer
 
-pub type Session { referee: Referee, players: List<Player>, style: Style, has_quit: Bool = false }
+pub type Session {
+  pub readonly referee: Referee,
+  players: List<Player>,
+  style: Style,
+  has_quit: Bool = false,
+}
+  claim @players.size == @referee.game.pod_count
+  claim every method {
+    continues(@referee.game, old @referee.game) and @players == old @players
+  }
+
+spec fn is_persons_turn(players: [Player], game: Game) -> Bool {
+  players.get(pod_to_move(game)) == :human
+}
+
+// A person's turn may be ended for them only if they have no dolphins, or if it's the last round
+// and all are safe.
+spec fn may_pass_over(game: Game) -> Bool {
+  every each in game.dolphins {
+    if each.pod == pod_to_move(game) {
+      game.level <= 1 and has_way_to_river(game.forest, game.level - 1, each.square)
+    }
+  }
+}
+
+spec fn is_passing_over(game: Game, request: Request) -> Bool {
+  request is :act(:end_turn) and may_pass_over(game) and not is_risky(game, :end_turn)
+}
 
 pub fn Session.new(take game: Game, take players: List<Player>, style: Style = :plain) -> Session {
   require players.size == game.pod_count
   proved require game.moves.is_empty()
+  claim identical(result.referee.game, game) and result.referee.held is none
+  claim result.players == players
 
   Session { referee: Referee(game), players, style }
 }
@@ -22,11 +51,33 @@ pub fn Session.new(take game: Game, take players: List<Player>, style: Style = :
 pub fn Session.is_finished(self) -> Bool { @has_quit or @referee.game.is_over() }
 
 pub fn Session.start(edit self) -> List<Text> {
+  proved require @referee.held is none
+  claim @referee.held is none
+  claim before Referee.handle(asked, request) {
+    if is_persons_turn(old @players, asked.game) { is_passing_over(asked.game, request) }
+  }
+
   seats = List.filled_by(@players.size, pod => "{view.pod_name(pod)}: {@players[pod].name}")
   ["{seats.join(", ")}."] + @begin_turn() + @prompt()
 }
 
 pub fn Session.answer(edit self, line: Str) -> List<Text> {
+  // In a person's turn, the referee is only asked to do what this line says, in the game as it
+  // stood when they typed it.
+  claim before Referee.handle(asked, request) {
+    if is_persons_turn(old @players, asked.game) and request is not :decline {
+      is_passing_over(asked.game, request)
+        or (command.parse(line) == :play(request) and identical(asked.game, old @referee.game))
+    }
+  }
+
+  // Nothing but their yes agrees for them, and only to the warning that was already waiting.
+  claim before Referee.handle(asked, request) {
+    if is_persons_turn(old @players, asked.game) and request is :agree {
+      is_yes(line) and identical(asked, old @referee)
+    }
+  }
+
   typed = command.parse(line)
 
   // Anything but an answer to a warning counts as no, so that a later yes can't be a surprise.
@@ -62,6 +113,9 @@ fn Session.obey(edit self, typed: Command) -> List<Text> {
 }
 
 fn Session.report(edit self, reply: Reply) -> List<Text> {
+  proved require @referee.held == if reply is :warned(action, _) { some(action) } else { none }
+  claim if reply is not :turn_ended(_) { identical(self, old self) }
+
   match reply {
     :refused(reason) => [narration.refusal(reason)]
     :warned(action, risks) => narration.warning(action, risks)
@@ -77,8 +131,17 @@ fn Session.report(edit self, reply: Reply) -> List<Text> {
 
 // Plays on until a person has something to decide, or the game is over.
 fn Session.begin_turn(edit self) -> List<Text> {
+  proved require @referee.held is none
+  claim @referee.held is none
+  claim before Referee.handle(asked, request) {
+    if is_persons_turn(old @players, asked.game) { is_passing_over(asked.game, request) }
+  }
+
   var lines = List<Text>()
   while not @referee.game.is_over() {
+    invariant @referee.held is none and @players == old @players
+    invariant continues(@referee.game, old @referee.game)
+
     if @players[@referee.game.current_pod()] is :human and has_choice(@referee.game) {
       return lines + @board()
     }
@@ -95,6 +158,9 @@ fn Session.begin_turn(edit self) -> List<Text> {
 
 // The last drop cuts nothing off, so a pod that's safe has nothing to do in the last round.
 fn has_choice(game: Game) -> Bool {
+  claim result == not may_pass_over(game)
+  claim result or not is_risky(game, :end_turn)
+
   squares = game.squares_of(game.current_pod())
   if game.level > 1 {
     not squares.is_empty()
@@ -104,12 +170,19 @@ fn has_choice(game: Game) -> Bool {
 }
 
 fn Session.play_turn(edit self, moves: [Move]) -> List<Text> {
+  proved require @referee.held is none
+  claim @referee.held is none
+
   var lines: List<Text> = [""]
   if moves.is_empty() {
     lines.push("{view.pod_name(@referee.game.current_pod())} waits.")
   }
 
   for move in moves {
+    invariant @referee.held is none and @players == old @players
+    invariant continues(@referee.game, old @referee.game)
+    invariant is_same_turn(@referee.game, old @referee.game)
+
     lines.push(narration.planned_swim(@referee.game, move))
     :swam(_) = @insist(:swim(move)) else panic("the computer plans only legal moves")
   }
