@@ -1,8 +1,10 @@
 import cli
 import io
-import ./game { Game }
+import ./computer
+import ./game { Game, has_full_pods }
 import ./majority { max_pods }
-import ./session { Player, Session }
+import ./referee { Referee }
+import ./session { Player, Session, warns_of }
 import ./view { Style }
 
 // Dolphins in the Falling Flood: a majority game in a flooded forest.
@@ -13,17 +15,45 @@ data Options {
 
 Options is cli.Cli { players as "PLAYER", seed as "-s --seed N" }
 
+// The real game changes only through the session's one referee. The computer plans on copies.
+claim never uses Game.swim except [Referee.handle, computer.plan]
+claim never uses Game.end_turn except [Referee.handle]
+claim never uses Referee.handle except [Session.start, Session.answer]
+claim never uses Referee.new except [Session.new]
+claim never uses Session.answer except [play]
+
 fn style() -> Style {
   is_color_wanted = (Env.get("NO_COLOR")?.size else 0) == 0 and Env.get("TERM") != "dumb"
   if is_color_wanted and Terminal.is_terminal(:output) { :colored } else { :plain }
 }
 
 fn print_lines(lines: [Text]) {
+  claim io.printed() == lines.flat_map(line => "{line}\n".bytes)
+
   for line in lines { Console.print(line) }
 }
 
 fn play(edit session: Session) {
-  proved require session.referee.held is none
+  proved require session.referee.held is none and has_full_pods(session.referee.game)
+
+  // From the first line to the last, each pod has five dolphins, swimming or stranded.
+  claim has_full_pods(session.referee.game)
+  claim before Session.answer(now, _) { has_full_pods(now.referee.game) }
+
+  // While an action waits for a yes, its warning is the last thing that was printed.
+  claim before Session.answer(now, _) {
+    if now.referee.held is some(action) {
+      last print_lines(lines) returned _ and warns_of(lines, now.referee.game, action)
+    }
+  }
+
+  // Each line is read after the reply to the one before it was printed, and is answered once.
+  claim before io.Reader.read_line { print_lines.calls.size == Session.answer.calls.size + 1 }
+  claim before Session.answer(_, line) {
+    io.Reader.read_line.calls.size == Session.answer.calls.size + 1
+      and last io.Reader.read_line returned typed
+      and line == if typed is some(bytes) { bytes.utf8_lossy() } else { "quit" }
+  }
 
   var input = io.stdin()
   print_lines(session.start())

@@ -19,7 +19,20 @@ pub fn refusal(reason: Refusal) -> Text {
   }
 }
 
+// Some line names this risk and its square.
+pub spec fn names_risk(lines: [Text], risk: Risk) -> Bool { lines.has(risk_line(risk)) }
+
+pub spec fn ends_with_question(lines: [Text], action: Action) -> Bool {
+  lines.last() is some(line) and match action {
+    :swim(_) => line == "Swim there anyway? (yes or no)"
+    :end_turn => line == "End your turn anyway? (yes or no)"
+  }
+}
+
 pub fn warning(action: Action, risks: [Risk]) -> List<Text> {
+  claim every risk in risks { names_risk(result, risk) }
+  claim ends_with_question(result, action)
+
   question = match action {
     :swim(_) => "Swim there anyway? (yes or no)"
     :end_turn => "End your turn anyway? (yes or no)"
@@ -29,6 +42,10 @@ pub fn warning(action: Action, risks: [Risk]) -> List<Text> {
 }
 
 fn risk_line(risk: Risk) -> Text {
+  claim if risk.danger is :stranded {
+    result == "Warning: the next drop would strand a dolphin on {grid.name(risk.square)}."
+  }
+
   place = grid.name(risk.square)
   match risk.danger {
     :stranded => "Warning: the next drop would strand a dolphin on {place}."

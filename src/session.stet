@@ -5,7 +5,7 @@ import ./forest { Level }
 import ./game { Game, Move, continues, has_way_to_river, is_same_turn, pod_to_move }
 import ./grid { Square }
 import ./narration
-import ./referee { Action, Referee, Reply, Request, is_risky }
+import ./referee { Action, Referee, Reply, Request, Risk, is_allowed, is_risk, is_risky }
 import ./view { Style }
 
 pub type Player = human | computer
@@ -37,6 +37,19 @@ spec fn may_pass_over(game: Game) -> Bool {
 
 spec fn is_passing_over(game: Game, request: Request) -> Bool {
   request is :act(:end_turn) and may_pass_over(game) and not is_risky(game, :end_turn)
+}
+
+// The lines name every risk of the action, and then ask whether to go ahead.
+pub spec fn warns_of(lines: [Text], game: Game, action: Action) -> Bool {
+  (every risk: Risk {
+    if is_risk(game, action, risk) { narration.names_risk(lines, risk) }
+  }) and narration.ends_with_question(lines, action)
+}
+
+proof fn warning_survives(earlier: [Text], lines: [Text], referee: Referee) {
+  claim if referee.held is some(action) and warns_of(lines, referee.game, action) {
+    warns_of(earlier + lines, referee.game, action)
+  }
 }
 
 pub fn Session.new(take game: Game, take players: List<Player>, style: Style = :plain) -> Session {
@@ -78,6 +91,23 @@ pub fn Session.answer(edit self, line: Str) -> List<Text> {
     }
   }
 
+  // An action waits for a yes only if this line asked for it, and this reply warns of it.
+  claim if @referee.held is some(action) {
+    command.parse(line) == :play(:act(action)) and warns_of(result, @referee.game, action)
+  }
+
+  // What's typed gets to the referee.
+  claim if command.parse(line) is some(:play(request)) {
+    any Referee.handle(_, asked) returned _ { asked == request }
+  }
+
+  // Asking for a legal but dangerous action leaves the game as it was, and the action waiting.
+  claim if command.parse(line) is some(:play(:act(action)))
+      and is_allowed(old @referee.game, action)
+      and is_risky(old @referee.game, action) {
+    identical(@referee.game, old @referee.game) and @referee.held == action
+  }
+
   typed = command.parse(line)
 
   // Anything but an answer to a warning counts as no, so that a later yes can't be a surprise.
@@ -87,7 +117,9 @@ pub fn Session.answer(edit self, line: Str) -> List<Text> {
   }
 
   if typed is some(known) {
-    lines.append(@obey(known))
+    said = @obey(known)
+    proof warning_survives(lines, said, @referee)
+    lines.append(said)
   } else if not line.is_blank() {
     lines.push("I don't understand that. Type help for the commands.")
   }
@@ -96,6 +128,11 @@ pub fn Session.answer(edit self, line: Str) -> List<Text> {
 }
 
 fn Session.obey(edit self, typed: Command) -> List<Text> {
+  claim if typed is not :play(_) { identical(@referee, old @referee) }
+  claim if typed is :play(request) and @referee.held is some(action) {
+    request == :act(action) and warns_of(result, @referee.game, action)
+  }
+
   match typed {
     :play(request) => @report(@referee.handle(request))
     :reach(square) => @reach(square)
@@ -114,7 +151,12 @@ fn Session.obey(edit self, typed: Command) -> List<Text> {
 
 fn Session.report(edit self, reply: Reply) -> List<Text> {
   proved require @referee.held == if reply is :warned(action, _) { some(action) } else { none }
+  claim @referee.held == old @referee.held
   claim if reply is not :turn_ended(_) { identical(self, old self) }
+  claim if reply is :warned(action, risks) {
+    narration.ends_with_question(result, action)
+      and every risk in risks { narration.names_risk(result, risk) }
+  }
 
   match reply {
     :refused(reason) => [narration.refusal(reason)]
@@ -221,6 +263,8 @@ fn Session.reach(self, square: Square) -> List<Text> {
 
 // A warning ends with its own question.
 fn Session.prompt(self) -> List<Text> {
+  claim if @referee.held is not none { result.is_empty() }
+
   if @is_finished() or @referee.held is not none { return [] }
   [narration.prompt(@referee.game)]
 }
