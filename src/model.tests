@@ -38,7 +38,19 @@ pub fn Model.is_cut_off(self, square: Int) -> Bool {
   not @pool(square).any(each => @ground[each] == 0)
 }
 
+// After the next drop, every square within one move of here is cut off, or is mud.
+pub fn Model.is_trap(self, square: Int) -> Bool {
+  if @level <= 1 or @is_cut_off(square) { return false }
+  later = Model { ..self, level: @level - 1 }
+  @spread(square, @level, 4).all(each => later.is_cut_off(each))
+}
+
 pub fn Model.pod(self) -> Int { (8 - @level + @turn) % @scores.size }
+
+// Returns the squares of the dolphins that the pod to move hasn't yet moved.
+pub fn Model.unmoved(self) -> List<Int> {
+  @dolphins.keys().filter(square => @dolphins.get(square) == @pod() and not @arrivals.has(square))
+}
 
 pub fn Model.allows(self, from: Int, to: Int) -> Bool {
   @dolphins.get(from) == @pod()

@@ -100,49 +100,126 @@ fn model_of(game: Game) -> Model {
   }
 }
 
-// Types a move that may well be illegal, and checks the reply against the model.
-fn try_move(edit session: Session, edit model: Model, edit rng: Rng) {
-  from = rng.choice(model.dolphins.keys()) else return
-  to = from + rng.between(-3, 3) * grid.width + rng.between(-3, 3)
-  if not (0 <= to < grid.square_count) { return }
-  reply = session.say("{grid.name(from)} {grid.name(to)}")
-  is_allowed = model.allows(from, to)
-  expect reply.contains("would strand") == (is_allowed and model.is_cut_off(to))
-  expect (reply.starts_with("Warning") or reply.contains(" swims ")) == is_allowed
-  if not is_allowed { return }
-  if reply.starts_with("Warning") {
-    is_agreed = rng.below(3) == 0
-    _ = session.answer(if is_agreed { "yes" } else { "no" })
-    if not is_agreed { return }
+const pod_names: List<Text> = ["Rose", "Slate", "Pearl", "Amber"]
+
+// A session and the model, side by side.
+type Table {
+  session: Session,
+  model: Model,
+  rng: Rng,
+  history: List<Model> = [],  // the model before each move of this turn
+  seen: Set<Text> = Set(),    // the kinds of event that have come up
+}
+
+// Checks that the reply warns of just those of the squares that the model finds dangerous, and
+// answers it. Returns the lines that follow once the action goes ahead, or none if it's canceled.
+fn Table.ask(edit self, line: Str, squares: [Int], yes_in_three: Int) -> List<Text>? {
+  var expected = List<Text>()
+  for square in squares {
+    place = grid.name(square)
+    if @model.is_cut_off(square) {
+      @seen.add(if line == "done" { "left to strand" } else { "swims to strand" })
+      expected.push("Warning: the next drop would strand a dolphin on {place}.")
+    } else if @model.is_trap(square) {
+      @seen.add(if line == "done" { "left in a trap" } else { "swims into a trap" })
+      expected.push(
+        "Warning: the next drop would leave a dolphin on {place} too far in to get out."
+      )
+    }
   }
 
-  model.swim(from, to)
+  reply = @session.answer(line)
+  expect reply.filter(each => each.starts_with("Warning")).sorted() == expected.sorted()
+  if expected.is_empty() { return reply }
+  expect reply.size == expected.size + 1 and reply[expected.size].ends_with("anyway? (yes or no)")
+  @expect_same_game()
+  if @rng.below(3) < yes_in_three { return @session.answer(["yes", "y", " YES "][@rng.below(3)]) }
+  expect @session.answer(["no", "", "yes no", "tree"][@rng.below(4)])[0] == "Canceled."
+  expect @session.answer("yes")[0] == "There's no question to answer."
+  none
+}
+
+// Types a move that may well be illegal, and checks the reply against the model.
+fn Table.try_move(edit self) {
+  from = @rng.choice(@model.dolphins.keys()) else return
+  to = from + @rng.between(-3, 3) * grid.width + @rng.between(-3, 3)
+  if not (0 <= to < grid.square_count) { return }
+  line = "{grid.name(from)} {grid.name(to)}"
+  if not @model.allows(from, to) {
+    reply = @session.say(line)
+    expect not reply.contains("Warning") and not reply.contains(" swims ")
+    return
+  }
+
+  lines = @ask(line, [to], 1) else return
+  expect lines[0] == "{pod_names[@model.pod()]} swims {grid.name(from)} to {grid.name(to)}."
+  @history.push(@model)
+  @model.swim(from, to)
+}
+
+fn Table.undo(edit self) {
+  reply = @session.answer("undo")[0]
+  if @history.pop() is some(earlier) {
+    @seen.add(if @history.is_empty() { "undo" } else { "undo of a later move" })
+    expect reply == "Your last move is taken back."
+    @model = earlier
+  } else {
+    expect reply == "You haven't moved in this turn."
+  }
+}
+
+fn Table.end_turn(edit self) {
+  _ = @ask("done", @model.unmoved(), 2) else return
+  @history.clear()
+
+  // The session passes over the turns in which there's nothing to decide.
+  now = @session.referee.game
+  @model.end_turn()
+  while @model.level != now.level or @model.turn != now.turns_taken { @model.end_turn() }
+}
+
+fn Table.expect_same_game(self) {
+  game = @session.referee.game
+  actual = model_of(game)
+  expect game.level == @model.level and game.current_pod() == @model.pod()
+  expect game.moves.map(move => Int(move.to)) == @model.arrivals
+  expect actual.dolphins == @model.dolphins
+  expect actual.fish == @model.fish
+  expect List.filled_by(game.pod_count, pod => game.score(pod)) == @model.scores
+}
+
+// Plays a whole game by random typing, and returns the kinds of event that came up.
+fn play_against_model(seed: i128, players: [Player]) -> Set<Text> {
+  game = Game.from_seed(seed, players.size)
+  var both = Table { model: model_of(game), session: Session(game, players), rng: random.new(seed) }
+  while not both.session.is_finished() {
+    for _ in 0..40 {
+      if both.rng.below(20) == 0 { both.undo() } else { both.try_move() }
+      both.expect_same_game()
+    }
+
+    both.end_turn()
+    both.expect_same_game()
+  }
+
+  expect both.model.level == 0
+  both.seen
 }
 
 test "whole games of random typing match the model" {
   set_time_limit(120s)
-  seed = each(0..24)
-  game = Game.from_seed(seed, 2 + seed % 3)
-  var session = Session(game, List.filled(game.pod_count, Player.human))
-  var model = model_of(game), rng = random.new(seed)
-  while not session.is_finished() {
-    for _ in 0..40 { try_move(edit session, edit model, edit rng) }
-    leaves_one = model.dolphins.any((square, pod) => {
-      pod == model.pod() and not model.arrivals.has(square) and model.is_cut_off(square)
-    })
-
-    reply = session.say("done")
-    expect reply.contains("would strand") == leaves_one
-    if reply.starts_with("Warning") { _ = session.answer("yes") }
-
-    // The session passes over the turns in which there's nothing to decide.
-    now = session.referee.game
-    model.end_turn()
-    while model.level != now.level or model.turn != now.turns_taken { model.end_turn() }
-    expect model_of(now).dolphins == model.dolphins
-    expect model_of(now).fish == model.fish
-    expect List.filled_by(now.pod_count, pod => now.score(pod)) == model.scores
+  var seen = Set<Text>()
+  for seed in 0..24 {
+    seen.add_all(play_against_model(seed, List.filled(2 + seed % 3, Player.human)))
   }
 
-  expect model.level == 0
+  // A kind of event that never came up would be untested.
+  expect seen.keys().sorted() == [
+    "left in a trap",
+    "left to strand",
+    "swims into a trap",
+    "swims to strand",
+    "undo",
+    "undo of a later move",
+  ]
 }
