@@ -52,6 +52,10 @@ pub fn Model.unmoved(self) -> List<Int> {
   @dolphins.keys().filter(square => @dolphins.get(square) == @pod() and not @arrivals.has(square))
 }
 
+pub fn Model.is_passed_over(self) -> Bool {
+  @unmoved().all(square => @level == 1 and not @is_cut_off(square))
+}
+
 pub fn Model.allows(self, from: Int, to: Int) -> Bool {
   @dolphins.get(from) == @pod()
     and not @dolphins.has(to)

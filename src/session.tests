@@ -105,6 +105,7 @@ const pod_names: List<Text> = ["Rose", "Slate", "Pearl", "Amber"]
 // A session and the model, side by side.
 type Table {
   session: Session,
+  players: List<Player>,
   model: Model,
   rng: Rng,
   history: List<Model> = [],  // the model before each move of this turn
@@ -168,14 +169,95 @@ fn Table.undo(edit self) {
   }
 }
 
-fn Table.end_turn(edit self) {
-  _ = @ask("done", @model.unmoved(), 2) else return
-  @history.clear()
+fn Table.list_destinations(edit self) {
+  from = @rng.choice(@model.unmoved()) else return
+  if @model.arrivals.size == 3 { return }
+  [safe, dangerous, _] = @session.answer(grid.name(from)) else panic("two lists and a prompt")
+  for to in 0..grid.square_count {
+    lists = [safe, dangerous].map(line => line.trim_suffix(".").words().has(grid.name(to)))
+    if @model.allows(from, to) {
+      is_dangerous = @model.is_cut_off(to) or @model.is_trap(to)
+      expect lists == [not is_dangerous, is_dangerous]
+    } else {
+      expect lists == [false, false]
+    }
+  }
+}
 
-  // The session passes over the turns in which there's nothing to decide.
-  now = @session.referee.game
+fn Table.end_turn(edit self) {
+  lines = @ask("done", @model.unmoved(), 2) else return
+  @history.clear()
+  var events = events_in(lines)
+  @end_model_turn(edit events)
+  @follow(events, lines)
+}
+
+// Picks out the lines that say what a pod or the water did.
+fn events_in(lines: [Text]) -> Deque<Text> {
+  Deque.of(lines.filter(line => {
+    [" swims ", " waits.", "The water falls", " is stranded "].any(words => line.contains(words))
+  }))
+}
+
+fn Table.end_model_turn(edit self, edit events: Deque<Text>) {
+  before = @model
   @model.end_turn()
-  while @model.level != now.level or @model.turn != now.turns_taken { @model.end_turn() }
+  if @model.level == before.level { return }
+  expect events.pop_front() == "The water falls to {@model.level}."
+  var lost = List<Text>()
+  for square, pod in before.dolphins {
+    if not @model.dolphins.has(square) {
+      lost.push("A {pod_names[pod]} dolphin is stranded on {grid.name(square)}.")
+    }
+  }
+
+  expect lost.filter_map(_ => events.pop_front()).sorted() == lost.sorted()
+}
+
+// Replays on the model the turns that the session took by itself, from what it printed of them.
+fn Table.follow(edit self, take events: Deque<Text>, lines: [Text]) {
+  while @model.level > 0 {
+    name = pod_names[@model.pod()]
+    if @players[@model.pod()] is :computer {
+      while events.first() is some(line) and line.starts_with("{name} swims ") {
+        [_, _, first, _, second, ..] = line.words().list() else panic("not a move")
+        (from, to) = (at(first), at(second.trim_chars(ascii_set(",."))))
+        expect @model.allows(from, to)
+        @seen.add("the computer swims")
+        @model.swim(from, to)
+        events.pop_front()
+      }
+    } else if @model.is_passed_over() {
+      @seen.add(if @model.unmoved().is_empty() { "no dolphins left" } else { "all safe" })
+    } else {
+      break
+    }
+
+    if @model.arrivals.is_empty() { expect events.pop_front() == "{name} waits." }
+    @end_model_turn(edit events)
+  }
+
+  expect events.is_empty()
+  @expect_standings(lines)
+}
+
+// Checks the last scores that were printed, and the winner or the prompt that follows them.
+fn Table.expect_standings(edit self, lines: [Text]) {
+  printed = lines.filter(line => line.ends_with(" stranded)")).last_items(@players.size)
+  expect printed.map(line => line.words().list()[..2].join(" "))
+    == List.filled_by(@players.size, pod => "{pod_names[pod]} {@model.scores[pod]}")
+  last = lines[lines.size - 1]
+  if @model.level > 0 {
+    expect last.starts_with("{pod_names[@model.pod()]}, 3 moves left.")
+    return
+  }
+
+  winners = pod_names.filter(name => last.contains(name))
+  for pod, name in pod_names {
+    expect winners.has(name) == (@model.scores.get(pod) == @model.scores.max())
+  }
+
+  expect last.ends_with(if winners.size == 1 { " wins." } else { " share the win." })
 }
 
 fn Table.expect_same_game(self) {
@@ -191,8 +273,18 @@ fn Table.expect_same_game(self) {
 // Plays a whole game by random typing, and returns the kinds of event that came up.
 fn play_against_model(seed: i128, players: [Player]) -> Set<Text> {
   game = Game.from_seed(seed, players.size)
-  var both = Table { model: model_of(game), session: Session(game, players), rng: random.new(seed) }
+  var both = Table {
+    model: model_of(game),
+    session: Session(game, players),
+    players,
+    rng: random.new(seed),
+  }
+
+  opening = both.session.start()
+  both.follow(events_in(opening), opening)
+  both.expect_same_game()
   while not both.session.is_finished() {
+    both.list_destinations()
     for _ in 0..40 {
       if both.rng.below(20) == 0 { both.undo() } else { both.try_move() }
       both.expect_same_game()
@@ -215,11 +307,31 @@ test "whole games of random typing match the model" {
 
   // A kind of event that never came up would be untested.
   expect seen.keys().sorted() == [
+    "all safe",
     "left in a trap",
     "left to strand",
+    "no dolphins left",
     "swims into a trap",
     "swims to strand",
     "undo",
     "undo of a later move",
   ]
+}
+
+test "the computer keeps to the model's rules, in every seat of every table" {
+  set_time_limit(120s)
+  pod_count = each(2, 3, 4)
+  computers = each(1..1 << pod_count)
+  players = List.filled_by(pod_count, pod => {
+    if (computers >> pod) % 2 == 1 { Player.computer } else { Player.human }
+  })
+
+  expect play_against_model(100 * pod_count + computers, players).has("the computer swims")
+}
+
+type Seats = List<Player> where 2 <= it.size <= 4
+
+test "a game on any map matches the model" (seed: u64, players: Seats) {
+  set_time_limit(120s)
+  _ = play_against_model(seed, players)
 }
