@@ -40,6 +40,9 @@ fn play(edit session: Session) {
   claim has_full_pods(session.referee.game)
   claim before Session.answer(now, _) { has_full_pods(now.referee.game) }
 
+  // Nobody gets to type in the computer's turn.
+  claim before Session.answer(now, _) { now.awaits_a_person() }
+
   // While an action waits for a yes, its warning is the last thing that was printed.
   claim before Session.answer(now, _) {
     if now.referee.held is some(action) {

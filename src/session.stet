@@ -25,6 +25,10 @@ spec fn is_persons_turn(players: [Player], game: Game) -> Bool {
   players.get(pod_to_move(game)) == :human
 }
 
+pub spec fn Session.awaits_a_person(self) -> Bool {
+  @referee.game.level == 0 or is_persons_turn(@players, @referee.game)
+}
+
 // A person's turn may be ended for them only if they have no dolphins, or if it's the last round
 // and all are safe.
 spec fn may_pass_over(game: Game) -> Bool {
@@ -65,7 +69,7 @@ pub fn Session.is_finished(self) -> Bool { @has_quit or @referee.game.is_over() 
 
 pub fn Session.start(edit self) -> List<Text> {
   proved require @referee.held is none
-  claim @referee.held is none
+  claim @referee.held is none and @awaits_a_person()
   claim before Referee.handle(asked, request) {
     if is_persons_turn(old @players, asked.game) { is_passing_over(asked.game, request) }
   }
@@ -108,6 +112,8 @@ pub fn Session.answer(edit self, line: Str) -> List<Text> {
     identical(@referee.game, old @referee.game) and @referee.held == action
   }
 
+  claim if (old self).awaits_a_person() { @awaits_a_person() }
+
   typed = command.parse(line)
 
   // Anything but an answer to a warning counts as no, so that a later yes can't be a surprise.
@@ -128,6 +134,7 @@ pub fn Session.answer(edit self, line: Str) -> List<Text> {
 }
 
 fn Session.obey(edit self, typed: Command) -> List<Text> {
+  claim if (old self).awaits_a_person() { @awaits_a_person() }
   claim if typed is not :play(_) { identical(@referee, old @referee) }
   claim if typed is :play(request) and @referee.held is some(action) {
     request == :act(action) and warns_of(result, @referee.game, action)
@@ -152,7 +159,7 @@ fn Session.obey(edit self, typed: Command) -> List<Text> {
 fn Session.report(edit self, reply: Reply) -> List<Text> {
   proved require @referee.held == if reply is :warned(action, _) { some(action) } else { none }
   claim @referee.held == old @referee.held
-  claim if reply is not :turn_ended(_) { identical(self, old self) }
+  claim if reply is :turn_ended(_) { @awaits_a_person() } else { identical(self, old self) }
   claim if reply is :warned(action, risks) {
     narration.ends_with_question(result, action)
       and every risk in risks { narration.names_risk(result, risk) }
@@ -174,7 +181,7 @@ fn Session.report(edit self, reply: Reply) -> List<Text> {
 // Plays on until a person has something to decide, or the game is over.
 fn Session.begin_turn(edit self) -> List<Text> {
   proved require @referee.held is none
-  claim @referee.held is none
+  claim @referee.held is none and @awaits_a_person()
   claim before Referee.handle(asked, request) {
     if is_persons_turn(old @players, asked.game) { is_passing_over(asked.game, request) }
   }
