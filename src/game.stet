@@ -130,8 +130,6 @@ fn starting_dolphins(forest: Forest, pod_count: PodCount) -> List<Dolphin> {
     every i in 0..j {
       (2 * i + 1) * river.size / (2 * total) < (2 * j + 1) * river.size / (2 * total)
     }
-  } by {
-    spread_apart(i, j, river.size, total)
   }
 
   dolphins
@@ -231,10 +229,6 @@ pub fn Game.destinations(self, from: Square) -> List<Square> {
   if @refusal_to_leave(from) is not none { return [] }
   distances = @forest.distances(@level, [from])
   proof grid.lists_each_square()
-  prove every to in 0..square_count {
-    (@refusal_to_enter(to, distances) is none) == is_legal(self, Move { from, to })
-  }
-
   grid.squares.filter(to => @refusal_to_enter(to, distances) is none)
 }
 

@@ -1,4 +1,6 @@
 // A game as a conversation: each line that's typed gets some lines in reply.
+part proofs/session
+
 import ./command { Command, is_yes }
 import ./computer
 import ./forest { Level }
@@ -48,12 +50,6 @@ pub spec fn warns_of(lines: [Text], game: Game, action: Action) -> Bool {
   (every risk: Risk {
     if is_risk(game, action, risk) { narration.names_risk(lines, risk) }
   }) and narration.ends_with_question(lines, action)
-}
-
-proof fn warning_survives(earlier: [Text], lines: [Text], referee: Referee) {
-  claim if referee.held is some(action) and warns_of(lines, referee.game, action) {
-    warns_of(earlier + lines, referee.game, action)
-  }
 }
 
 pub fn Session.new(take game: Game, take players: List<Player>, style: Style = :plain) -> Session {

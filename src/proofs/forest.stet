@@ -134,14 +134,6 @@ proof fn search_skips(
   require is_searching(distances, queue, ground, level, starts), queue.size > 0
   require distances[queue[0].0] is not none or ground[queue[0].0] > mud_line(level)
   claim is_searching(distances, queue[1..], ground, level, starts)
-
-  prove every b in 0..square_count {
-    every limit: Int {
-      if ground[b] <= mud_line(level) and is_found_or_queued(distances, queue, b, limit) {
-        is_found_or_queued(distances, queue[1..], b, limit)
-      }
-    }
-  }
 }
 
 proof fn search_visits(
@@ -176,8 +168,6 @@ proof fn search_visits(
     one_step_more(ground, level, starts, square, b, steps)
   }
 
-  prove finds_only_swims(after, later, ground, level, starts)
-  prove is_in_order(after, later)
   prove every b in others { is_found_or_queued(after, later, b, steps + 1) }
   prove misses_nothing(after, later, ground, level, starts)
 }
@@ -216,22 +206,7 @@ proof fn search_ends(distances: Distances, ground: Heights, level: Int, starts: 
   }
 }
 
-proof fn route_goes_no_further(route: Route, at: Int) {
-  require every i in 1..route.squares.size { touches(route.squares[i - 1], route.squares[i]) }
-  require 0 <= at < route.squares.size
-  claim grid.squares_apart(route.squares[0], route.squares[at]) <= at
-  decreases at
-
-  if at > 0 { route_goes_no_further(route, at - 1) }
-}
-
 pub proof fn swims_no_further(ground: Heights, level: Int, from: Square, to: Square, steps: Int) {
   require can_swim(ground, level, [from], to, steps)
   claim grid.squares_apart(from, to) <= steps and ground[to] <= mud_line(level)
-
-  prove every route: Route {
-    if is_swim(route, ground, level, [from], to, steps) { grid.squares_apart(from, to) <= steps }
-  } by {
-    route_goes_no_further(route, route.squares.size - 1)
-  }
 }

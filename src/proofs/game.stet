@@ -1,13 +1,6 @@
 // Why the dolphins start on different squares, and five to a pod.
 part of game
 
-proof fn spread_apart(i: Int, j: Int, room: Int, total: Int) {
-  require 0 <= i < j < total <= room
-  claim (2 * i + 1) * room / (2 * total) < (2 * j + 1) * room / (2 * total)
-
-  prove (2 * i + 1) * room + 2 * total <= (2 * j + 1) * room
-}
-
 proof fn dealt_in_turn(dolphins: [Dolphin], pod_count: PodCount) {
   require dolphins.size % pod_count == 0
   require every i in 0..dolphins.size { dolphins[i].pod == i % pod_count }
@@ -20,7 +13,6 @@ proof fn dealt_in_turn(dolphins: [Dolphin], pod_count: PodCount) {
     dolphins.count(each => each.pod == pod)
       == if pod < pod_count { dolphins.size / pod_count } else { 0 }
   } by {
-    cases pod_count
     dealt_so_far(dolphins, dolphins.size, pod_count, pod)
   }
 }
@@ -29,9 +21,7 @@ proof fn dealt_so_far(dolphins: [Dolphin], dealt: Int, pod_count: PodCount, pod:
   require 0 <= dealt <= dolphins.size
   require every i in 0..dolphins.size { dolphins[i].pod == i % pod_count }
   claim dolphins[..dealt].count(each => each.pod == pod)
-      == if pod < pod_count { (dealt + pod_count - 1 - pod) / pod_count } else { 0 } by {
-    cases pod_count
-  }
+    == if pod < pod_count { (dealt + pod_count - 1 - pod) / pod_count } else { 0 }
 
   decreases dealt
 
