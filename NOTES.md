@@ -17,6 +17,9 @@
 5. I'm warned before a move that the next drop would strand, and it's made only if I agree.
 6. Nobody cheats, not even the computer: a pod moves only its own dolphins, only a few in a turn,
    and only as far as they can swim.
+7. Two dolphins never share a square, and each pod's dolphins, swimming and stranded, add up to five.
+8. Undo takes back my last move, and never reaches past the start of my turn.
+9. The pods with the highest score win.
 
 ## Other rules that a player would notice
 - A dolphin that a drop strands still counts toward its pod's size in that drop's awards.
@@ -28,7 +31,6 @@
   squares outside, or that you'll have more dolphins to get out than moves.
 - Ending a turn doesn't warn again about a dolphin whose move you agreed to.
 - After a warning, anything but `yes` or `y` cancels the action.
-- Undo reaches back only to the start of your turn.
 - Your turn is passed over if you have no dolphins, or if it's the last round and all are safe.
 - Dolphins start spread along the river. A pool is named for its first square with fish, reading row
   by row, and the forecast and the tree leave out pools with no fish.

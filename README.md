@@ -53,20 +53,57 @@ The computer reads each coming contest off the tree of splits. It searches combi
 and weighs the fish, its rivals' replies, and the cost of getting out.
 
 ## What's proved
-- Two squares share a pool exactly when water connects them, on any map and at every level.
+These hold on any map, for people and the computer alike.
+
+**Water and fish**
+- Two squares share a pool exactly when water connects them, at every level.
 - Each fish is always in just one place: the water, one pod's catch, or got away from a tie.
+  Nothing, not even undo, puts a fish back in the water or takes one from a pod.
 - A drop awards every cut-off pool that has fish and a dolphin, once, to its largest pods by the
   rule above. It touches no other fish.
 - A drop strands exactly the dolphins that it leaves with no way to the river over water or mud.
-- Asking for a move that the next drop would strand changes nothing, and gets a warning or a
-  refusal. So does ending a turn with such a dolphin unmoved. Agreeing does nothing unless the reply
-  just before it was a warning.
-- A move takes one dolphin of the pod whose turn it is to an empty square, and a turn has at most
-  three moves.
+
+**Moves and turns**
+- A move is allowed exactly when the game isn't over, the dolphin belongs to the pod whose turn it
+  is and hasn't moved in this turn, fewer than three moves have been made, and the square is empty
+  and within four steps over water and mud. It moves that dolphin, and no other.
+- Two dolphins never share a square. Each pod always has five, counting the stranded ones.
+- The pods take turns in order, and the water falls by one when all have had a turn. The next pod
+  then starts a fresh round on the same map.
+- Undo takes back exactly the last move of this turn, and does nothing if there's none.
+- A pod's score is its fish, less 3 for each stranded dolphin. The winners are exactly the pods with
+  the highest score, and there's always at least one.
+
+**Warnings**
+- An allowed move is held back exactly when the next drop would strand the dolphin, or leave it more
+  than one move from water that reaches the river. So is ending a turn with such a dolphin unmoved.
+  Any other allowed action is carried out at once.
+- What's held back in your turn is carried out only if your very next line is `yes` or `y`. Before
+  that line is read, a warning for each such dolphin has been printed, and then the question. The
+  yes does just what you were warned of.
+- In your turn, your pod does only what you type. The turn is ended for you only if you have no
+  dolphins, or if it's the last round and all are safe, so that never skips a warning. No line is
+  read in the computer's turn.
+
+## Where the proofs stop
+- They don't say that the program never panics, or that it always finishes.
+- They take a command as it was understood. Only `yes` is proved down to its letters. Reading the
+  other commands, and the names of squares and pods, are only tested.
+- Of what's printed, they cover the warnings, though the wording of the one about getting out is
+  only tested. The line that names a sole winner is proved right, but that it's printed is only
+  tested.
+- The warning about getting out looks at one dolphin alone. Others may fill the squares outside, or
+  use up the turn's moves.
+
+Two things are checked as the program runs, and it panics if either fails: that the river has room
+for all the dolphins at the start, and that each move the computer has chosen is allowed.
 
 ## What's only tested
-Whole games of random typing are compared with a plain model of the rules. That covers how far a
-dolphin can swim, that it moves once in a turn, that legal moves are accepted, the order of turns,
-the scores, and that warnings are printed. Other tests cover undo, the warning about a dolphin that
-would be too far in to get out, the maps that are generated, the tree of splits, the display and the
-computer's play. The computer's moves are checked as it makes them, by the same rules as yours.
+Whole games of random typing are compared with a plain model of the rules, with people and the
+computer in every mix of seats. They include undo, both kinds of warning, and turns that are passed
+over. They also check what's printed: the moves, where a dolphin can swim, the warnings, the
+strandings, the scores and the winners.
+
+Other tests cover the maps that are generated, the tree of splits, the drawing of the maps, the
+words for awards and refusals, the options, and how well the computer plays. A script checks that
+prompts reach a real pipe before the program waits for a line.
