@@ -26,6 +26,14 @@ test "a raid is warned of, agreed to, paid and punished" {
   ]
 }
 
+test "a square whose only ways out are traps isn't called safe" {
+  var session = Session(Game.from_seed(581, 2), [:human, :human])
+  for line in ["d7 c9", "done", "done", "done"] { _ = session.answer(line) }
+  expect session.answer("c9")[1] == "Dangerous: b8 c5 d8 e9 e10."
+  expect session.answer("c9 e10")[0]
+    == "Warning: the next drop would leave a dolphin on e10 too far in to get out."
+}
+
 test "only a yes straight after a warning makes the move" {
   var session = after_first_drop()
   _ = session.answer("c1 e1")
