@@ -375,17 +375,18 @@ pub fn Game.would_strand(self, square: Square) -> Bool {
 // A trapped dolphin outlasts the next drop, but is then too far from open water to get out in time.
 pub type Danger = stranded | trapped
 
-// After the next drop, one move from here could reach a square that outlasts the drop after it.
-spec fn has_way_out(forest: Forest, level: Level, square: Square) -> Bool {
-  opaque
+// With one move between each drop and the next, a lone dolphin here could last to the game's end.
+spec fn can_last(forest: Forest, level: Level, square: Square) -> Bool {
+  if not has_way_to_river(forest, level - 1, square) { return false }
+  if level <= 1 { return true }
   any to in 0..square_count {
-    can_swim(forest.ground, level - 1, [square], to, 4) and has_way_to_river(forest, level - 2, to)
+    can_swim(forest.ground, level - 1, [square], to, 4) and can_last(forest, level - 1, to)
   }
 }
 
 pub spec fn danger_on(forest: Forest, level: Level, square: Square) -> Danger? {
   if not has_way_to_river(forest, level - 1, square) { return :stranded }
-  if level > 1 and not has_way_out(forest, level, square) { :trapped } else { none }
+  if can_last(forest, level, square) { none } else { :trapped }
 }
 
 pub fn Game.danger(self, square: Square) -> Danger? {

@@ -66,8 +66,8 @@ test "the far end of the lagoon is a trap" {
   expect game.danger(at("h1")) == :trapped
 }
 
-test "a lone dolphin can outlast two drops exactly when it isn't in danger" {
-  var game = Game.from_seed(each(1, 2), 2)
+test "a lone dolphin is safe exactly when it outlasts the drop, and can then get to safety again" {
+  var game = Game.from_seed(each(1, 2, 404, 581, 752), 2)
   while game.level >= 2 {
     for square in grid.squares {
       if game.forest.terrain(game.level, square) is :dry_land { continue }
@@ -75,7 +75,7 @@ test "a lone dolphin can outlast two drops exactly when it isn't in danger" {
       _ = finish_round(edit lone)
       if lone.current_pod() != 0 { _ = lone.end_turn() }
       survives = not lone.dolphins.is_empty()
-        and (lone.destinations(square) + [square]).any(to => not lone.would_strand(to))
+        and (lone.destinations(square) + [square]).any(to => lone.danger(to) is none)
       expect survives == (game.danger(square) is none)
     }
 

@@ -38,11 +38,11 @@ pub fn Model.is_cut_off(self, square: Int) -> Bool {
   not @pool(square).any(each => @ground[each] == 0)
 }
 
-// After the next drop, every square within one move of here is cut off, or is mud.
+// After the next drop, every square within one move of here is cut off, is mud, or is a trap too.
 pub fn Model.is_trap(self, square: Int) -> Bool {
   if @level <= 1 or @is_cut_off(square) { return false }
   later = Model { ..self, level: @level - 1 }
-  @spread(square, @level, 4).all(each => later.is_cut_off(each))
+  @spread(square, @level, 4).all(each => later.is_cut_off(each) or later.is_trap(each))
 }
 
 pub fn Model.pod(self) -> Int { (8 - @level + @turn) % @scores.size }
