@@ -26,9 +26,9 @@
 - Fish don't move. Those that nobody takes are lost when their square dries.
 - A dolphin that the last drop leaves on mud, with a way to the river, is safe.
 - Pods with the same highest score share the win.
-- You're also warned if the next drop would leave a dolphin more than one move from water that
-  reaches the river. That warning ignores other dolphins. Nothing warns you that they may fill the
-  squares outside, or that you'll have more dolphins to get out than moves.
+- You're also warned if a later drop would strand a dolphin however it swam in the turns between.
+  That warning ignores other dolphins. Nothing warns you that they may fill the squares outside, or
+  that you'll have more dolphins to get out than moves.
 - Ending a turn doesn't warn again about a dolphin whose move you agreed to.
 - After a warning, anything but `yes` or `y` cancels the action.
 - Your turn is passed over if you have no dolphins, or if it's the last round and all are safe.

@@ -75,9 +75,9 @@ These hold on any map, for people and the computer alike.
   the highest score, and there's always at least one.
 
 **Warnings**
-- An allowed move is held back exactly when the next drop would strand the dolphin, or leave it more
-  than one move from water that reaches the river. So is ending a turn with such a dolphin unmoved.
-  Any other allowed action is carried out at once.
+- An allowed move is held back exactly when the next drop would strand the dolphin, or a later one
+  would however it swam in the turns between. So is ending a turn with such a dolphin unmoved. Any
+  other allowed action is carried out at once.
 - What's held back in your turn is carried out only if your very next line is `yes` or `y`. Before
   that line is read, a warning for each such dolphin has been printed, and then the question. The
   yes does just what you were warned of.

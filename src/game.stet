@@ -2,7 +2,7 @@
 part proofs/game
 
 import ./fishery { Award, Fish, Fishery, is_settled }
-import ./forest { Distances, Forest, Level, can_swim, top_level }
+import ./forest { Distances, Forest, Level, can_swim, swims_both_ways, top_level }
 import ./generator
 import ./grid { Square, square_count }
 import ./majority { Dolphin, Pod, max_pods }
@@ -393,11 +393,18 @@ pub fn Game.danger(self, square: Square) -> Danger? {
   claim result == danger_on(@forest, @level, square)
 
   if @would_strand(square) { return :stranded }
-  if @level <= 1 { return none }  // The next drop ends the game.
-  after = @level - 1
-  distances = @forest.distances(after, [square])
+  if refuges(@forest, @level).has(square) { none } else { :trapped }
+}
+
+// Returns the squares from which a lone dolphin could last, by working back from the last round.
+fn refuges(forest: Forest, level: Level) -> List<Square> {
+  claim every square in 0..square_count { result.has(square) == can_last(forest, level, square) }
+
   proof grid.lists_each_square()
-  can_leave =
-    grid.squares.any(to => is_in_range(distances[to]) and @forest.reaches_river(after, to))
-  if can_leave { none } else { :trapped }
+  open = grid.squares.filter(square => forest.reaches_river(level, square))
+  if level <= 1 { return open }
+  later = refuges(forest, level - 1)
+  distances = forest.distances(level - 1, later)
+  proof swims_both_ways(forest.ground, level - 1, later, swim_range)
+  open.filter(square => is_in_range(distances[square]))
 }

@@ -210,3 +210,49 @@ pub proof fn swims_no_further(ground: Heights, level: Int, from: Square, to: Squ
   require can_swim(ground, level, [from], to, steps)
   claim grid.squares_apart(from, to) <= steps and ground[to] <= mud_line(level)
 }
+
+// A square can be reached from some start exactly when some start can be reached from it.
+pub proof fn swims_both_ways(ground: Heights, level: Int, starts: [Square], steps: Int) {
+  claim every square in 0..square_count {
+    can_swim(ground, level, starts, square, steps)
+      == any start in starts { can_swim(ground, level, [square], start, steps) }
+  }
+
+  prove every route: Route, square: Square {
+    if is_swim(route, ground, level, starts, square, steps) {
+      can_swim(ground, level, [square], route.squares[0], steps)
+    }
+  } by {
+    swim_back(route, ground, level, starts, square, [square], steps)
+  }
+
+  prove every route: Route, square: Square, start: Square {
+    if starts.has(start) and is_swim(route, ground, level, [square], start, steps) {
+      can_swim(ground, level, starts, square, steps)
+    }
+  } by {
+    swim_back(route, ground, level, [square], start, starts, steps)
+  }
+}
+
+proof fn swim_back(
+  route: Route,
+  ground: Heights,
+  level: Int,
+  starts: [Square],
+  to: Square,
+  ends: [Square],
+  steps: Int,
+) {
+  require is_swim(route, ground, level, starts, to, steps), ends.has(to)
+  claim can_swim(ground, level, ends, route.squares[0], steps)
+
+  route_is_swim(
+    Route { squares: route.squares.reversed() },
+    ground,
+    level,
+    ends,
+    route.squares[0],
+    steps,
+  )
+}
