@@ -1,5 +1,7 @@
 import random { Rng }
-import ./drawings { at, lagoon_game }
+import ./drawings { at, drawn, lagoon_game }
+import ./fishery { Fish }
+import ./majority { Dolphin }
 import ./model { Model }
 
 fn Session.say(edit self, line: Str) -> Text { @answer(line).join("\n") }
@@ -90,6 +92,19 @@ test "the last round asks only those with a dolphin to save" {
   _ = session.answer("c3 b3")
   expect session.answer("done").first_items(2) == ["", "Rose waits."]
   expect session.is_finished()
+}
+
+test "a pod that's safe still gets its last turn, and can win by blocking a rival's way out" {
+  var fish: Fish = [0; grid.square_count]
+  fish[at("e1")] = 2
+  dolphins = [Dolphin { pod: 0, square: at("e1") }, Dolphin { pod: 1, square: at("a2") }]
+  var game = Game(drawn(["02111", "0"]), fish, 2, dolphins)
+  while game.level > 2 { _ = game.end_turn() }
+  var session = Session(game, [:human, :human])
+  _ = session.answer("done")
+  expect session.answer("done").last() == "Slate, 3 moves left. Type FROM TO, done or help:"
+  for line in ["a2 a1", "done", "done"] { _ = session.answer(line) }
+  expect session.answer("yes").last() == "Slate wins."
 }
 
 test "a pod with no dolphins left is passed over" {
