@@ -52,8 +52,13 @@ pub fn Model.unmoved(self) -> List<Int> {
   @dolphins.keys().filter(square => @dolphins.get(square) == @pod() and not @arrivals.has(square))
 }
 
+// A pod with dolphins keeps its turn while anyone's score still hangs on a move.
 pub fn Model.is_passed_over(self) -> Bool {
-  @unmoved().all(square => @level == 1 and not @is_cut_off(square))
+  if @unmoved().is_empty() { return true }
+  if @level > 1 { return false }
+  var ending = copy self
+  while ending.level > 0 { ending.end_turn() }
+  ending.scores == @scores
 }
 
 pub fn Model.allows(self, from: Int, to: Int) -> Bool {

@@ -32,13 +32,12 @@ pub spec fn Session.awaits_a_person(self) -> Bool {
 }
 
 // A person's turn may be ended for them only if they have no dolphins, or if it's the last round
-// and all are safe.
+// and no dolphin of any pod is left to save.
 spec fn may_pass_over(game: Game) -> Bool {
-  every each in game.dolphins {
-    if each.pod == pod_to_move(game) {
-      game.level <= 1 and has_way_to_river(game.forest, game.level - 1, each.square)
-    }
-  }
+  (every each in game.dolphins { each.pod != pod_to_move(game) })
+    or (game.level <= 1 and every each in game.dolphins {
+      has_way_to_river(game.forest, game.level - 1, each.square)
+    })
 }
 
 spec fn is_passing_over(game: Game, request: Request) -> Bool {
