@@ -31,7 +31,8 @@
   that you'll have more dolphins to get out than moves.
 - Ending a turn doesn't warn again about a dolphin whose move you agreed to.
 - After a warning, anything but `yes` or `y` cancels the action.
-- Your turn is passed over if you have no dolphins, or if it's the last round and all are safe.
+- Your turn is passed over if you have no dolphins, or if it's the last round and every pod's
+  dolphins are safe.
 - Dolphins start spread along the river. A pool is named for its first square with fish, reading row
   by row, and the forecast and the tree leave out pools with no fish.
 - The end of the input is the same as `quit`, and both exit with 0. A game can't be saved.

@@ -82,8 +82,8 @@ These hold on any map, for people and the computer alike.
   that line is read, a warning for each such dolphin has been printed, and then the question. The
   yes does just what you were warned of.
 - In your turn, your pod does only what you type. The turn is ended for you only if you have no
-  dolphins, or if it's the last round and all are safe, so that never skips a warning. No line is
-  read in the computer's turn.
+  dolphins, or if it's the last round and every pod's dolphins are safe, so that never skips a
+  warning. No line is read in the computer's turn.
 
 ## Where the proofs stop
 - They don't say that the program never panics, or that it always finishes.

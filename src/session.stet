@@ -200,17 +200,14 @@ fn Session.begin_turn(edit self) -> List<Text> {
   lines + ["", "=== Only the river is left. ==="] + view.scores(game) + [narration.result(game)]
 }
 
-// The last drop cuts nothing off, so a pod that's safe has nothing to do in the last round.
+// The last drop cuts nothing off, so all that's left in the last round is to save a dolphin, or to
+// block a rival's way out.
 fn has_choice(game: Game) -> Bool {
   claim result == not may_pass_over(game)
   claim result or not is_risky(game, :end_turn)
 
-  squares = game.squares_of(game.current_pod())
-  if game.level > 1 {
-    not squares.is_empty()
-  } else {
-    squares.any(square => game.would_strand(square))
-  }
+  if game.squares_of(game.current_pod()).is_empty() { return false }
+  game.level > 1 or game.dolphins.any(dolphin => game.would_strand(dolphin.square))
 }
 
 fn Session.play_turn(edit self, moves: [Move]) -> List<Text> {

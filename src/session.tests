@@ -82,7 +82,7 @@ test "the computer moves between a person's turns, and says why" {
   expect session.answer("undo")[0] == "You haven't moved in this turn."
 }
 
-test "the last round asks only those with a dolphin to save" {
+test "the last round asks only while there's a dolphin to save" {
   var game = lagoon_game(["a1", "c3"])
   while game.level > 2 { _ = game.end_turn() }
   var session = Session(game, [:human, :human])
