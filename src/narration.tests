@@ -1,4 +1,6 @@
-import ./drawings { at, finish_round, lagoon_game }
+import ./drawings { at, drawn, finish_round, lagoon_game }
+import ./fishery { Fish }
+import ./majority { Dolphin }
 
 fn first_drop(pods: [Str]) -> List<Text> {
   var game = lagoon_game(pods)
@@ -19,6 +21,16 @@ test "a turn begins by naming the dolphins that have to leave" {
     == ["Slate to move, then Pearl and Rose. Dolphins: c1 e1.", "Move now or be stranded: e1."]
   expect destinations(game, at("e1"))
     == ["Safe: b1 b2 c2 c3.", "Dangerous: d1 d2 e2 f1 f2 g1 g2 h1 h2 i1."]
+}
+
+test "an escape into a pool that a rival will win isn't said to be for the fish" {
+  var fish: Fish = [0; grid.square_count]
+  fish[at("c1")] = 5
+  dolphins =
+    [(0, "d1"), (0, "e1"), (1, "g1")].map(((pod, name)) => Dolphin { pod, square: at(name) })
+  var game = Game(drawn(["0733383"]), fish, 2, dolphins)
+  _ = finish_round(edit game)
+  expect hint(game) == ["Hint: Slate swims g1 to c1, getting out in time."]
 }
 
 test "a draw is shared" {
