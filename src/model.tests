@@ -42,8 +42,10 @@ pub fn Model.is_cut_off(self, square: Int) -> Bool {
 pub fn Model.is_trap(self, square: Int) -> Bool {
   if @level <= 1 or @is_cut_off(square) { return false }
   later = Model { ..self, level: @level - 1 }
-  @spread(square, @level, 4).all(each => later.is_cut_off(each) or later.is_trap(each))
+  @spread(square, @level, 4).all(each => later.is_dangerous(each))
 }
+
+pub fn Model.is_dangerous(self, square: Int) -> Bool { @is_cut_off(square) or @is_trap(square) }
 
 pub fn Model.pod(self) -> Int { (8 - @level + @turn) % @scores.size }
 
@@ -87,6 +89,13 @@ pub fn Model.end_turn(edit self) {
   for square in lost {
     @scores[@dolphins.swap_remove(square) else panic("no dolphin")] -= 3
   }
+}
+
+// If the water fell now, the pod to move would get fish from this square's pool.
+pub fn Model.would_feed(self, square: Int) -> Bool {
+  var later = Model { ..self, level: @level - 1 }
+  if later.is_cut_off(square) { later.award(later.pool(square)) }
+  later.scores[@pod()] > @scores[@pod()]
 }
 
 // The fish are dealt out a round at a time, while there's one for each of the largest pods.

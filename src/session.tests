@@ -199,12 +199,41 @@ fn Table.list_destinations(edit self) {
   for to in 0..grid.square_count {
     lists = [safe, dangerous].map(line => line.trim_suffix(".").words().has(grid.name(to)))
     if @model.allows(from, to) {
-      is_dangerous = @model.is_cut_off(to) or @model.is_trap(to)
+      is_dangerous = @model.is_dangerous(to)
       expect lists == [not is_dangerous, is_dangerous]
     } else {
       expect lists == [false, false]
     }
   }
+}
+
+fn move_in(line: Str) -> (Int, Int) {
+  [_, _, from, _, to, ..] = line.words().list() else panic("not a move")
+  (at(from), at(to.trim_chars(ascii_set(",."))))
+}
+
+// Makes the moves that the computer has worded, and checks what it says of each.
+fn follow_plan(edit model: Model, lines: [Text]) {
+  for line in lines {
+    (from, to) = move_in(line)
+    expect model.allows(from, to)
+    model.swim(from, to)
+  }
+
+  for line in lines {
+    (from, to) = move_in(line)
+    is_for_fish = model.would_feed(to)
+    expect line.contains("for the fish") == is_for_fish
+    expect line.contains("getting out in time")
+      == (not is_for_fish and model.is_dangerous(from) and not model.is_dangerous(to))
+    expect line.contains("with no way back") == model.is_dangerous(to)
+  }
+}
+
+fn Table.ask_for_hint(edit self) {
+  var trial = copy @model
+  hints = @session.answer("hint").filter(line => line.contains(" swims "))
+  follow_plan(edit trial, hints.map(line => copy line.trim_prefix("Hint: ")))
 }
 
 fn Table.end_turn(edit self) {
@@ -242,14 +271,14 @@ fn Table.follow(edit self, take events: Deque<Text>, lines: [Text]) {
   while @model.level > 0 {
     name = pod_names[@model.pod()]
     if @players[@model.pod()] is :computer {
+      var plan = List<Text>()
       while events.first() is some(line) and line.starts_with("{name} swims ") {
-        [_, _, first, _, second, ..] = line.words().list() else panic("not a move")
-        (from, to) = (at(first), at(second.trim_chars(ascii_set(",."))))
-        expect @model.allows(from, to)
         @seen.add("the computer swims")
-        @model.swim(from, to)
+        plan.push(line)
         events.pop_front()
       }
+
+      follow_plan(edit @model, plan)
     } else if @model.is_passed_over() {
       @seen.add(if @model.unmoved().is_empty() { "no dolphins left" } else { "all safe" })
     } else {
@@ -308,7 +337,8 @@ fn play_against_model(seed: i128, players: [Player]) -> Set<Text> {
   both.expect_same_game()
   while not both.session.is_finished() {
     both.list_destinations()
-    for _ in 0..40 {
+    for attempt in 0..40 {
+      if attempt == 10 { both.ask_for_hint() }  // By now, some turns have a move and some don't.
       if both.rng.below(20) == 0 { both.undo() } else { both.try_move() }
       both.expect_same_game()
     }
