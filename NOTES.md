@@ -33,6 +33,8 @@
 - After a warning, anything but `yes` or `y` cancels the action.
 - Your turn is passed over if you have no dolphins, or if it's the last round and every pod's
   dolphins are safe.
+- A hint, or a move of the computer's, is "for the fish" only if the pod would get some of them once
+  all its moves are made. A rival who moves later may still take them.
 - Dolphins start spread along the river. A pool is named for its first square with fish, reading row
   by row, and the forecast and the tree leave out pools with no fish.
 - The end of the input is the same as `quit`, and both exit with 0. A game can't be saved.

@@ -57,10 +57,15 @@ fn promising_moves(game: Game, outlook: Outlook, own: [Square]) -> List<Move> {
 
 pub type Purpose = contest(Pool) | escape | approach(Pool)
 
-// Says what a move is for, if there's a short way to put it.
-pub fn purpose(game: Game, move: Move) -> Purpose? {
-  contests = Outlook(game).contests
-  if contests.first_where(each => each.drops_away == 1 and each.holds(move.to)) is some(contest) {
+// Says what one of the planned moves is for, if there's a short way to put it. Whether it wins any
+// fish depends on them all.
+pub fn purpose(game: Game, planned: [Move], move: Move) -> Purpose? {
+  outlook = Outlook(game)
+  contests = outlook.contests
+  own = game.squares_of(game.current_pod())
+    .map(square => planned.first_where(each => each.from == square)?.to else square)
+  if contests.first_where(each => each.drops_away == 1 and each.holds(move.to)) is some(contest)
+      and outlook.would_feed(contest, own) {
     return :contest(contest.pool)
   }
 

@@ -24,7 +24,7 @@ test "it stays out of a contest that it can't win or tie" {
 test "it leaves once it has the fish" {
   var game = lagoon_game(["a1", "e1 f2 d1"])
   _ = finish_round(edit game)
-  expect purpose(game, move("e1", "c1")) == :escape
+  expect purpose(game, [move("e1", "c1")], move("e1", "c1")) == :escape
   game = after_plan(game)
   expect finish_round(edit game).stranded.is_empty()
 }
@@ -34,7 +34,7 @@ test "it sets off early for a pool that's cut off later" {
   _ = finish_round(edit game)
   moves = plan(game)
   expect moves.size == 1
-  expect purpose(game, moves[0]) is some(:approach(pool)) and pool.squares.has(at("e4"))
+  expect purpose(game, moves, moves[0]) is some(:approach(pool)) and pool.squares.has(at("e4"))
 }
 
 // A sensible rival that only sees the next drop. It rescues its dolphins, and sends them to the

@@ -1,5 +1,5 @@
 // Puts what happens in a game into words.
-import ./computer
+import ./computer { Purpose }
 import ./fishery { Award }
 import ./game { Drop, Game, Move, Refusal, is_leader, moves_per_turn, score_of, swim_range }
 import ./grid { Square }
@@ -57,9 +57,13 @@ pub fn swim(pod: Pod, move: Move) -> Text {
   "{pod_name(pod)} swims {grid.name(move.from)} to {grid.name(move.to)}"
 }
 
-// Words a move that the computer has chosen and not yet made, with its reason.
-pub fn planned_swim(game: Game, move: Move) -> Text {
-  reason = match computer.purpose(game, move) {
+// Words the moves that the computer has chosen and not yet made, each with its reason.
+pub fn planned_swims(game: Game, moves: [Move]) -> List<Text> {
+  moves.map(move => planned_swim(game, move, computer.purpose(game, moves, move)))
+}
+
+fn planned_swim(game: Game, move: Move, purpose: Purpose?) -> Text {
+  reason = match purpose {
     some(:contest(pool)) => ", for the fish in pool {pool_name(game, pool)}"
     some(:escape) => ", getting out in time"
     some(:approach(pool)) => ", with an eye on pool {pool_name(game, pool)}"
@@ -73,7 +77,7 @@ pub fn planned_swim(game: Game, move: Move) -> Text {
 pub fn hint(game: Game) -> List<Text> {
   moves = computer.plan(game)
   if moves.is_empty() { return ["Hint: end your turn."] }
-  moves.map(move => "Hint: {planned_swim(game, move)}")
+  planned_swims(game, moves).map(line => "Hint: {line}")
 }
 
 pub fn drop(event: Drop) -> List<Text> {

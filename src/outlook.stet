@@ -130,6 +130,13 @@ pub fn Contest.value_later(self, squares: [Square]) -> F64 {
   F64(@fish) * edge * discount.powi(@drops_away - 1)
 }
 
+// Says whether the pod would get any of these fish from these squares, if no rival moved.
+pub fn Outlook.would_feed(self, contest: Contest, squares: [Square]) -> Bool {
+  var sizes = contest.sizes
+  sizes[@pod] = squares.count(square => contest.holds(square))
+  majority.shares(contest.fish, sizes)[@pod] > 0
+}
+
 // Expects the most harmful reply that a rival who moves later could make.
 fn Outlook.value_now(self, contest: Contest, own: Size) -> F64 {
   var sizes = contest.sizes

@@ -215,6 +215,7 @@ fn Session.play_turn(edit self, moves: [Move]) -> List<Text> {
   claim @referee.held is none
 
   var lines: List<Text> = [""]
+  lines.append(narration.planned_swims(@referee.game, moves))
   if moves.is_empty() {
     lines.push("{view.pod_name(@referee.game.current_pod())} waits.")
   }
@@ -224,7 +225,6 @@ fn Session.play_turn(edit self, moves: [Move]) -> List<Text> {
     invariant continues(@referee.game, old @referee.game)
     invariant is_same_turn(@referee.game, old @referee.game)
 
-    lines.push(narration.planned_swim(@referee.game, move))
     :swam(_) = @insist(:swim(move)) else panic("the computer plans only legal moves")
   }
 
