@@ -7,6 +7,14 @@
   can slide over it. A pod takes the fish, and then has one turn to leave.
 - **What if nobody is in a pool when it's cut off?** Its fish stay. They go to the largest pod there
   at a later drop, if any water is left around them, though those dolphins are stranded.
+- **Should you be warned of having more dolphins to get out than moves?** You aren't, since the spec
+  asks only about the next drop. On map 89, as `computer human`, type `n5 n9`, `c6 e8`, `f5 e7`,
+  `done`, `k6 l9`, `h6 i9`, `n9 k10` and `done`. Five dolphins then have to leave, and two are lost.
+  The second `done` could warn of that.
+- **Should you be warned that other dolphins could fill your way out?** You aren't, and blocking is
+  allowed. On map 272, as `computer human computer computer`, type `j7 g7`, `b6 b2`, `d6 a5`, `done`,
+  `a5 d5`, `b2 b1`, `g6 h9` and `done`. The dolphin on b1 was safe, and now has nowhere to go. A
+  warning would have to guess at the rivals' moves, and the alternative is to forbid such a block.
 
 ## Rules that must always hold
 1. Two squares share a pool exactly when water connects them at the current level.
@@ -27,8 +35,7 @@
 - A dolphin that the last drop leaves on mud, with a way to the river, is safe.
 - Pods with the same highest score share the win.
 - You're also warned if a later drop would strand a dolphin however it swam in the turns between.
-  That warning ignores other dolphins. Nothing warns you that they may fill the squares outside, or
-  that you'll have more dolphins to get out than moves.
+  A square with neither warning is listed as safe. Both judge one dolphin as if it were alone.
 - Ending a turn doesn't warn again about a dolphin whose move you agreed to.
 - After a warning, anything but `yes` or `y` cancels the action.
 - Your turn is passed over if you have no dolphins, or if it's the last round and every pod's

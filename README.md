@@ -57,8 +57,8 @@ These hold on any map, for people and the computer alike.
 
 **Water and fish**
 - Two squares share a pool exactly when water connects them, at every level.
-- Each fish is always in just one place: the water, one pod's catch, or got away from a tie.
-  Nothing, not even undo, puts a fish back in the water or takes one from a pod.
+- Each fish is always in just one place: on its square, in one pod's catch, or got away from a tie.
+  Nothing, not even undo, puts a fish back or takes one from a pod.
 - A drop awards every cut-off pool that has fish and a dolphin, once, to its largest pods by the
   rule above. It touches no other fish.
 - A drop strands exactly the dolphins that it leaves with no way to the river over water or mud.
@@ -86,7 +86,8 @@ These hold on any map, for people and the computer alike.
   warning. No line is read in the computer's turn.
 
 ## Where the proofs stop
-- They don't say that the program never panics, or that it always finishes.
+- They don't say that the program never panics, that it always finishes, or that it doesn't stop
+  before the last drop.
 - They take a command as it was understood. Only `yes` is proved down to its letters. Reading the
   other commands, and the names of squares and pods, are only tested.
 - Of what's printed, they cover the warnings, though the wording of the one about getting out is
@@ -102,7 +103,8 @@ for all the dolphins at the start, and that each move the computer has chosen is
 Whole games of random typing are compared with a plain model of the rules, with people and the
 computer in every mix of seats. They include undo, both kinds of warning, and turns that are passed
 over. They also check what's printed: the moves, where a dolphin can swim, the warnings, the
-strandings, the scores and the winners.
+strandings, the scores and the winners. When a hint or the computer says that a move is for the
+fish, gets out in time or has no way back, they check that it's so.
 
 Other tests cover the maps that are generated, the tree of splits, the drawing of the maps, the
 words for awards and refusals, the options, and how well the computer plays. A script checks that
