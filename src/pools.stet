@@ -48,8 +48,10 @@ pub fn find_pools(ground: Heights, level: Int) -> Pools {
 
   prove joins_only_connected(pools, ground, level) by { all_apart(pools, ground, level) }
   for square in 0..square_count {
-    // No pool is ever too large, and once every square has had its turn, none is too small.
+    // No pool is ever too large.
     invariant joins_only_connected(pools, ground, level)
+
+    // Once every square has had its turn, none is too small.
     invariant joins_neighbors_before(pools, square)
 
     others = grid.neighbors(square)

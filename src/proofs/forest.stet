@@ -168,7 +168,6 @@ proof fn search_visits(
     one_step_more(ground, level, starts, square, b, steps)
   }
 
-  prove every b in others { is_found_or_queued(after, later, b, steps + 1) }
   prove misses_nothing(after, later, ground, level, starts)
 }
 
