@@ -61,3 +61,41 @@ test "only a terminal gets color" with scenarios {
     expect process.terminal_output().contains("\u{1b}[38;5;")
   })
 }
+
+// Plays a game, and keeps each board's heading and what's said of dangers.
+fn cautions(arguments: Str, typed: Str) -> Text {
+  run = run_command(arguments, input: typed.replace(", ", "\n") + "\n")
+  expect run.exit_code == 0 and run.stderr == ""
+  marks = ["===", "Move now", "In danger", "Warning", "(yes or no)", "Canceled"]
+  run.stdout.lines().filter(line => marks.any(mark => line.contains(mark))).join("\n")
+}
+
+test "a dolphin that has moved isn't told to move, until that's undone" with scenarios {
+  with_tool(() => {
+    expect cautions("--seed 3 human computer", "b6 a9, done, d7 d9, yes, map, undo, map") == """
+      === Round 1 of 8. The water is at 8. ===
+      === Round 2 of 8. The water is at 7. ===
+      Move now or be stranded: a9.
+      Warning: the next drop would strand a dolphin on d9.
+      Swim there anyway? (yes or no)
+      === Round 2 of 8. The water is at 7. ===
+      Move now or be stranded: a9.
+      In danger, with no safe move: d9.
+      === Round 2 of 8. The water is at 7. ===
+      Move now or be stranded: a9.
+      """
+  })
+}
+
+test "a dolphin whose safe squares are all filled isn't told to move" with scenarios {
+  with_tool(() => {
+    typed = "j7 g7, b6 b2, d6 a5, done, a5 d5, b2 b1, g6 h9, done"
+    expect cautions("--seed 272 computer human computer computer", typed) == """
+      === Round 1 of 8. The water is at 8. ===
+      === Round 2 of 8. The water is at 7. ===
+      Move now or be stranded: a5 b2.
+      === Round 3 of 8. The water is at 6. ===
+      In danger, with no safe move: b1.
+      """
+  })
+}

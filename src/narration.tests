@@ -1,4 +1,4 @@
-import ./drawings { at, drawn, finish_round, lagoon_game }
+import ./drawings { at, drawn, finish_round, lagoon_game, move }
 import ./fishery { Fish }
 import ./majority { Dolphin }
 
@@ -21,6 +21,13 @@ test "a turn begins by naming the dolphins that have to leave" {
     == ["Slate to move, then Pearl and Rose. Dolphins: c1 e1.", "Move now or be stranded: e1."]
   expect destinations(game, at("e1"))
     == ["Safe: b1 b2 c2 c3.", "Dangerous: d1 d2 e2 f1 f2 g1 g2 h1 h2 i1."]
+}
+
+test "no dolphin is told to move once the turn's moves are used up" {
+  var game = lagoon_game(["a1", "e1 a2 a3 a4"])
+  _ = finish_round(edit game)
+  for row in 2..=4 { game.swim(move("a{row}", "b{row}")) }
+  expect turn(game)[1..] == ["In danger, with no safe move: e1."]
 }
 
 test "an escape into a pool that a rival will win isn't said to be for the fish" {
