@@ -49,6 +49,13 @@ pub fn Model.is_dangerous(self, square: Int) -> Bool { @is_cut_off(square) or @i
 
 pub fn Model.pod(self) -> Int { (8 - @level + @turn) % @scores.size }
 
+// Returns the squares of the pod to move, column by column and from the top down.
+pub fn Model.own(self) -> List<Int> {
+  List
+    .filled_by(columns * rows, i => i % rows * columns + i / rows)
+    .filter(square => @dolphins.get(square) == @pod())
+}
+
 // Returns the squares of the dolphins that the pod to move hasn't yet moved.
 pub fn Model.unmoved(self) -> List<Int> {
   @dolphins.keys().filter(square => @dolphins.get(square) == @pod() and not @arrivals.has(square))
@@ -69,6 +76,10 @@ pub fn Model.allows(self, from: Int, to: Int) -> Bool {
     and @arrivals.size < 3
     and not @arrivals.has(from)
     and @spread(from, min(@level + 1, 8), 4).has(to)
+}
+
+pub fn Model.can_save(self, from: Int) -> Bool {
+  List.filled_by(columns * rows, to => to).any(to => @allows(from, to) and not @is_dangerous(to))
 }
 
 pub fn Model.swim(edit self, from: Int, to: Int) {

@@ -1,7 +1,10 @@
 // Puts what happens in a game into words.
 import ./computer { Purpose }
 import ./fishery { Award }
-import ./game { Drop, Game, Move, Refusal, is_leader, moves_per_turn, score_of, swim_range }
+import ./game {
+  Drop, Game, Move, Refusal, danger_on, is_leader, is_legal, moves_per_turn, pod_to_move, score_of,
+  swim_range,
+}
 import ./grid { Square }
 import ./majority { Pod, max_pods }
 import ./referee { Action, Risk }
@@ -131,8 +134,33 @@ pub fn result(game: Game) -> Text {
   }
 }
 
+// The squares of the dolphins in danger, of the pod to move.
+spec fn in_danger(game: Game) -> [Square] {
+  game.dolphins
+    .filter(each => each.pod == pod_to_move(game))
+    .map(each => each.square)
+    .filter(square => danger_on(game.forest, game.level, square) is not none)
+}
+
+spec fn can_be_saved(game: Game, from: Square) -> Bool {
+  any to in 0..grid.square_count {
+    is_legal(game, Move { from, to }) and danger_on(game.forest, game.level, to) is none
+  }
+}
+
 // Says who is to move, who follows before the drop, and which dolphins need to leave.
 pub fn turn(game: Game) -> List<Text> {
+  spec savable = in_danger(game).filter(square => can_be_saved(game, square))
+  spec others = in_danger(game).filter(square => not can_be_saved(game, square))
+  claim result.size == 1 + min(savable.size, 1) + min(others.size, 1)
+  claim if savable.size > 0 {
+    result[1] == "Move now or be stranded: {square_list(savable)}."
+  }
+
+  claim if others.size > 0 {
+    result.last() == "In danger, with no safe move: {square_list(others)}."
+  }
+
   pod = game.current_pod()
   later = game.turn_order()[game.turns_taken + 1..]
   then = if later.is_empty() { "the water falls" } else { pod_list(later) }

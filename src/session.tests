@@ -207,6 +207,42 @@ fn Table.list_destinations(edit self) {
   }
 }
 
+fn names_of(squares: [Int]) -> Text { squares.map(square => grid.name(square)).join(" ") }
+
+// Takes a board's lines off the events, and checks what they say of the dolphins in danger.
+fn Table.expect_board(edit self, edit events: Deque<Text>) {
+  expect events.pop_front() is some(line) and line.starts_with("{pod_names[@model.pod()]} to move")
+  in_danger = @model.own().filter(square => @model.is_dangerous(square))
+  savable = in_danger.filter(square => @model.can_save(square))
+  others = in_danger.filter(square => not savable.has(square))
+  if not savable.is_empty() {
+    @seen.add("can be saved")
+    expect events.pop_front() == "Move now or be stranded: {names_of(savable)}."
+  }
+
+  if not others.is_empty() {
+    expect events.pop_front() == "In danger, with no safe move: {names_of(others)}."
+  }
+
+  for square in others {
+    @seen.add(
+      if @model.arrivals.has(square) {
+        "moved into danger"
+      } else if @model.arrivals.size == 3 {
+        "no moves left to save it"
+      } else {
+        "nowhere safe to go"
+      }
+    )
+  }
+}
+
+fn Table.ask_for_map(edit self) {
+  var events = events_in(@session.answer("map"))
+  @expect_board(edit events)
+  expect events.is_empty()
+}
+
 fn move_in(line: Str) -> (Int, Int) {
   [_, _, from, _, to, ..] = line.words().list() else panic("not a move")
   (at(from), at(to.trim_chars(ascii_set(",."))))
@@ -244,10 +280,11 @@ fn Table.end_turn(edit self) {
   @follow(events, lines)
 }
 
-// Picks out the lines that say what a pod or the water did.
+// Picks out the lines that say what a pod or the water did, and those that end a board.
 fn events_in(lines: [Text]) -> Deque<Text> {
   Deque.of(lines.filter(line => {
     [" swims ", " waits.", "The water falls", " is stranded "].any(words => line.contains(words))
+      or [" to move, ", "Move now", "In danger"].any(words => line.contains(words))
   }))
 }
 
@@ -271,6 +308,7 @@ fn Table.follow(edit self, take events: Deque<Text>, lines: [Text]) {
   while @model.level > 0 {
     name = pod_names[@model.pod()]
     if @players[@model.pod()] is :computer {
+      if not @players.has(:human) and @model.turn == 0 { @expect_board(edit events) }
       var plan = List<Text>()
       while events.first() is some(line) and line.starts_with("{name} swims ") {
         @seen.add("the computer swims")
@@ -282,6 +320,7 @@ fn Table.follow(edit self, take events: Deque<Text>, lines: [Text]) {
     } else if @model.is_passed_over() {
       @seen.add(if @model.unmoved().is_empty() { "no dolphins left" } else { "all safe" })
     } else {
+      @expect_board(edit events)
       break
     }
 
@@ -339,6 +378,7 @@ fn play_against_model(seed: i128, players: [Player]) -> Set<Text> {
     both.list_destinations()
     for attempt in 0..40 {
       if attempt == 10 { both.ask_for_hint() }  // By now, some turns have a move and some don't.
+      if attempt % 20 == 19 { both.ask_for_map() }
       if both.rng.below(20) == 0 { both.undo() } else { both.try_move() }
       both.expect_same_game()
     }
@@ -361,9 +401,13 @@ test "whole games of random typing match the model" {
   // A kind of event that never came up would be untested.
   expect seen.keys().sorted() == [
     "all safe",
+    "can be saved",
     "left in a trap",
     "left to strand",
+    "moved into danger",
     "no dolphins left",
+    "no moves left to save it",
+    "nowhere safe to go",
     "swims into a trap",
     "swims to strand",
     "undo",
