@@ -28,6 +28,9 @@
 7. Two dolphins never share a square, and each pod's dolphins, swimming and stranded, add up to five.
 8. Undo takes back my last move, and never reaches past the start of my turn.
 9. The pods with the highest score win.
+10. Whenever a board is shown, each dolphin in danger of the pod to move is on exactly one of two
+    lines. It's under "Move now or be stranded" exactly when an allowed move would take it to a safe
+    square, and otherwise under "In danger, with no safe move".
 
 ## Other rules that a player would notice
 - A dolphin that a drop strands still counts toward its pod's size in that drop's awards.
@@ -36,6 +39,9 @@
 - Pods with the same highest score share the win.
 - You're also warned if a later drop would strand a dolphin however it swam in the turns between.
   A square with neither warning is listed as safe. Both judge one dolphin as if it were alone.
+  A dolphin on any other square is *in danger*.
+- "Move now" judges each dolphin by itself, so it may list more of them than you can save together.
+  A look ahead, such as `map 3`, draws only the maps, and has neither line.
 - Ending a turn doesn't warn again about a dolphin whose move you agreed to.
 - After a warning, anything but `yes` or `y` cancels the action.
 - Your turn is passed over if you have no dolphins, or if it's the last round and every pod's

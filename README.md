@@ -49,6 +49,12 @@ As Rose, type `b6 a9` and then `done` to go for those seven fish. Next turn, `a9
 If the next drop would strand a dolphin that you move or leave behind, you're warned, and asked for
 `yes` or `no`. A terminal gets the maps in color, unless NO_COLOR is set.
 
+A dolphin is *in danger* if its square would be listed as Dangerous. Each board names those of the
+pod to move: first the ones that could swim to a safe square right now, and then the others.
+
+    Move now or be stranded: a9.
+    In danger, with no safe move: d9.
+
 The computer reads each coming contest off the tree of splits. It searches combinations of moves,
 and weighs the fish, its rivals' replies, and the cost of getting out.
 

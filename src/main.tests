@@ -99,3 +99,14 @@ test "a dolphin whose safe squares are all filled isn't told to move" with scena
       """
   })
 }
+
+test "someone who only watches is told which dolphins can be saved" with scenarios {
+  with_tool(() => {
+    expect cautions("--seed 5 computer computer computer", "").ends_with("""
+      === Round 8 of 8. The water is at 1. ===
+      Move now or be stranded: k9.
+      In danger, with no safe move: k10 l11.
+      === Only the river is left. ===
+      """)
+  })
+}

@@ -168,12 +168,29 @@ pub fn turn(game: Game) -> List<Text> {
   var lines: List<Text> = [
     "{pod_name(pod)} to move, then {then}. Dolphins: {square_list(squares)}.",
   ]
-  urgent = squares.filter(square => game.danger(square) is not none)
+  at_risk = squares.filter(square => game.danger(square) is not none)
+  prove squares
+    == game.dolphins.filter(each => each.pod == pod_to_move(game)).map(each => each.square)
+  prove at_risk == in_danger(game)
+  urgent = at_risk.filter(square => has_safe_move(game, square))
+  stuck = at_risk.filter(square => not has_safe_move(game, square))
+  prove urgent == savable
+  prove stuck == others
   if not urgent.is_empty() {
     lines.push("Move now or be stranded: {square_list(urgent)}.")
   }
 
+  if not stuck.is_empty() {
+    lines.push("In danger, with no safe move: {square_list(stuck)}.")
+  }
+
   lines
+}
+
+fn has_safe_move(game: Game, from: Square) -> Bool {
+  claim result == can_be_saved(game, from)
+
+  game.destinations(from).any(to => game.danger(to) is none)
 }
 
 pub fn prompt(game: Game) -> Text {
