@@ -1,20 +1,7 @@
 # Notes
 
 ## Open questions
-- **When does a dolphin "linger"?** The spec doesn't say whether a dolphin is lost by the very drop
-  that cuts its pool off. If it were, every fish would cost a dolphin, and every scoring move would
-  get a warning. So ground that has just come out of the water is mud for one round, and dolphins
-  can slide over it. A pod takes the fish, and then has one turn to leave.
-- **What if nobody is in a pool when it's cut off?** Its fish stay. They go to the largest pod there
-  at a later drop, if any water is left around them, though those dolphins are stranded.
-- **Should you be warned of having more dolphins to get out than moves?** You aren't, since the spec
-  asks only about the next drop. On map 89, as `computer human`, type `n5 n9`, `c6 e8`, `f5 e7`,
-  `done`, `k6 l9`, `h6 i9`, `n9 k10` and `done`. Five dolphins then have to leave, and two are lost.
-  The second `done` could warn of that.
-- **Should you be warned that other dolphins could fill your way out?** You aren't, and blocking is
-  allowed. On map 272, as `computer human computer computer`, type `j7 g7`, `b6 b2`, `d6 a5`, `done`,
-  `a5 d5`, `b2 b1`, `g6 h9` and `done`. The dolphin on b1 was safe, and now has nowhere to go. A
-  warning would have to guess at the rivals' moves, and the alternative is to forbid such a block.
+None.
 
 ## Rules that must always hold
 1. Two squares share a pool exactly when water connects them at the current level.
@@ -31,9 +18,13 @@
 10. Whenever a board is shown, each dolphin in danger of the pod to move is on exactly one of two
     lines. It's under "Move now or be stranded" exactly when an allowed move would take it to a safe
     square, and otherwise under "In danger, with no safe move".
+11. If ending my turn would leave me more dolphins to get out next turn than I have moves, I'm
+    warned, and the turn ends only if I agree. I get that warning at no other time.
 
 ## Other rules that a player would notice
 - A dolphin that a drop strands still counts toward its pod's size in that drop's awards.
+- If nobody is in a pool when it's cut off, its fish go to the largest pod there at a later drop, if
+  any water is left around them, though those dolphins are stranded.
 - Fish don't move. Those that nobody takes are lost when their square dries.
 - A dolphin that the last drop leaves on mud, with a way to the river, is safe.
 - Pods with the same highest score share the win.
@@ -43,6 +34,10 @@
 - "Move now" judges each dolphin by itself, so it may list more of them than you can save together.
   A look ahead, such as `map 3`, draws only the maps, and has neither line.
 - Ending a turn doesn't warn again about a dolphin whose move you agreed to.
+- The dolphins to get out next turn are those, moved or not, that aren't in danger now, but will be
+  then on the same squares. One that's in danger already isn't counted, since by then no move could
+  save it. Only `done` warns of them, after any other warnings and under the same question, and never
+  in the last round.
 - After a warning, anything but `yes` or `y` cancels the action.
 - Your turn is passed over if you have no dolphins, or if it's the last round and every pod's
   dolphins are safe.
