@@ -21,6 +21,7 @@ off, and then get out while you can. People and the computer can play in any mix
   **Tied pods get equal shares, rounded down, and the rest get away.**
 - Then there's one turn to slip out over the mud. A dolphin that's on mud, or in a pool that's
   already cut off, is **stranded** when the water falls again, and leaves the game.
+  Other dolphins may fill the squares that you need. You aren't warned of that.
 - A fish scores 1, and a stranded dolphin costs 3. The highest score wins when the water reaches 0.
 
 ## Playing
