@@ -56,6 +56,9 @@ pod to move: first the ones that could swim to a safe square right now, and then
     Move now or be stranded: a9.
     In danger, with no safe move: d9.
 
+You're also warned at `done` if more than three dolphins that aren't in danger now would be in your
+next turn, since you couldn't get them all out. Answer `no`, and you can still `undo`.
+
 The computer reads each coming contest off the tree of splits. It searches combinations of moves,
 and weighs the fish, its rivals' replies, and the cost of getting out.
 

@@ -396,6 +396,29 @@ pub fn Game.danger(self, square: Square) -> Danger? {
   if refuges(@forest, @level).has(square) { none } else { :trapped }
 }
 
+// A dolphin here isn't in danger now, but will be in the next round, if there is one.
+pub spec fn is_due_to_leave(game: Game, square: Square) -> Bool {
+  game.level > 1
+    and danger_on(game.forest, game.level, square) is none
+    and danger_on(game.forest, game.level - 1, square) is not none
+}
+
+pub spec fn squares_due_to_leave(game: Game) -> [Square] {
+  game.dolphins
+    .filter(each => each.pod == pod_to_move(game))
+    .map(each => each.square)
+    .filter(square => is_due_to_leave(game, square))
+}
+
+// Returns the squares of the dolphins that the pod to move would have to get out in its next turn.
+pub fn Game.due_to_leave(self) -> List<Square> {
+  claim result == squares_due_to_leave(self)
+
+  if @level <= 1 { return [] }
+  (now, next) = (refuges(@forest, @level), refuges(@forest, @level - 1))
+  @squares_of(@current_pod()).filter(square => now.has(square) and not next.has(square))
+}
+
 // Returns the squares from which a lone dolphin could last, by working back from the last round.
 fn refuges(forest: Forest, level: Level) -> List<Square> {
   claim every square in 0..square_count { result.has(square) == can_last(forest, level, square) }

@@ -121,3 +121,75 @@ test "the rules say that a way out can be blocked" with scenarios {
       """)
   })
 }
+
+test "five dolphins to get out are warned of, and two are then lost" with scenarios {
+  with_tool(() => {
+    typed = "n5 n9, c6 e8, f5 e7, done, k6 l9, h6 i9, n9 k10, done, yes, "
+      + "l9 k6, i9 j6, e8 f5, map, done, yes"
+    expect cautions("--seed 89 computer human", typed) == """
+      === Round 1 of 8. The water is at 8. ===
+      === Round 2 of 8. The water is at 7. ===
+      Warning: 5 dolphins would have to move in your next turn, and only 3 can: e7 e8 i9 k10 l9.
+      End your turn anyway? (yes or no)
+      === Round 3 of 8. The water is at 6. ===
+      Move now or be stranded: e7 e8 i9 k10 l9.
+      === Round 3 of 8. The water is at 6. ===
+      In danger, with no safe move: e7 k10.
+      Warning: the next drop would strand a dolphin on e7.
+      Warning: the next drop would strand a dolphin on k10.
+      End your turn anyway? (yes or no)
+      === Round 4 of 8. The water is at 5. ===
+      """
+  })
+}
+
+test "undo brings the dolphins to get out down to three, and the warning goes" with scenarios {
+  with_tool(() => {
+    typed = "n5 n9, c6 e8, f5 e7, done, k6 l9, h6 i9, done, no, undo, done, undo, done"
+    expect cautions("--seed 89 computer human", typed) == """
+      === Round 1 of 8. The water is at 8. ===
+      === Round 2 of 8. The water is at 7. ===
+      Warning: 5 dolphins would have to move in your next turn, and only 3 can: e7 e8 i9 l9 n9.
+      End your turn anyway? (yes or no)
+      Canceled.
+      Warning: 4 dolphins would have to move in your next turn, and only 3 can: e7 e8 l9 n9.
+      End your turn anyway? (yes or no)
+      Canceled.
+      === Round 3 of 8. The water is at 6. ===
+      Move now or be stranded: e7 e8 n9.
+      """
+  })
+}
+
+test "a dolphin that's already in danger isn't one to get out" with scenarios {
+  with_tool(() => {
+    typed = "n5 n9, c6 e8, f5 e7, done, k6 l9, n9 m11, yes, done"
+    expect cautions("--seed 89 computer human", typed) == """
+      === Round 1 of 8. The water is at 8. ===
+      === Round 2 of 8. The water is at 7. ===
+      Warning: the next drop would leave a dolphin on m11 too far in to get out.
+      Swim there anyway? (yes or no)
+      === Round 3 of 8. The water is at 6. ===
+      Move now or be stranded: e7 e8 l9.
+      In danger, with no safe move: m11.
+      """
+  })
+}
+
+test "the warning of too many follows the others, under one question" with scenarios {
+  with_tool(() => {
+    typed = "b6 a9, d6 c7, done, done, done, g6 d7, j6 h4, l7 i6, done, yes"
+    expect cautions("--seed 0 human human", typed) == """
+      === Round 1 of 8. The water is at 8. ===
+      === Round 1 of 8. The water is at 8. ===
+      === Round 2 of 8. The water is at 7. ===
+      === Round 2 of 8. The water is at 7. ===
+      Move now or be stranded: a9.
+      Warning: the next drop would strand a dolphin on a9.
+      Warning: 4 dolphins would have to move in your next turn, and only 3 can: c7 d7 h4 i6.
+      End your turn anyway? (yes or no)
+      === Round 3 of 8. The water is at 6. ===
+      Move now or be stranded: c7 d7 h4 i6.
+      """
+  })
+}

@@ -61,6 +61,13 @@ pub fn Model.unmoved(self) -> List<Int> {
   @dolphins.keys().filter(square => @dolphins.get(square) == @pod() and not @arrivals.has(square))
 }
 
+// Returns the pod's dolphins that aren't in danger now, but will be in its next turn.
+pub fn Model.to_get_out(self) -> List<Int> {
+  if @level == 1 { return [] }
+  later = Model { ..self, level: @level - 1 }
+  @own().filter(square => not @is_dangerous(square) and later.is_dangerous(square))
+}
+
 // A pod with dolphins keeps its turn while anyone's score still hangs on a move.
 pub fn Model.is_passed_over(self) -> Bool {
   if @unmoved().is_empty() { return true }

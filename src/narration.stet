@@ -22,7 +22,7 @@ pub fn refusal(reason: Refusal) -> Text {
   }
 }
 
-// Some line names this risk and its square.
+// Some line names this risk and its squares.
 pub spec fn names_risk(lines: [Text], risk: Risk) -> Bool { lines.has(risk_line(risk)) }
 
 pub spec fn ends_with_question(lines: [Text], action: Action) -> Bool {
@@ -45,14 +45,17 @@ pub fn warning(action: Action, risks: [Risk]) -> List<Text> {
 }
 
 fn risk_line(risk: Risk) -> Text {
-  claim if risk.danger is :stranded {
-    result == "Warning: the next drop would strand a dolphin on {grid.name(risk.square)}."
+  claim if risk is :in_danger(square, :stranded) {
+    result == "Warning: the next drop would strand a dolphin on {grid.name(square)}."
   }
 
-  place = grid.name(risk.square)
-  match risk.danger {
-    :stranded => "Warning: the next drop would strand a dolphin on {place}."
-    :trapped => "Warning: the next drop would leave a dolphin on {place} too far in to get out."
+  match risk {
+    :in_danger(square, :stranded) =>
+      "Warning: the next drop would strand a dolphin on {grid.name(square)}."
+    :in_danger(square, :trapped) =>
+      "Warning: the next drop would leave a dolphin on {grid.name(square)} too far in to get out."
+    :too_many(squares) => "Warning: {squares.size} dolphins would have to move in your next turn, "
+      + "and only {moves_per_turn} can: {square_list(squares)}."
   }
 }
 

@@ -2,14 +2,16 @@
 // to it, and lets a player take back the moves of the turn.
 import ./game {
   Danger, Drop, Game, Move, Refusal, continues, danger_on, has_ended_turn, has_swum,
-  has_way_to_river, is_legal, is_same_turn, pod_to_move,
+  has_way_to_river, is_legal, is_same_turn, moves_per_turn, pod_to_move, squares_due_to_leave,
 }
 import ./grid { Square }
 
 pub type Action = swim(Move) | end_turn
 pub type Request = act(Action) | agree | decline | undo
 
-pub data Risk { square: Square, danger: Danger }
+pub type Risk =
+  | in_danger(Square, Danger)
+  | too_many(List<Square>)  // more dolphins to get out in the next turn than there are moves
 
 pub type Reply =
   | refused(Refusal)
@@ -164,8 +166,12 @@ spec fn exposes(game: Game, action: Action, square: Square) -> Bool {
 }
 
 pub spec fn is_risk(game: Game, action: Action, risk: Risk) -> Bool {
-  exposes(game, action, risk.square)
-    and danger_on(game.forest, game.level, risk.square) == risk.danger
+  match risk {
+    :in_danger(square, danger) =>
+      exposes(game, action, square) and danger_on(game.forest, game.level, square) == danger
+    :too_many(squares) =>
+      action is :end_turn and squares == squares_due_to_leave(game) and squares.size > 3
+  }
 }
 
 pub spec fn are_risks_of(found: [Risk], game: Game, action: Action) -> Bool {
@@ -181,7 +187,14 @@ pub fn risks(game: Game, action: Action) -> List<Risk> {
     :end_turn => game.squares_of(game.current_pod()).filter(square => not game.has_moved(square))
   }
 
-  squares.filter_map(square => game.danger(square).map(danger => Risk { square, danger }))
+  var found =
+    squares.filter_map(square => game.danger(square).map(danger => Risk.in_danger(square, danger)))
+  if action is :end_turn {
+    leaving = game.due_to_leave()
+    if leaving.size > moves_per_turn { found.push(:too_many(leaving)) }
+  }
+
+  found
 }
 
 fn Referee.perform(edit self, action: Action) -> Reply {

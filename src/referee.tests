@@ -1,4 +1,5 @@
-import ./drawings { at, finish_round, lagoon_game, move }
+import ./drawings { at, drawn, finish_round, lagoon_game, move }
+import ./majority { Dolphin }
 
 // It's Slate's turn, and the lagoon has just been cut off.
 fn after_first_drop(slate: Str) -> Referee {
@@ -10,7 +11,7 @@ fn after_first_drop(slate: Str) -> Referee {
 test "a move that the next drop would strand waits for a yes" {
   var referee = after_first_drop("c1")
   risky = move("c1", "e1")
-  warning = Reply.warned(:swim(risky), [Risk { square: at("e1"), danger: :stranded }])
+  warning = Reply.warned(:swim(risky), [:in_danger(at("e1"), :stranded)])
   expect referee.handle(:act(:swim(risky))) == warning
   expect referee.handle(:decline) == :declined
   expect referee.handle(:agree) == :nothing_asked
@@ -30,15 +31,49 @@ test "a safe move and a forbidden one get no warning" {
 test "a move into a trap gets a warning" {
   var referee = Referee(lagoon_game(["e1", "a1"]))
   expect referee.handle(:act(:swim(move("e1", "h1"))))
-    == :warned(:swim(move("e1", "h1")), [Risk { square: at("h1"), danger: :trapped }])
+    == :warned(:swim(move("e1", "h1")), [:in_danger(at("h1"), :trapped)])
 }
 
 test "ending a turn warns of each dolphin that's left behind" {
   var referee = after_first_drop("d1 e1 e2 c3")
   _ = referee.handle(:act(:swim(move("e2", "c2"))))
-  left = ["d1", "e1"].map(name => Risk { square: at(name), danger: :stranded })
+  left = ["d1", "e1"].map(name => Risk.in_danger(at(name), :stranded))
   expect referee.handle(:act(:end_turn)) == :warned(:end_turn, left)
   expect referee.handle(:agree) == :turn_ended(none)
+}
+
+test "a fourth dolphin to get out holds back the turn, and not the move" {
+  var referee = Referee(lagoon_game(["d1 e1 e2 c2", "a1"]))
+  expect referee.handle(:act(:swim(move("c2", "d2")))) == :swam(move("c2", "d2"))
+  leaving = ["d1", "e1", "e2", "d2"].map(name => at(name))
+  expect referee.handle(:act(:end_turn)) == :warned(:end_turn, [:too_many(leaving)])
+  expect referee.handle(:undo) == :undone
+  expect referee.handle(:act(:end_turn)) == :turn_ended(none)
+}
+
+test "neither a rival's dolphin nor a trapped one counts as one to get out" {
+  var referee = Referee(lagoon_game(["d1 e1 e2 h1", "d2 f1"]))
+  expect referee.handle(:act(:end_turn)) == :warned(:end_turn, [:in_danger(at("h1"), :trapped)])
+}
+
+// Four of Rose's dolphins wait on ground of this height, until her turn with the water just over
+// it.
+fn in_the_shallows(height: Int) -> Referee {
+  dolphins = ["b1", "c1", "d1", "e1"].map(name => Dolphin { pod: 0, square: at(name) })
+  var game = Game(drawn(["0" + "{height}".repeat(4)]), [0; grid.square_count], 2, dolphins)
+  while game.level > height or game.current_pod() != 0 { _ = game.end_turn() }
+  Referee(game)
+}
+
+test "every round but the last warns of too many to get out" {
+  height = each(1..=8)
+  var referee = in_the_shallows(height)
+  reply = referee.handle(:act(:end_turn))
+  if height == 1 {
+    expect reply is :turn_ended(some(last)) and last.stranded.is_empty()
+  } else {
+    expect reply is :warned(:end_turn, [:too_many(squares)]) and squares.size == 4
+  }
 }
 
 test "moves can be taken back until the turn ends" {

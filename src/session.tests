@@ -135,8 +135,9 @@ type Table {
   seen: Set<Text> = Set(),    // the kinds of event that have come up
 }
 
-// Checks that the reply warns of just those of the squares that the model finds dangerous, and
-// answers it. Returns the lines that follow once the action goes ahead, or none if it's canceled.
+// Checks that the reply warns of just those of the squares that the model finds dangerous, and then
+// of too many to get out, and answers it. Returns the lines that follow once the action goes ahead,
+// or none if it's canceled.
 fn Table.ask(edit self, line: Str, squares: [Int], yes_in_three: Int) -> List<Text>? {
   var expected = List<Text>()
   for square in squares {
@@ -153,6 +154,15 @@ fn Table.ask(edit self, line: Str, squares: [Int], yes_in_three: Int) -> List<Te
   }
 
   reply = @session.answer(line)
+  leaving = if line == "done" { @model.to_get_out() } else { List<Int>() }
+  if leaving.size > 3 {
+    @seen.add(if expected.is_empty() { "too many to get out" } else { "too many, and others" })
+    warning = "Warning: {leaving.size} dolphins would have to move in your next turn, "
+      + "and only 3 can: {names_of(leaving)}."
+    expect reply[expected.size] == warning
+    expected.push(warning)
+  }
+
   expect reply.filter(each => each.starts_with("Warning")).sorted() == expected.sorted()
   if expected.is_empty() { return reply }
   expect reply.size == expected.size + 1 and reply[expected.size].ends_with("anyway? (yes or no)")
@@ -167,7 +177,24 @@ fn Table.ask(edit self, line: Str, squares: [Int], yes_in_three: Int) -> List<Te
 fn Table.try_move(edit self) {
   from = @rng.choice(@model.dolphins.keys()) else return
   to = from + @rng.between(-3, 3) * grid.width + @rng.between(-3, 3)
-  if not (0 <= to < grid.square_count) { return }
+  if 0 <= to < grid.square_count { @type_move(from, to) }
+}
+
+// Random typing seldom leaves four dolphins to get out at once. This aims at it, in every other
+// round, by swimming to safe squares that will be dangerous when that round comes.
+fn Table.dare(edit self) {
+  later = Model { ..@model, level: max(@model.level - 1 - @model.level % 2, 0) }
+  for from in @model.unmoved().sorted_by(square => not @model.is_dangerous(square)) {
+    is_placed = later.is_dangerous(from) and not @model.is_dangerous(from)
+    if is_placed or @rng.below(6) == 0 { continue }
+    game = @session.referee.game
+    var squares = game.destinations(from).filter(to => game.danger(to) is none)
+    @rng.shuffle(edit squares)
+    if squares.first_where(to => later.is_dangerous(to)) is some(to) { @type_move(from, to) }
+  }
+}
+
+fn Table.type_move(edit self, from: Int, to: Int) {
   line = "{grid.name(from)} {grid.name(to)}"
   if not @model.allows(from, to) {
     reply = @session.say(line)
@@ -361,8 +388,17 @@ fn Table.expect_same_game(self) {
   expect List.filled_by(game.pod_count, pod => game.score(pod)) == @model.scores
 }
 
+fn Table.type_at_random(edit self) {
+  for attempt in 0..40 {
+    if attempt == 10 { @ask_for_hint() }  // By now, some turns have a move and some don't.
+    if attempt % 20 == 19 { @ask_for_map() }
+    if @rng.below(20) == 0 { @undo() } else { @try_move() }
+    @expect_same_game()
+  }
+}
+
 // Plays a whole game by random typing, and returns the kinds of event that came up.
-fn play_against_model(seed: i128, players: [Player]) -> Set<Text> {
+fn play_against_model(seed: i128, players: [Player], is_daring: Bool = false) -> Set<Text> {
   game = Game.from_seed(seed, players.size)
   var both = Table {
     model: model_of(game),
@@ -376,13 +412,7 @@ fn play_against_model(seed: i128, players: [Player]) -> Set<Text> {
   both.expect_same_game()
   while not both.session.is_finished() {
     both.list_destinations()
-    for attempt in 0..40 {
-      if attempt == 10 { both.ask_for_hint() }  // By now, some turns have a move and some don't.
-      if attempt % 20 == 19 { both.ask_for_map() }
-      if both.rng.below(20) == 0 { both.undo() } else { both.try_move() }
-      both.expect_same_game()
-    }
-
+    if is_daring { both.dare() } else { both.type_at_random() }
     both.end_turn()
     both.expect_same_game()
   }
@@ -413,6 +443,16 @@ test "whole games of random typing match the model" {
     "undo",
     "undo of a later move",
   ]
+}
+
+test "games that leave many dolphins to get out match the model" {
+  set_time_limit(120s)
+  var seen = Set<Text>()
+  for seed in 0..24 {
+    seen.add_all(play_against_model(seed, List.filled(2 + seed % 3, Player.human), is_daring: true))
+  }
+
+  expect seen.has("too many to get out") and seen.has("too many, and others")
 }
 
 test "the computer keeps to the model's rules, in every seat of every table" {
