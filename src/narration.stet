@@ -2,8 +2,8 @@
 import ./computer { Purpose }
 import ./fishery { Award }
 import ./game {
-  Drop, Game, Move, Refusal, danger_on, is_leader, is_legal, moves_per_turn, pod_to_move, score_of,
-  swim_range,
+  Drop, Game, Move, Refusal, danger_on, has_way_to_river, is_due_to_leave, is_leader, is_legal,
+  moves_per_turn, pod_to_move, score_of, squares_due_to_leave, swim_range,
 }
 import ./grid { Square }
 import ./majority { Pod, max_pods }
@@ -47,6 +47,12 @@ pub fn warning(action: Action, risks: [Risk]) -> List<Text> {
 fn risk_line(risk: Risk) -> Text {
   claim if risk is :in_danger(square, :stranded) {
     result == "Warning: the next drop would strand a dolphin on {grid.name(square)}."
+  }
+
+  claim if risk is :too_many(squares) {
+    result
+      == "Warning: {squares.size} dolphins would have to move in your next turn, "
+        + "and only 3 can: {square_list(squares)}."
   }
 
   match risk {
@@ -149,6 +155,30 @@ spec fn can_be_saved(game: Game, from: Square) -> Bool {
   any to in 0..grid.square_count {
     is_legal(game, Move { from, to }) and danger_on(game.forest, game.level, to) is none
   }
+}
+
+// A dolphin that's left here outlasts the drop, and is then in danger, with a move to save it.
+spec fn will_be_told_to_move(later: Game, square: Square) -> Bool {
+  has_way_to_river(later.forest, later.level, square)
+    and danger_on(later.forest, later.level, square) is not none
+    and can_be_saved(later, square)
+}
+
+// Whatever the rivals do, a pod that wasn't warned is never told to move more dolphins than it can.
+pub proof fn too_many_is_no_surprise(game: Game, later: Game) {
+  require identical(later.forest, game.forest) and later.level == game.level - 1
+  require squares_due_to_leave(game).size <= 3
+  claim game.dolphins.count(each => {
+    each.pod == pod_to_move(game) and will_be_told_to_move(later, each.square)
+  }) <= 3
+
+  prove every square in 0..grid.square_count {
+    if will_be_told_to_move(later, square) { is_due_to_leave(game, square) }
+  }
+
+  prove squares_due_to_leave(game).size == game.dolphins.count(
+    each => each.pod == pod_to_move(game) and is_due_to_leave(game, each.square)
+  )
 }
 
 // Says who is to move, who follows before the drop, and which dolphins need to leave.
