@@ -152,6 +152,11 @@ pub spec fn pod_to_move(game: Game) -> Int {
   (top_level - game.level + game.turns_taken) % game.pod_count
 }
 
+// Where the dolphins of the pod to move are.
+pub spec fn own_squares(game: Game) -> [Square] {
+  game.dolphins.filter(each => each.pod == pod_to_move(game)).map(each => each.square)
+}
+
 pub fn Game.pod_at(self, square: Square) -> Pod? {
   @dolphins.first_where(dolphin => dolphin.square == square)?.pod
 }
@@ -404,10 +409,7 @@ pub spec fn is_due_to_leave(game: Game, square: Square) -> Bool {
 }
 
 pub spec fn squares_due_to_leave(game: Game) -> [Square] {
-  game.dolphins
-    .filter(each => each.pod == pod_to_move(game))
-    .map(each => each.square)
-    .filter(square => is_due_to_leave(game, square))
+  own_squares(game).filter(square => is_due_to_leave(game, square))
 }
 
 // Returns the squares of the dolphins that the pod to move would have to get out in its next turn.

@@ -3,7 +3,7 @@ import ./computer { Purpose }
 import ./fishery { Award }
 import ./game {
   Drop, Game, Move, Refusal, danger_on, has_way_to_river, is_due_to_leave, is_leader, is_legal,
-  moves_per_turn, pod_to_move, score_of, squares_due_to_leave, swim_range,
+  moves_per_turn, own_squares, pod_to_move, score_of, squares_due_to_leave, swim_range,
 }
 import ./grid { Square }
 import ./majority { Pod, max_pods }
@@ -145,10 +145,7 @@ pub fn result(game: Game) -> Text {
 
 // The squares of the dolphins in danger, of the pod to move.
 spec fn in_danger(game: Game) -> [Square] {
-  game.dolphins
-    .filter(each => each.pod == pod_to_move(game))
-    .map(each => each.square)
-    .filter(square => danger_on(game.forest, game.level, square) is not none)
+  own_squares(game).filter(square => danger_on(game.forest, game.level, square) is not none)
 }
 
 spec fn can_be_saved(game: Game, from: Square) -> Bool {
@@ -175,13 +172,9 @@ pub proof fn too_many_is_no_surprise(game: Game, later: Game) {
   prove every square in 0..grid.square_count {
     if will_be_told_to_move(later, square) { is_due_to_leave(game, square) }
   }
-
-  prove squares_due_to_leave(game).size == game.dolphins.count(
-    each => each.pod == pod_to_move(game) and is_due_to_leave(game, each.square)
-  )
 }
 
-// Says who is to move, who follows before the drop, and which dolphins need to leave.
+// Says who is to move, who follows before the drop, and which dolphins in danger can be saved.
 pub fn turn(game: Game) -> List<Text> {
   spec savable = in_danger(game).filter(square => can_be_saved(game, square))
   spec others = in_danger(game).filter(square => not can_be_saved(game, square))
@@ -198,13 +191,11 @@ pub fn turn(game: Game) -> List<Text> {
   later = game.turn_order()[game.turns_taken + 1..]
   then = if later.is_empty() { "the water falls" } else { pod_list(later) }
   squares = game.squares_of(pod)
+  prove squares == own_squares(game)
   var lines: List<Text> = [
     "{pod_name(pod)} to move, then {then}. Dolphins: {square_list(squares)}.",
   ]
   at_risk = squares.filter(square => game.danger(square) is not none)
-  prove squares
-    == game.dolphins.filter(each => each.pod == pod_to_move(game)).map(each => each.square)
-  prove at_risk == in_danger(game)
   urgent = at_risk.filter(square => has_safe_move(game, square))
   stuck = at_risk.filter(square => not has_safe_move(game, square))
   prove urgent == savable
