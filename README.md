@@ -86,33 +86,40 @@ These hold on any map, for people and the computer alike.
 
 **Warnings**
 - An allowed move is held back exactly when the next drop would strand the dolphin, or a later one
-  would however it swam in the turns between. So is ending a turn with such a dolphin unmoved. Any
-  other allowed action is carried out at once.
+  would however it swam in the turns between. So is ending a turn with such a dolphin unmoved, or
+  with more than three dolphins that aren't in danger now, but would be in the next round. Any other
+  allowed action is carried out at once.
+- If a turn ends without that last warning, at most three of the pod's dolphins can be under "Move
+  now" in the next round, whatever the rivals do.
 - What's held back in your turn is carried out only if your very next line is `yes` or `y`. Before
-  that line is read, a warning for each such dolphin has been printed, and then the question. The
-  yes does just what you were warned of.
+  that line is read, each of those warnings that applies has been printed, and then the question.
+  The yes does just what you were warned of.
 - In your turn, your pod does only what you type. The turn is ended for you only if you have no
   dolphins, or if it's the last round and every pod's dolphins are safe, so that never skips a
   warning. No line is read in the computer's turn.
+- The two lines on dolphins in danger divide up those of the pod to move. A dolphin is under "Move
+  now" exactly when an allowed move would take it to a safe square. An empty line is left out.
 
 ## Where the proofs stop
 - They don't say that the program never panics, that it always finishes, or that it doesn't stop
   before the last drop.
 - They take a command as it was understood. Only `yes` is proved down to its letters. Reading the
   other commands, and the names of squares and pods, are only tested.
-- Of what's printed, they cover the warnings, though the wording of the one about getting out is
-  only tested. The line that names a sole winner is proved right, but that it's printed is only
-  tested.
-- The warning about getting out looks at one dolphin alone. Others may fill the squares outside, or
-  use up the turn's moves.
+- Of what's printed, they cover the warnings, though their order, and the wording of the one about
+  being too far in, are only tested. The lines on dolphins in danger, and the one that names a sole
+  winner, are proved right, but that they're printed is only tested. So is writing out a list of
+  squares, in order.
+- Danger is judged for one dolphin alone, and the warning of too many only counts them. Other
+  dolphins, even your own, may fill the squares that one needs.
 
 Two things are checked as the program runs, and it panics if either fails: that the river has room
 for all the dolphins at the start, and that each move the computer has chosen is allowed.
 
 ## What's only tested
 Whole games of random typing are compared with a plain model of the rules, with people and the
-computer in every mix of seats. They include undo, both kinds of warning, and turns that are passed
-over. They also check what's printed: the moves, where a dolphin can swim, the warnings, the
+computer in every mix of seats. They include undo and turns that are passed over, and some aim to
+leave too many dolphins to get out, so every kind of warning comes up. They also check what's
+printed: the moves, where a dolphin can swim, the warnings, each board's dolphins in danger, the
 strandings, the scores and the winners. When a hint or the computer says that a move is for the
 fish, gets out in time or has no way back, they check that it's so.
 
