@@ -1,7 +1,9 @@
 # Notes
 
 ## Open questions
-None.
+- What if something else changes my game's file while I play, such as an editor, or a second game
+  resumed from it? It's taken to be another file now (rule 14), so it's left alone, and the game says
+  `Can't save to NAME.` until I give it a new one. The other choice is to write over it.
 
 ## Rules that must always hold
 1. Two squares share a pool exactly when water connects them at the current level.
@@ -9,7 +11,8 @@ None.
 3. A pool that's cut off goes to the largest pod there. Tied pods get equal shares, rounded down,
    and nobody gets the rest.
 4. A dolphin is stranded exactly when a drop leaves it no way to the river over water or mud.
-5. I'm warned before a move that the next drop would strand, and it's made only if I agree.
+5. I'm warned before a move that the next drop would strand, and it's made only if I agree. A move
+   that's read from a record stands as written, with no warning.
 6. Nobody cheats, not even the computer: a pod moves only its own dolphins, only a few in a turn,
    and only as far as they can swim.
 7. Two dolphins never share a square, and each pod's dolphins, swimming and stranded, add up to five.
@@ -19,7 +22,12 @@ None.
     lines. It's under "Move now or be stranded" exactly when an allowed move would take it to a safe
     square, and otherwise under "In danger, with no safe move".
 11. If ending my turn would leave me more dolphins to get out next turn than I have moves, I'm
-    warned, and the turn ends only if I agree. I get that warning at no other time.
+    warned, and the turn ends only if I agree. I get that warning at no other time, and not for
+    a turn that's read from a record.
+12. A resumed game goes on exactly as if I'd never stopped, except that a waiting question is dropped.
+13. No record, however edited, gets a move past the rules.
+14. Saving never harms another file, and my game's file always holds a whole record, even if the
+    program is killed.
 
 ## Other rules that a player would notice
 - A dolphin that a drop strands still counts toward its pod's size in that drop's awards.
@@ -40,9 +48,20 @@ None.
   in the last round.
 - After a warning, anything but `yes` or `y` cancels the action.
 - Your turn is passed over if you have no dolphins, or if it's the last round and every pod's
-  dolphins are safe.
+  dolphins are safe. A turn that's resumed with a move already made is never passed over.
 - A hint, or a move of the computer's, is "for the fish" only if the pod would get some of them once
   all its moves are made. A rival who moves later may still take them.
 - Dolphins start spread along the river. A pool is named for its first square with fish, reading row
   by row, and the forecast and the tree leave out pools with no fish.
-- The end of the input is the same as `quit`, and both exit with 0. A game can't be saved.
+- The end of the input is the same as `quit`, and both exit with 0.
+- The NAME in `save NAME` is one word, and its letters are A to Z. With no word or several, the line
+  isn't understood.
+- A file that can't be brought up to date gets `Can't save to NAME.` just before each prompt or
+  warning, and after the game's last line, for as long as it's behind. A deleted one is made again.
+- Resuming rewrites a hand-edited record in the usual form. The file that `save` replaces as the
+  game's stays as it was, and is another file from then on.
+- A record reaches a round once the round before it has ended, even if nobody has moved since.
+- A line such as `Rose:`, with no move and no `done`, is malformed. An unfinished turn that isn't
+  last is reported at its own line, and a missing `map` or `players` line at the record's end.
+- With `--resume`, any number of players but the record's exits with 1, even one or five.
+- A computer that takes over in mid-turn keeps the moves that were made, and "waits" if it adds none.
