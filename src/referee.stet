@@ -1,13 +1,16 @@
 // Stands between the players and the game. It holds back a dangerous action until the player agrees
-// to it, and lets a player take back the moves of the turn.
+// to it, lets a player take back the moves of the turn, and keeps the turns that have been played.
 import ./game {
   Danger, Drop, Game, Move, Refusal, continues, danger_on, has_ended_turn, has_swum,
   has_way_to_river, is_legal, is_same_turn, moves_per_turn, pod_to_move, squares_due_to_leave,
 }
 import ./grid { Square }
+import ./majority { Pod }
 
 pub type Action = swim(Move) | end_turn
 pub type Request = act(Action) | agree | decline | undo
+
+pub data Turn { pod: Pod, moves: List<Move>, is_ended: Bool }
 
 pub type Risk =
   | in_danger(Square, Danger)
@@ -27,6 +30,7 @@ pub type Referee {
   pub readonly game: Game,
   pub readonly held: Action? = none,  // what the last reply warned about
   earlier: List<Game> = [],           // the game before each move of this turn
+  pub readonly ended: List<Turn> = [],
 }
   claim if @held is some(action) { is_allowed(@game, action) and is_risky(@game, action) }
 
@@ -43,6 +47,12 @@ pub fn Referee.new(take game: Game) -> Referee {
   claim identical(result.game, game) and result.held is none
 
   Referee { game }
+}
+
+// Returns the turns that have ended, and then the one in progress if it has any moves.
+pub fn Referee.turns(self) -> List<Turn> {
+  if @game.moves.is_empty() { return @ended }
+  @ended + [Turn { pod: @game.current_pod(), moves: @game.moves, is_ended: false }]
 }
 
 spec fn is_one_move_on(after: Game, before: Game) -> Bool {
@@ -211,6 +221,7 @@ fn Referee.perform(edit self, action: Action) -> Reply {
     }
     :end_turn => {
       @earlier.clear()
+      @ended.push(Turn { pod: @game.current_pod(), moves: @game.moves, is_ended: true })
       :turn_ended(@game.end_turn())
     }
   }

@@ -14,7 +14,7 @@ pub type Player = human | computer
 
 pub type Session {
   pub readonly referee: Referee,
-  players: List<Player>,
+  pub readonly players: List<Player>,
   style: Style,
   has_quit: Bool = false,
 }
