@@ -18,7 +18,7 @@ Options is cli.Cli { players as "PLAYER", seed as "-s --seed N" }
 // The real game changes only through the session's one referee. The computer plans on copies.
 claim never uses Game.swim except [Referee.handle, computer.plan]
 claim never uses Game.end_turn except [Referee.handle]
-claim never uses Referee.handle except [Session.start, Session.answer]
+claim never uses Referee.handle except [Session.start, Session.answer, Session.follow]
 claim never uses Referee.new except [Session.new]
 claim never uses Session.answer except [play]
 

@@ -1,8 +1,9 @@
 // A game written down as plain text: its map, its players, and a line for each turn.
-import ./game { Move }
+import ./command
+import ./game { Game, Move, PodCount, Refusal, moves_per_turn, swim_range }
 import ./grid
 import ./referee { Turn }
-import ./session { Player, Session }
+import ./session { Foul, Player, Session }
 import ./view { pod_name }
 
 pub type Record {
@@ -28,3 +29,90 @@ pub fn Record.text(self) -> Text {
 }
 
 fn move_text(move: Move) -> Text { "{grid.name(move.from)} {grid.name(move.to)}" }
+
+pub type Problem = no_map | no_players | malformed | unfinished | foul(Foul)
+
+pub data Fault { line_number: Int, problem: Problem }
+
+// Plays each turn as it's read, so that the first line at fault is the one that's reported.
+pub fn parse(text: Str) -> Record {
+  lower = text.lower_ascii()
+  all_lines = lower.lines()
+  var lines = Deque<(Int, Str)>()
+  for at, line in all_lines {
+    if not line.is_blank() { lines.push_back((at + 1, line)) }
+  }
+
+  end = (all_lines.size + 1, ""[..])
+  (map_at, map_line) = lines.pop_front() else end
+  seed = parse_seed(map_line) else fail Fault { line_number: map_at, problem: :no_map }
+  (players_at, players_line) = lines.pop_front() else end
+  players = parse_players(players_line)
+    else fail Fault { line_number: players_at, problem: :no_players }
+
+  var session = Session(Game.from_seed(seed, players.size), players)
+  while lines.pop_front() is some((line_number, line)) {
+    turn = parse_turn(line) else fail Fault { line_number, problem: :malformed }
+    _ = session.follow(turn) catch foul { fail Fault { line_number, problem: :foul(foul) } }
+    if not turn.is_ended and not lines.is_empty() {
+      fail Fault { line_number, problem: :unfinished }
+    }
+  }
+
+  Record.of(seed, session)
+}
+
+fn parse_seed(line: Str) -> u64? {
+  ["map", digits] = line.words().list() else return none
+  digits.to_u64()
+}
+
+fn parse_players(line: Str) -> List<Player>? {
+  words = line.words().list()
+  if words.first() != "players" { return none }
+  var players = List<Player>()
+  for word in words[1..] { players.push(try Player.from_name(word)) }
+  if PodCount.of(players.size) is none { none } else { players }
+}
+
+// A turn's actions are written as they're typed.
+fn parse_turn(line: Str) -> Turn? {
+  (name, some(actions)) = line.cut(':') else return none
+  var turn = Turn { pod: try view.pod_named(name.trim()), moves: [], is_ended: false }
+  for action in actions.split(',') {
+    if turn.is_ended { return none }
+    match command.parse(action) {
+      some(:play(:act(:swim(move)))) => turn.moves.push(move)
+      some(:play(:act(:end_turn))) => turn.is_ended = true
+      else => return none
+    }
+  }
+
+  turn
+}
+
+pub fn Fault.message(self) -> Text {
+  why = match @problem {
+    :no_map => "expected the map, as in `map 3`"
+    :no_players => "expected 2 to 4 players, as in `players human computer`"
+    :malformed => "expected a turn, as in `Rose: b6 a9, done`"
+    :unfinished => "this turn has no `done`, but isn't the last"
+    :foul(:game_over) => "the game is already over"
+    :foul(:out_of_turn) => "it isn't that pod's turn"
+    :foul(:refused(move, reason)) => "{move_text(move)} isn't allowed, since {refusal_text(reason)}"
+  }
+
+  "line {@line_number}: {why}"
+}
+
+fn refusal_text(reason: Refusal) -> Text {
+  match reason {
+    :game_over => "the game is over"
+    :no_moves_left => "the pod has made its {moves_per_turn} moves"
+    :not_your_dolphin => "the pod has no dolphin there"
+    :already_moved => "that dolphin has already moved in this turn"
+    :occupied => "a dolphin is already there"
+    :dry_land => "that's dry land"
+    :out_of_range => "that isn't within {swim_range} steps over water and mud"
+  }
+}

@@ -1,5 +1,4 @@
 import ./drawings { lagoon_game }
-import ./game { Game }
 
 // Plays map 3 against the computer, and returns the record.
 fn record_after(typed: Str) -> Text {
@@ -35,4 +34,100 @@ test "a turn that's passed over has a line too" {
   var session = Session(lagoon_game(["", "a1"]), [:human, :human])
   _ = session.start()
   expect Record.of(0, session).text() == "map 0\nplayers human human\nRose: done\n"
+}
+
+test "a record reads back, whatever its letter case, blank lines and white space" {
+  text = each(
+    into_round_two,
+    into_round_two.upper_ascii(),
+    into_round_two.trim(),
+    into_round_two.replace("\n", " \r\n\t\r\n  "),
+    into_round_two.replace(" ", " \t ").replace(",", " ,").replace(":", " :"),
+    into_round_two.replace(", ", ",").replace(": ", ":"),
+    "\u{feff}\n" + into_round_two,
+  )
+  expect parse(text).text() == into_round_two
+}
+
+test "any allowed move stands as written, however unwise" {
+  text = into_round_two.replace("Rose: a9 b7", "Rose: d7 d9, done\nRose: done\nSlate: a4 a3")
+  expect parse(text).text() == text
+}
+
+fn complaint(text: Str) -> Text {
+  _ = parse(text) catch fault { return fault.message() }
+  "none"
+}
+
+test "a record starts with its map and its players" {
+  no_map = "expected the map, as in `map 3`"
+  map = each("", "map", "map x", "map -1", "map 3 4", "map 18446744073709551616", "Rose: done")
+  expect complaint(map) == "line 1: {no_map}"
+  expect complaint("\n\nplayers human human\nmap 3") == "line 3: {no_map}"
+  players = each(
+    "",
+    "players",
+    "players human",
+    "players human robot",
+    "human human",
+    "map 3",
+    "players human human human human human",
+  )
+  expect complaint("map 3\n{players}")
+    == "line 2: expected 2 to 4 players, as in `players human computer`"
+}
+
+const opening = "map 3\nplayers human computer\n\n"
+
+test "a malformed turn is refused" {
+  line = each(
+    "Rose",
+    "Rose:",
+    "Rose done",
+    "Ruby: done",
+    ": done",
+    "Rose: b6",
+    "Rose: b6 a9 done",
+    "Rose: b6 a9,",
+    "Rose: b6 a9,, done",
+    "Rose: done, b6 a9",
+    "Rose: done, done",
+    "Rose: b6 z9",
+    "Rose: b6 a9, undo",
+    "Rose: b6 a9, yes",
+    "Rose: Rose: done",
+    "map 3",
+  )
+  expect complaint(opening + line) == "line 4: expected a turn, as in `Rose: b6 a9, done`"
+}
+
+test "a turn that breaks a rule is refused, with the reason" {
+  (line, why) = each(
+    ("Slate: done", "it isn't that pod's turn"),
+    ("Pearl: done", "it isn't that pod's turn"),
+    ("Rose: c7 a8", "c7 a8 isn't allowed, since the pod has no dolphin there"),
+    ("Rose: b6 c7", "b6 c7 isn't allowed, since a dolphin is already there"),
+    ("Rose: d7 e7", "d7 e7 isn't allowed, since that's dry land"),
+    ("Rose: b6 a10", "b6 a10 isn't allowed, since that isn't within 4 steps over water and mud"),
+    (
+      "Rose: b6 a9, a9 a8",
+      "a9 a8 isn't allowed, since that dolphin has already moved in this turn",
+    ),
+    ("Rose: b6 a9, d7 d8, g7 g8, j6 j5", "j6 j5 isn't allowed, since the pod has made its 3 moves"),
+    ("Rose: b6 a9\n\nRose: done", "this turn has no `done`, but isn't the last"),
+  )
+  expect complaint(opening + line) == "line 4: {why}"
+}
+
+test "the first line at fault is the one that's named" {
+  first = each("Rose: b6 n1, done", "Rose: b6 a9", "Slate: done", "splash")
+  second = each("Slate: c7 n1", "Rose: done", "splash")
+  expect complaint("{opening}{first}\n{second}\n").starts_with("line 4: ")
+}
+
+test "no turn follows the game's end" {
+  whole = opening + "Rose: done\nSlate: done\nSlate: done\nRose: done\n".repeat(4)
+  expect parse(whole).turns.size == 16
+  expect complaint(whole + each("Rose: done", "Slate: done", "Rose: b6 a6"))
+    == "line 20: the game is already over"
 }

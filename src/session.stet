@@ -4,10 +4,10 @@ part proofs/session
 import ./command { Command, is_yes }
 import ./computer
 import ./forest { Level }
-import ./game { Game, Move, continues, has_way_to_river, is_same_turn, pod_to_move }
+import ./game { Drop, Game, Move, Refusal, continues, has_way_to_river, is_same_turn, pod_to_move }
 import ./grid { Square }
 import ./narration
-import ./referee { Action, Referee, Reply, Request, Risk, is_allowed, is_risk, is_risky }
+import ./referee { Action, Referee, Reply, Request, Risk, Turn, is_allowed, is_risk, is_risky }
 import ./view { Style }
 
 pub type Player = human | computer
@@ -61,6 +61,20 @@ pub fn Session.new(take game: Game, take players: List<Player>, style: Style = :
 }
 
 pub fn Session.is_finished(self) -> Bool { @has_quit or @referee.game.is_over() }
+
+// Why a recorded turn can't be played.
+pub type Foul = game_over | out_of_turn | refused(Move, Refusal)
+
+// Plays a recorded turn, whoever has the pod, with no warnings.
+pub fn Session.follow(edit self, turn: Turn) -> Drop? {
+  if @referee.game.is_over() { fail Foul.game_over }
+  if turn.pod != @referee.game.current_pod() { fail Foul.out_of_turn }
+  for move in turn.moves {
+    if @insist(:swim(move)) is :refused(reason) { fail Foul.refused(move, reason) }
+  }
+
+  if turn.is_ended and @insist(:end_turn) is :turn_ended(drop) { drop } else { none }
+}
 
 pub fn Session.start(edit self) -> List<Text> {
   proved require @referee.held is none
@@ -232,7 +246,7 @@ fn Session.play_turn(edit self, moves: [Move]) -> List<Text> {
   lines
 }
 
-// The computer goes through the same referee as a person, and has already weighed any warning.
+// The computer and a record go through the same referee as a person, but need no warning.
 fn Session.insist(edit self, action: Action) -> Reply {
   reply = @referee.handle(:act(action))
   if reply is :warned(_, _) { @referee.handle(:agree) } else { reply }

@@ -9,6 +9,10 @@ const pod_names: List<Text> = ["Rose", "Slate", "Pearl", "Amber"]
 
 pub fn pod_name(pod: Pod) -> Text { pod_names[pod] }
 
+pub fn pod_named(word: Str) -> Pod? {
+  Pod.of(try pod_names.find_where(name => name.equals_no_case_ascii(word)))
+}
+
 fn pod_letter(pod: Pod) -> Text { pod_names[pod].first_bytes(1) }
 
 pub type Style = plain | colored
