@@ -1,8 +1,11 @@
 import cli
+import error
 import io
+import system
 import ./computer
 import ./game { Game, has_full_pods }
 import ./majority { max_pods }
+import ./record { Record }
 import ./referee { Referee }
 import ./session { Player, Session, warns_of }
 import ./view { Style }
@@ -11,9 +14,14 @@ import ./view { Style }
 data Options {
   players: List<Player>,  // who plays each of 2 to 4 pods, or human computer if none are named
   seed: u64?,             // which map to play, or a random one if it's left out
-} where players.size == 0 or 2 <= players.size <= max_pods, "name 2 to 4 players"
+  replay: cli.File?,      // watch a saved game from its start; takes no other argument
+}
+  where players.size == 0 or 2 <= players.size <= max_pods, "name 2 to 4 players",
+    replay is none or (players.is_empty() and seed is none), "--replay takes no other argument"
 
-Options is cli.Cli { players as "PLAYER", seed as "-s --seed N" }
+Options is cli.Cli {
+  players as "PLAYER", seed as "-s --seed N", replay as "--replay FILE"
+}
 
 // The real game changes only through the session's one referee. The computer plans on copies.
 claim never uses Game.swim except [Referee.handle, computer.plan]
@@ -21,6 +29,13 @@ claim never uses Game.end_turn except [Referee.handle]
 claim never uses Referee.handle except [Session.start, Session.answer, Session.follow]
 claim never uses Referee.new except [Session.new]
 claim never uses Session.answer except [play]
+
+fn read_options() -> Options {
+  options = cli.read<Options>("dolphins")
+
+  // Any other option may be repeated, but a second --replay is another argument.
+  if options.replay is none { options } else { cli.read<Options>("dolphins", reject_repeats: true) }
+}
 
 fn style() -> Style {
   is_color_wanted = (Env.get("NO_COLOR")?.size else 0) == 0 and Env.get("TERM") != "dumb"
@@ -66,18 +81,39 @@ fn play(edit session: Session) {
   }
 }
 
-fn main() -> u8 {
-  options = cli.read<Options>("dolphins") catch e { return cli.report(e) }
-  seed = options.seed else u64(Random.below(1_000_000))
+fn print_title(seed: u64) {
   Console.print("Dolphins in the Falling Flood, map {seed}")
   Console.print("New here? Type rules to learn the game, and help for the commands and the key.")
+}
+
+fn read_record(path: Path) -> Record {
+  record.parse(io.read(path).utf8_lossy()) catch record.Fault(fault) {
+    fail error.other("{path.display()}: {system.unquoted_line(fault.message())}")
+  }
+}
+
+fn replay(path: Path) {
+  saved = read_record(path)
+  print_title(saved.seed)
+  print_lines(saved.replay(style()))
+}
+
+fn run(options: Options) {
+  if options.replay is some(file) { return replay(file.path()) }
+  seed = options.seed else u64(Random.below(1_000_000))
   players: List<Player> = if options.players.is_empty() {
     [:human, :computer]
   } else {
     options.players
   }
 
+  print_title(seed)
   var session = Session(Game.from_seed(seed, players.size), players, style())
-  play(edit session) catch e { return io.report(1, "dolphins: {e}") }
+  play(edit session)
+}
+
+fn main() -> u8 {
+  options = read_options() catch e { return cli.report(e) }
+  run(options) catch e { return io.report(1, "dolphins: {e}") }
   0
 }

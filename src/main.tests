@@ -1,5 +1,5 @@
 // These tests run the real main on a simulated machine.
-import server/scenarios { run_command, start_command }
+import server/scenarios { CommandResult, run_command, start_command, write_file }
 
 fn with_tool(scene: fn()) { scenarios.run(main, autostart: false, scene) }
 
@@ -191,5 +191,161 @@ test "the warning of too many follows the others, under one question" with scena
       === Round 3 of 8. The water is at 6. ===
       Move now or be stranded: c7 d7 h4 i6.
       """
+  })
+}
+
+const monday = """
+  map 3
+  players human computer
+  Rose: b6 a9, done
+  Slate: c7 a8, h7 f9, n6 k6, done
+  Slate: a8 a4, f6 e3, f9 g10, done
+  Rose: a9 b7, done
+  Rose: j6 i9
+
+  """
+
+const full = """
+  map 12
+  players human computer
+  Rose: l7 m10, done
+  Slate: c6 e8, f5 i5, n6 m9, done
+  Slate: e8 h9, h7 i9, m9 m5, done
+  Rose: m10 n7, done
+  Rose: j6 l4, n7 n4, done
+  Slate: h9 f11, i9 h6, m5 n2, done
+  Slate: h6 e7, k6 i4, n2 n6, done
+  Rose: n4 m7, done
+  Rose: done
+  Slate: f11 e8, i5 j6, i4 k6, done
+  Slate: e8 d5, e7 c5, k6 h7, done
+  Rose: done
+  Rose: d6 c3, done
+  Slate: d5 c2, c5 d3, done
+  Slate: c2 d5, d3 c6, done
+  Rose: c3 e5, done
+
+  """
+
+// Runs the program, and returns what it printed, with each board cut down to its first and last
+// lines.
+fn story(arguments: Str, typed: Str = "") -> Text {
+  run = run_command(arguments, input: typed.replace(", ", "\n"))
+  expect run.exit_code == 0 and run.stderr == ""
+  var lines = List<Str>(), is_in_board = false
+  for line in run.stdout.lines() {
+    if line.contains(" to move, ") { is_in_board = false }
+    if not is_in_board { lines.push(line) }
+    if line.starts_with("=== Round") { is_in_board = true }
+  }
+
+  lines.join("\n")
+}
+
+fn refused(why: Str) -> CommandResult {
+  CommandResult { exit_code: 1, stderr: "dolphins: {why}\n" }
+}
+
+test "a replay has a board for each round, and moves with no reasons" with scenarios {
+  with_tool(() => {
+    write_file("Monday.txt", monday)
+    expect story("--replay Monday.txt") == """
+      Dolphins in the Falling Flood, map 3
+      New here? Type rules to learn the game, and help for the commands and the key.
+      Rose: human, Slate: computer.
+
+      === Round 1 of 8. The water is at 8. ===
+      Rose to move, then Slate. Dolphins: b6 d7 g7 j6 l7.
+
+      Rose swims b6 to a9.
+
+      Slate swims c7 to a8.
+      Slate swims h7 to f9.
+      Slate swims n6 to k6.
+
+      The water falls to 7.
+      Pool a9 is cut off (Rose 1, Slate 1). Rose and Slate take 3 fish each, and 1 gets away.
+      Pool d9 is cut off (Slate 1). Slate takes 8 fish.
+
+      === Round 2 of 8. The water is at 7. ===
+      Slate to move, then Rose. Dolphins: a8 f6 f9 k6 k7.
+      Move now or be stranded: a8 f9.
+
+      Slate swims a8 to a4.
+      Slate swims f6 to e3.
+      Slate swims f9 to g10.
+
+      Rose swims a9 to b7.
+
+      The water falls to 6.
+      Pool g11 is cut off (Slate 1). Slate takes 3 fish.
+
+      === Round 3 of 8. The water is at 6. ===
+      Rose to move, then Slate. Dolphins: b7 d7 g7 j6 l7.
+
+      Rose swims j6 to i9.
+
+      The game is left unfinished.
+      """
+  })
+}
+
+test "a replay of a whole game reads no input, and shows the ending" with scenarios {
+  with_tool(() => {
+    write_file("full.txt", full)
+    told = story("--replay full.txt", "quit")
+    expect told.count("=== Round") == 8 and told.count("\n\nRose waits.\n") == 2
+    expect told.contains("Slate takes 7 fish.\nA Rose dolphin is stranded on l4.\n")
+    expect told.ends_with("""
+      === Round 8 of 8. The water is at 1. ===
+      Slate to move, then Rose. Dolphins: c2 d3 h7 j6 n6.
+      Move now or be stranded: c2 d3.
+
+      Slate swims c2 to d5.
+      Slate swims d3 to c6.
+
+      Rose swims c3 to e5.
+
+      The water falls to 0.
+
+      === Only the river is left. ===
+      Rose    3  (6 fish, 1 stranded)
+      Slate  47  (47 fish, 0 stranded)
+      Slate wins.
+      """)
+  })
+}
+
+test "a round with no recorded turn has no board" with scenarios {
+  with_tool(() => {
+    write_file("game", monday.trim_suffix("Rose: j6 i9\n"))
+    expect story("--replay game").ends_with("takes 3 fish.\n\nThe game is left unfinished.")
+    write_file("game", "map 3\nplayers human human")
+    expect story("--replay game").ends_with("Slate: human.\n\nThe game is left unfinished.")
+  })
+}
+
+test "a record that's at fault, or missing, gets only its reason" with scenarios {
+  with_tool(() => {
+    command = "--replay bad.txt"
+    expect run_command(command) == refused("\"bad.txt\": no such file or folder")
+    write_file(
+      "bad.txt",
+      "map 3\nplayers human computer\n\nRose: b6 a9, done\nSlate: c7 a8, a8 a5, done\n",
+    )
+    expect run_command(command) == refused(
+      "\"bad.txt\": line 5: a8 a5 isn't allowed, since that dolphin has already moved in this turn"
+    )
+    write_file("bad.txt", concat(["map 3\nplayers ", [0xff]]))
+    expect run_command(command).stderr.contains("line 2: ")
+  })
+}
+
+test "--replay takes no other argument" with scenarios {
+  with_tool(() => {
+    write_file("game", monday)
+    other = each("--seed 3", "human computer", "--replay game")
+    run = run_command("--replay game {other}")
+    expect run.exit_code == 2 and run.stdout == ""
   })
 }

@@ -69,6 +69,8 @@ pub fn swim(pod: Pod, move: Move) -> Text {
   "{pod_name(pod)} swims {grid.name(move.from)} to {grid.name(move.to)}"
 }
 
+pub fn wait(pod: Pod) -> Text { "{pod_name(pod)} waits." }
+
 // Words the moves that the computer has chosen and not yet made, each with its reason.
 pub fn planned_swims(game: Game, moves: [Move]) -> List<Text> {
   moves.map(move => planned_swim(game, move, computer.purpose(game, moves, move)))
@@ -119,6 +121,8 @@ fn award(event: Award) -> Text {
 
   "Pool {grid.name(event.square)} is cut off ({contest}). {outcome}"
 }
+
+pub const unfinished: Text = "The game is left unfinished."
 
 pub fn result(game: Game) -> Text {
   claim every pod in 0..game.pod_count {

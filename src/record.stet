@@ -4,8 +4,9 @@ import ./game { Game, Move, PodCount, Refusal, moves_per_turn, swim_range }
 import ./grid
 import ./referee { Turn }
 import ./session { Foul, Player, Session }
-import ./view { pod_name }
+import ./view { Style, pod_name }
 
+// Every turn in a Record has been played once, so it can be played again.
 pub type Record {
   pub readonly seed: u64,
   pub readonly players: List<Player>,
@@ -15,6 +16,11 @@ pub type Record {
 // Records a session that's being played on the map with this seed.
 pub fn Record.of(seed: u64, session: Session) -> Record {
   Record { seed, players: session.players, turns: session.referee.turns() }
+}
+
+pub fn Record.replay(self, style: Style) -> List<Text> {
+  var session = Session(Game.from_seed(@seed, @players.size), @players, style)
+  session.replay(@turns) catch _ { panic("a record's turns are allowed") }
 }
 
 pub fn Record.text(self) -> Text {

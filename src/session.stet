@@ -83,8 +83,26 @@ pub fn Session.start(edit self) -> List<Text> {
     if is_persons_turn(old @players, asked.game) { is_passing_over(asked.game, request) }
   }
 
+  [@seats()] + @begin_turn() + @prompt()
+}
+
+// Plays recorded turns, and returns what someone watching would see.
+pub fn Session.replay(edit self, turns: [Turn]) -> List<Text> {
+  var lines: List<Text> = [@seats()]
+  for turn in turns {
+    if @referee.game.turns_taken == 0 { lines.append(@board()) }
+    lines.push("")
+    for move in turn.moves { lines.push("{narration.swim(turn.pod, move)}.") }
+    if turn.moves.is_empty() { lines.push(narration.wait(turn.pod)) }
+    if @follow(turn) is some(drop) { lines.append(narration.drop(drop)) }
+  }
+
+  lines + if @referee.game.is_over() { @ending() } else { ["", narration.unfinished] }
+}
+
+fn Session.seats(self) -> Text {
   seats = List.filled_by(@players.size, pod => "{view.pod_name(pod)}: {@players[pod].name}")
-  ["{seats.join(", ")}."] + @begin_turn() + @prompt()
+  "{seats.join(", ")}."
 }
 
 pub fn Session.answer(edit self, line: Str) -> List<Text> {
@@ -160,7 +178,7 @@ fn Session.obey(edit self, typed: Command) -> List<Text> {
     :rules => [command.rules]
     :quit => {
       @has_quit = true
-      ["The game is left unfinished."]
+      [narration.unfinished]
     }
   }
 }
@@ -210,8 +228,12 @@ fn Session.begin_turn(edit self) -> List<Text> {
     lines.append(@play_turn(if is_computer { computer.plan(@referee.game) } else { List<Move>() }))
   }
 
+  lines + @ending()
+}
+
+fn Session.ending(self) -> List<Text> {
   game = @referee.game
-  lines + ["", "=== Only the river is left. ==="] + view.scores(game) + [narration.result(game)]
+  ["", "=== Only the river is left. ==="] + view.scores(game) + [narration.result(game)]
 }
 
 // The last drop cuts nothing off, so all that's left in the last round is to save a dolphin, or to
@@ -230,9 +252,7 @@ fn Session.play_turn(edit self, moves: [Move]) -> List<Text> {
 
   var lines: List<Text> = [""]
   lines.append(narration.planned_swims(@referee.game, moves))
-  if moves.is_empty() {
-    lines.push("{view.pod_name(@referee.game.current_pod())} waits.")
-  }
+  if moves.is_empty() { lines.push(narration.wait(@referee.game.current_pod())) }
 
   for move in moves {
     invariant @referee.held is none and @players == old @players
