@@ -5,22 +5,32 @@ import system
 import ./computer
 import ./game { Game, has_full_pods }
 import ./majority { max_pods }
-import ./record { Record }
+import ./record { Record, Round }
 import ./referee { Referee }
 import ./session { Player, Session, warns_of }
 import ./view { Style }
 
 // Dolphins in the Falling Flood: a majority game in a flooded forest.
 data Options {
-  players: List<Player>,  // who plays each of 2 to 4 pods, or human computer if none are named
+  players: List<Player>,  // who plays each of 2 to 4 pods; human computer, or as recorded, if none
   seed: u64?,             // which map to play, or a random one if it's left out
+  resume: cli.File?,      // go on from the end of a saved game
+  round: Round?,          // with --resume, try again from the start of round 1 to 8
   replay: cli.File?,      // watch a saved game from its start; takes no other argument
 }
-  where players.size == 0 or 2 <= players.size <= max_pods, "name 2 to 4 players",
-    replay is none or (players.is_empty() and seed is none), "--replay takes no other argument"
+  where resume is not none or players.size == 0 or 2 <= players.size <= max_pods,
+    "name 2 to 4 players",
+    seed is none or resume is none, "--seed can't be used with --resume",
+    round is none or resume is not none, "--round needs --resume",
+    replay is none or (players.is_empty() and seed is none and resume is none),
+    "--replay takes no other argument"
 
 Options is cli.Cli {
-  players as "PLAYER", seed as "-s --seed N", replay as "--replay FILE"
+  players as "PLAYER",
+  seed as "-s --seed N",
+  resume as "--resume FILE",
+  round as "--round N",
+  replay as "--replay FILE"
 }
 
 // The real game changes only through the session's one referee. The computer plans on copies.
@@ -98,17 +108,32 @@ fn replay(path: Path) {
   print_lines(saved.replay(style()))
 }
 
-fn run(options: Options) {
-  if options.replay is some(file) { return replay(file.path()) }
-  seed = options.seed else u64(Random.below(1_000_000))
-  players: List<Player> = if options.players.is_empty() {
-    [:human, :computer]
-  } else {
-    options.players
+// Returns the record of the game that's to be played, up to where play begins.
+fn opening(options: Options) -> Record {
+  file = options.resume else {
+    seed = options.seed else u64(Random.below(1_000_000))
+    return Record(
+      seed,
+      if options.players.is_empty() { [:human, :computer] } else { options.players },
+    )
   }
 
-  print_title(seed)
-  var session = Session(Game.from_seed(seed, players.size), players, style())
+  var saved = read_record(file.path())
+  if options.round is some(round) {
+    saved =
+      saved.before_round(round) else fail error.other("the record doesn't reach round {round}")
+  }
+
+  if options.players.is_empty() { return saved }
+  saved.taken_over(options.players)
+    else fail error.other("name {saved.players.size} players for this game, or none")
+}
+
+fn run(options: Options) {
+  if options.replay is some(file) { return replay(file.path()) }
+  start = opening(options)
+  print_title(start.seed)
+  var session = start.resume(style())
   play(edit session)
 }
 

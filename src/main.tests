@@ -327,7 +327,7 @@ test "a round with no recorded turn has no board" with scenarios {
 
 test "a record that's at fault, or missing, gets only its reason" with scenarios {
   with_tool(() => {
-    command = "--replay bad.txt"
+    command = each("--replay bad.txt", "--resume bad.txt", "--resume bad.txt --round 1")
     expect run_command(command) == refused("\"bad.txt\": no such file or folder")
     write_file(
       "bad.txt",
@@ -344,8 +344,195 @@ test "a record that's at fault, or missing, gets only its reason" with scenarios
 test "--replay takes no other argument" with scenarios {
   with_tool(() => {
     write_file("game", monday)
-    other = each("--seed 3", "human computer", "--replay game")
+    other = each("--seed 3", "human computer", "--replay game", "--resume game", "--round 1")
     run = run_command("--replay game {other}")
+    expect run.exit_code == 2 and run.stdout == ""
+  })
+}
+
+const monday_in_round_two = monday.replace(", done\nRose: j6 i9", ", j6 i9")
+
+test "a resumed game isn't retold, and undo reaches the start of its turn" with scenarios {
+  with_tool(() => {
+    write_file("Monday.txt", monday_in_round_two)
+    typed = "undo, undo, undo, a9 b7, done, j6 i9"
+    expect story("--resume Monday.txt", typed) == """
+      Dolphins in the Falling Flood, map 3
+      New here? Type rules to learn the game, and help for the commands and the key.
+      Rose: human, Slate: computer.
+
+      === Round 2 of 8. The water is at 7. ===
+      Rose to move, then the water falls. Dolphins: b7 d7 g7 i9 l7.
+      Rose, 1 move left. Type FROM TO, done or help:
+      Your last move is taken back.
+      Rose, 2 moves left. Type FROM TO, done or help:
+      Your last move is taken back.
+      Rose, 3 moves left. Type FROM TO, done or help:
+      You haven't moved in this turn.
+      Rose, 3 moves left. Type FROM TO, done or help:
+      Rose swims a9 to b7.
+      Rose, 2 moves left. Type FROM TO, done or help:
+
+      The water falls to 6.
+      Pool g11 is cut off (Slate 1). Slate takes 3 fish.
+
+      === Round 3 of 8. The water is at 6. ===
+      Rose to move, then Slate. Dolphins: b7 d7 g7 j6 l7.
+      Rose, 3 moves left. Type FROM TO, done or help:
+      Rose swims j6 to i9.
+      Rose, 2 moves left. Type FROM TO, done or help:
+      The game is left unfinished.
+      """
+  })
+}
+
+test "a last turn that has saved its dolphin is resumed, and not passed over" with scenarios {
+  with_tool(() => {
+    late = full.replace(
+      "map 12\nplayers human computer\nRose: l7 m10, done",
+      "MAP 12\r\n  players human computer\r\n\r\nrose: l7 m10 ,  done",
+    )
+    write_file("late.txt", late.replace("Rose: c3 e5, done\n", "ROSE: C3 E5"))
+    expect story("--resume late.txt", "undo, c3 e5, done") == """
+      Dolphins in the Falling Flood, map 12
+      New here? Type rules to learn the game, and help for the commands and the key.
+      Rose: human, Slate: computer.
+
+      === Round 8 of 8. The water is at 1. ===
+      Rose to move, then the water falls. Dolphins: b6 e5 g6 m7.
+      Rose, 2 moves left. Type FROM TO, done or help:
+      Your last move is taken back.
+      Rose, 3 moves left. Type FROM TO, done or help:
+      Rose swims c3 to e5.
+      Rose, 2 moves left. Type FROM TO, done or help:
+
+      The water falls to 0.
+
+      === Only the river is left. ===
+      Rose    3  (6 fish, 1 stranded)
+      Slate  47  (47 fish, 0 stranded)
+      Slate wins.
+      """
+  })
+}
+
+test "a finished game shows its ending" with scenarios {
+  with_tool(() => {
+    write_file("full.txt", full)
+    expect story("--resume full.txt").lines()[2..].join("\n") == """
+      Rose: human, Slate: computer.
+
+      === Only the river is left. ===
+      Rose    3  (6 fish, 1 stranded)
+      Slate  47  (47 fish, 0 stranded)
+      Slate wins.
+      """
+  })
+}
+
+test "other players can try again from an earlier round" with scenarios {
+  with_tool(() => {
+    write_file("full.txt", full)
+    expect story("--resume full.txt --round 6 computer computer") == """
+      Dolphins in the Falling Flood, map 12
+      New here? Type rules to learn the game, and help for the commands and the key.
+      Rose: computer, Slate: computer.
+
+      === Round 6 of 8. The water is at 3. ===
+      Slate to move, then Rose. Dolphins: e7 e8 j6 k6 n6.
+      Move now or be stranded: e7 e8.
+
+      Slate swims e8 to d5, getting out in time.
+      Slate swims e7 to c5, getting out in time.
+      Slate swims k6 to h7, with an eye on pool c2.
+
+      Rose swims b6 to c3, with an eye on pool c2.
+      Rose swims d6 to d3, with an eye on pool c2.
+      Rose swims g6 to e5, with an eye on pool c2.
+
+      The water falls to 2.
+
+      === Round 7 of 8. The water is at 2. ===
+      Rose to move, then Slate. Dolphins: c3 d3 e5 m7.
+
+      Rose waits.
+
+      Slate swims c5 to f5.
+
+      The water falls to 1.
+      Pool c2 is cut off (Rose 2). Rose takes 9 fish.
+
+      === Round 8 of 8. The water is at 1. ===
+      Slate to move, then Rose. Dolphins: d5 f5 h7 j6 n6.
+
+      Slate waits.
+
+      Rose swims c3 to b6, getting out in time.
+      Rose swims d3 to c6, getting out in time.
+
+      The water falls to 0.
+
+      === Only the river is left. ===
+      Rose   12  (15 fish, 1 stranded)
+      Slate  38  (38 fish, 0 stranded)
+      Slate wins.
+      """
+  })
+}
+
+test "a record reaches a round once the one before it has ended" with scenarios {
+  with_tool(() => {
+    write_file("game", monday)
+    expect story("--resume game --round 1") == story("--seed 3")
+    expect story("--resume game --round 3").contains("Rose, 3 moves left.")
+    expect run_command("--resume game --round 4") == refused("the record doesn't reach round 4")
+    write_file("game", monday.trim_suffix("Rose: j6 i9\n"))
+    expect story("--resume game --round 3").contains("=== Round 3 of 8.")
+    write_file("game", monday_in_round_two)
+    expect run_command("--resume game --round 3") == refused("the record doesn't reach round 3")
+  })
+}
+
+test "a person or the computer can take over in mid-turn" with scenarios {
+  with_tool(() => {
+    write_file("game", "map 3\nplayers human computer\nRose: b6 a9, done\nSlate: c7 a8\n")
+    expect story("--resume game computer human", "undo").ends_with("""
+      Slate, 2 moves left. Type FROM TO, done or help:
+      Your last move is taken back.
+      Slate, 3 moves left. Type FROM TO, done or help:
+      The game is left unfinished.
+      """)
+    write_file("game", "map 3\nplayers human human\nRose: b6 a9, done\nSlate: c7 a8\n")
+    expect story("--resume game human computer").contains("""
+      Rose: human, Slate: computer.
+
+      Slate swims h7 to f9, for the fish in pool d9.
+      Slate swims n6 to k6, with an eye on pool i9.
+
+      The water falls to 7.
+      """)
+  })
+}
+
+test "a resumed game needs a player for each pod" with scenarios {
+  with_tool(() => {
+    write_file("game", monday)
+    expect run_command("--resume game {"human ".repeat(each(1, 3, 5))}")
+      == refused("name 2 players for this game, or none")
+  })
+}
+
+test "--seed can't go with --resume, and --round needs it and a round" with scenarios {
+  with_tool(() => {
+    write_file("game", monday)
+    run = run_command(
+      each(
+        "--resume game --seed 3",
+        "--round 1",
+        "--resume game --round 0",
+        "--resume game --round 9",
+      )
+    )
     expect run.exit_code == 2 and run.stdout == ""
   })
 }

@@ -1,10 +1,13 @@
 // A game written down as plain text: its map, its players, and a line for each turn.
 import ./command
+import ./forest { top_level }
 import ./game { Game, Move, PodCount, Refusal, moves_per_turn, swim_range }
 import ./grid
 import ./referee { Turn }
 import ./session { Foul, Player, Session }
 import ./view { Style, pod_name }
+
+pub type Round = Int where 1 <= it <= top_level
 
 // Every turn in a Record has been played once, so it can be played again.
 pub type Record {
@@ -13,9 +16,33 @@ pub type Record {
   pub readonly turns: List<Turn> = [],
 }
 
+pub fn Record.new(seed: u64, take players: List<Player>) -> Record { Record { seed, players } }
+
 // Records a session that's being played on the map with this seed.
 pub fn Record.of(seed: u64, session: Session) -> Record {
   Record { seed, players: session.players, turns: session.referee.turns() }
+}
+
+// Returns none if the record doesn't reach the start of that round.
+pub fn Record.before_round(take self, round: Round) -> Record? {
+  count = (round - 1) * @players.size
+  if @turns.count(turn => turn.is_ended) < count { return none }
+  Record { ..self, turns: @turns[..count] }
+}
+
+// Returns none unless there's a player for each pod.
+pub fn Record.taken_over(take self, take players: List<Player>) -> Record? {
+  if players.size == @players.size { Record { ..self, players } } else { none }
+}
+
+// Returns a session that stands at the record's end, and has yet to start.
+pub fn Record.resume(self, style: Style = :plain) -> Session {
+  var session = Session(Game.from_seed(@seed, @players.size), @players, style)
+  for turn in @turns {
+    _ = session.follow(turn) catch _ { panic("a record's turns are allowed") }
+  }
+
+  session
 }
 
 pub fn Record.replay(self, style: Style) -> List<Text> {

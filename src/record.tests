@@ -1,3 +1,5 @@
+import random { Rng }
+import ./computer
 import ./drawings { lagoon_game }
 
 // Plays map 3 against the computer, and returns the record.
@@ -130,4 +132,46 @@ test "no turn follows the game's end" {
   expect parse(whole).turns.size == 16
   expect complaint(whole + each("Rose: done", "Slate: done", "Rose: b6 a6"))
     == "line 20: the game is already over"
+}
+
+// Returns a line that a person might type, with a leaning toward the computer's own moves, which
+// take dolphins into pools and get them out again in the last round.
+fn any_line(game: Game, edit rng: Rng) -> Text {
+  match rng.below(10) {
+    0..=2 => if computer.plan(game).first() is some(move) { move_text(move) } else { "done" }
+    3 | 4 => {
+      from = rng.choice(game.squares_of(game.current_pod())) else return "done"
+      move_text(Move { from, to: rng.choice(game.destinations(from)) else return "done" })
+    }
+    5 | 6 => "done"
+    7 => "undo"
+    else => "map"
+  }
+}
+
+test "a game that's resumed before every line goes on as one that never stopped" {
+  set_time_limit(120s)
+  seed = u64(each(0..6))
+  var rng = random.new(seed)
+  players = List.filled_by(2 + Int(seed) % 3, pod => {
+    if pod == Int(seed) % 2 or rng.below(2) == 0 { Player.human } else { Player.computer }
+  })
+
+  var steady = Record(seed, players).resume()
+  _ = steady.start()
+  var text = Record.of(seed, steady).text()
+  while not steady.is_finished() {
+    var resumed = parse(text).resume()
+    expect resumed.start()[1..] == steady.answer("map")
+    line = any_line(steady.referee.game, edit rng)
+    expect resumed.answer(line) == steady.answer(line)
+    if steady.referee.held is not none {
+      expect Record.of(seed, resumed).text() == text
+      reply = if rng.below(2) == 0 { "yes" } else { "no" }
+      expect resumed.answer(reply) == steady.answer(reply)
+    }
+
+    text = Record.of(seed, resumed).text()
+    expect text == Record.of(seed, steady).text()
+  }
 }

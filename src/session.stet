@@ -32,8 +32,9 @@ pub spec fn Session.awaits_a_person(self) -> Bool {
 }
 
 // A person's turn may be ended for them only if they have no dolphins, or if it's the last round
-// and no dolphin of any pod is left to save.
+// and no dolphin of any pod is left to save. One that they've begun is theirs to finish or undo.
 spec fn may_pass_over(game: Game) -> Bool {
+  if not game.moves.is_empty() { return false }
   (every each in game.dolphins { each.pod != pod_to_move(game) })
     or (game.level <= 1 and every each in game.dolphins {
       has_way_to_river(game.forest, game.level - 1, each.square)
@@ -242,6 +243,7 @@ fn has_choice(game: Game) -> Bool {
   claim result == not may_pass_over(game)
   claim result or not is_risky(game, :end_turn)
 
+  if not game.moves.is_empty() { return true }
   if game.squares_of(game.current_pod()).is_empty() { return false }
   game.level > 1 or game.dolphins.any(dolphin => game.would_strand(dolphin.square))
 }
