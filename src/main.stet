@@ -7,6 +7,7 @@ import ./game { Game, has_full_pods }
 import ./majority { max_pods }
 import ./record { Record, Round }
 import ./referee { Referee }
+import ./save_file { SaveFile }
 import ./session { Player, Session, warns_of }
 import ./view { Style }
 
@@ -14,20 +15,22 @@ import ./view { Style }
 data Options {
   players: List<Player>,  // who plays each of 2 to 4 pods; human computer, or as recorded, if none
   seed: u64?,             // which map to play, or a random one if it's left out
-  resume: cli.File?,      // go on from the end of a saved game
-  round: Round?,          // with --resume, try again from the start of round 1 to 8
+  save: cli.File?,        // keep the game in this new file as it's played
+  resume: cli.File?,      // go on with a saved game, and keep it in the same file
+  round: Round?,          // with --resume, try again from round 1 to 8, and leave that file alone
   replay: cli.File?,      // watch a saved game from its start; takes no other argument
 }
   where resume is not none or players.size == 0 or 2 <= players.size <= max_pods,
     "name 2 to 4 players",
     seed is none or resume is none, "--seed can't be used with --resume",
     round is none or resume is not none, "--round needs --resume",
-    replay is none or (players.is_empty() and seed is none and resume is none),
+    replay is none or (players.is_empty() and seed is none and save is none and resume is none),
     "--replay takes no other argument"
 
 Options is cli.Cli {
   players as "PLAYER",
   seed as "-s --seed N",
+  save as "--save FILE",
   resume as "--resume FILE",
   round as "--round N",
   replay as "--replay FILE"
@@ -58,7 +61,7 @@ fn print_lines(lines: [Text]) {
   for line in lines { Console.print(line) }
 }
 
-fn play(edit session: Session) {
+fn play(edit session: Session, seed: u64, edit file: SaveFile?) {
   proved require session.referee.held is none and has_full_pods(session.referee.game)
 
   // From the first line to the last, each pod has five dolphins, swimming or stranded.
@@ -83,11 +86,14 @@ fn play(edit session: Session) {
       and line == if typed is some(bytes) { bytes.utf8_lossy() } else { "quit" }
   }
 
-  var input = io.stdin()
-  print_lines(session.start())
-  while not session.is_finished() {
+  var input = io.stdin(), reply = session.start()
+  loop {
+    // Saving comes first, so that whatever the player has seen is in the file.
+    notices = save_file.keep(edit file, Record.of(seed, session))
+    print_lines(session.with_notices(reply, notices))
+    if session.is_finished() { return }
     line = input.read_line()
-    print_lines(session.answer(if line is some(bytes) { bytes.utf8_lossy() } else { "quit" }))
+    reply = session.answer(if line is some(bytes) { bytes.utf8_lossy() } else { "quit" })
   }
 }
 
@@ -96,45 +102,54 @@ fn print_title(seed: u64) {
   Console.print("New here? Type rules to learn the game, and help for the commands and the key.")
 }
 
-fn read_record(path: Path) -> Record {
-  record.parse(io.read(path).utf8_lossy()) catch record.Fault(fault) {
+fn record_in(path: Path, contents: [u8]) -> Record {
+  record.parse(contents.utf8_lossy()) catch fault {
     fail error.other("{path.display()}: {system.unquoted_line(fault.message())}")
   }
 }
 
 fn replay(path: Path) {
-  saved = read_record(path)
+  saved = record_in(path, io.read(path))
   print_title(saved.seed)
   print_lines(saved.replay(style()))
 }
 
-// Returns the record of the game that's to be played, up to where play begins.
-fn opening(options: Options) -> Record {
-  file = options.resume else {
-    seed = options.seed else u64(Random.below(1_000_000))
-    return Record(
-      seed,
-      if options.players.is_empty() { [:human, :computer] } else { options.players },
-    )
-  }
+fn new_game(options: Options) -> Record {
+  seed = options.seed else u64(Random.below(1_000_000))
+  Record(seed, if options.players.is_empty() { [:human, :computer] } else { options.players })
+}
 
-  var saved = read_record(file.path())
+// Goes back to the round that's asked for, and seats any players that are named.
+fn resumed_game(take saved: Record, options: Options) -> Record {
   if options.round is some(round) {
     saved =
       saved.before_round(round) else fail error.other("the record doesn't reach round {round}")
   }
 
   if options.players.is_empty() { return saved }
+  pod_count = saved.players.size
   saved.taken_over(options.players)
-    else fail error.other("name {saved.players.size} players for this game, or none")
+    else fail error.other("name {pod_count} players for this game, or none")
 }
 
 fn run(options: Options) {
-  if options.replay is some(file) { return replay(file.path()) }
-  start = opening(options)
+  if options.replay is some(given) { return replay(given.path()) }
+  var file: SaveFile? = none
+  start = if options.resume is some(given) {
+    contents = io.read(given.path())
+    if options.round is none {
+      file = SaveFile.holding(given.text(), given.path(), contents)
+    }
+
+    resumed_game(record_in(given.path(), contents), options)
+  } else {
+    new_game(options)
+  }
+
+  if options.save is some(given) { file = SaveFile.create(given.text(), given.path(), start) }
   print_title(start.seed)
   var session = start.resume(style())
-  play(edit session)
+  play(edit session, start.seed, edit file)
 }
 
 fn main() -> u8 {

@@ -1,5 +1,10 @@
 // These tests run the real main on a simulated machine.
-import server/scenarios { CommandResult, run_command, start_command, write_file }
+import io
+import tasks
+import server/scenarios {
+  CommandResult, HostProcess, becomes_true, main_host, read_file, run_command, start_command,
+  write_file,
+}
 
 fn with_tool(scene: fn()) { scenarios.run(main, autostart: false, scene) }
 
@@ -344,7 +349,14 @@ test "a record that's at fault, or missing, gets only its reason" with scenarios
 test "--replay takes no other argument" with scenarios {
   with_tool(() => {
     write_file("game", monday)
-    other = each("--seed 3", "human computer", "--replay game", "--resume game", "--round 1")
+    other = each(
+      "--seed 3",
+      "human computer",
+      "--replay game",
+      "--resume game",
+      "--round 1",
+      "--save new",
+    )
     run = run_command("--replay game {other}")
     expect run.exit_code == 2 and run.stdout == ""
   })
@@ -383,6 +395,7 @@ test "a resumed game isn't retold, and undo reaches the start of its turn" with 
       Rose, 2 moves left. Type FROM TO, done or help:
       The game is left unfinished.
       """
+    expect read_file("Monday.txt") == monday
   })
 }
 
@@ -413,6 +426,7 @@ test "a last turn that has saved its dolphin is resumed, and not passed over" wi
       Slate  47  (47 fish, 0 stranded)
       Slate wins.
       """
+    expect read_file("late.txt") == full
   })
 }
 
@@ -433,7 +447,7 @@ test "a finished game shows its ending" with scenarios {
 test "other players can try again from an earlier round" with scenarios {
   with_tool(() => {
     write_file("full.txt", full)
-    expect story("--resume full.txt --round 6 computer computer") == """
+    expect story("--resume full.txt --round 6 --save retry.txt computer computer") == """
       Dolphins in the Falling Flood, map 12
       New here? Type rules to learn the game, and help for the commands and the key.
       Rose: computer, Slate: computer.
@@ -477,6 +491,17 @@ test "other players can try again from an earlier round" with scenarios {
       Slate  38  (38 fish, 0 stranded)
       Slate wins.
       """
+    expect read_file("full.txt") == full
+    expect story("--resume retry.txt") == """
+      Dolphins in the Falling Flood, map 12
+      New here? Type rules to learn the game, and help for the commands and the key.
+      Rose: computer, Slate: computer.
+
+      === Only the river is left. ===
+      Rose   12  (15 fish, 1 stranded)
+      Slate  38  (38 fish, 0 stranded)
+      Slate wins.
+      """
   })
 }
 
@@ -511,6 +536,7 @@ test "a person or the computer can take over in mid-turn" with scenarios {
 
       The water falls to 7.
       """)
+    expect read_file("game") == monday.cut_text("Rose: a9").0
   })
 }
 
@@ -534,5 +560,138 @@ test "--seed can't go with --resume, and --round needs it and a round" with scen
       )
     )
     expect run.exit_code == 2 and run.stdout == ""
+  })
+}
+
+// A scene starts with a folder of its own, called data.
+fn files() -> List<Text> { io.list_names(".").filter(name => name != "data") }
+
+// Waits for the game to ask for a line, after typing one if it's given.
+fn prompted(game: HostProcess, line: Str? = none) -> Text {
+  before = game.stdout().size
+  if line is some(typed) { game.type_text("{typed}\n") }
+  expect becomes_true(1m, () => {
+    game.stdout().size > before and [":\n", "no)\n"].any(end => game.stdout().ends_with(end))
+  })
+
+  game.stdout()[before..]
+}
+
+const header = "map 3\nplayers human computer\n"
+
+test "the file is up to date at each prompt, and nothing is said of it" with scenarios {
+  with_tool(() => {
+    expect io.list_names(".") == ["data"]
+    game = start_command("--seed 3 --save game")
+    _ = prompted(game)
+    expect read_file("game") == header
+    _ = prompted(game, "b6 a9")
+    expect read_file("game") == header + "Rose: b6 a9\n"
+    _ = prompted(game, "undo")
+    expect read_file("game") == header
+    game.close_input()
+    expect game.wait_for_exit(1m) == 0 and files() == ["game"]
+    expect game.stdout() == run_command("--seed 3", input: "b6 a9\nundo\n").stdout
+  })
+}
+
+test "a game that can't start prints and writes nothing" with scenarios {
+  with_tool(() => {
+    write_file("game", monday.upper_ascii())
+    write_file("bad", monday + "splash")
+    run = run_command(
+      each(
+        "--save game",
+        "--save .",
+        "--save nowhere/new",
+        "--resume game --save game",
+        "--resume game --save bad",
+        "--resume bad --save new",
+        "--resume missing --save new",
+        "--resume game --round 4 --save new",
+        "--resume game --save new human human human",
+      )
+    )
+    expect run.exit_code == 1 and run.stdout == "" and run.stderr != ""
+    expect files() == ["bad", "game"]
+    expect read_file("game") == monday.upper_ascii() and read_file("bad") == monday + "splash"
+  })
+}
+
+test "--round, --save and --replay leave the record that was read untouched" with scenarios {
+  with_tool(() => {
+    write_file("game", monday.upper_ascii())
+    _ = story(each("--resume game --round 3", "--replay game"), "d7 d8")
+    expect files() == ["game"]
+    _ = story("--resume game --save new human human", "undo")
+    expect read_file("new") == monday.replace("computer", "human").trim_suffix("Rose: j6 i9\n")
+    expect read_file("game") == monday.upper_ascii()
+  })
+}
+
+test "a write that fails is reported, and the file catches up when it can" with scenarios {
+  with_tool(() => {
+    game = start_command("--seed 3 --save game")
+    _ = prompted(game)
+    main_host().edit_disk(disk => disk.free_bytes = 0)
+    expect prompted(game, "b6 a9")
+      == "Rose swims b6 to a9.\nCan't save to game.\nRose, 2 moves left. Type FROM TO, done or help:\n"
+    _ = prompted(game, "done")
+    expect prompted(game, "d7 d9") == """
+      Can't save to game.
+      Warning: the next drop would strand a dolphin on d9.
+      Swim there anyway? (yes or no)
+
+      """
+    expect read_file("game") == header
+    main_host().edit_disk(disk => disk.free_bytes = 1_000_000)
+    expect not prompted(game, "no").contains("save")
+    expect read_file("game") == monday.cut_text("Rose: a9").0
+  })
+}
+
+test "a deleted file is made again, but one that's put in its place is left alone" with scenarios {
+  with_tool(() => {
+    game = start_command("--seed 3 --save game")
+    _ = prompted(game)
+    io.remove("game")
+    expect not prompted(game, "").contains("save") and read_file("game") == header
+    write_file("game", "Buy bait.\n")
+    expect prompted(game, "b6 a9").contains("Can't save to game.")
+    game.close_input()
+    expect game.wait_for_exit(1m) == 0 and read_file("game") == "Buy bait.\n"
+    expect game.stdout().ends_with("The game is left unfinished.\nCan't save to game.\n")
+  })
+}
+
+test "of two games that share a file, the second to move doesn't undo the first's save"
+    with scenarios {
+  with_tool(() => {
+    write_file("game", header)
+    games = [start_command("--resume game"), start_command("--resume game")]
+    expect becomes_true(1m, () => games.all(game => game.stdout().ends_with(":\n")))
+    moves = ["b6 a9", "g7 g8"]
+    replies = tasks.map_index(2, i => prompted(games[i], moves[i]))
+    expect replies.count(reply => reply.contains("Can't save to game.")) == 1
+    first = if replies[0].contains("Can't") { 1 } else { 0 }
+    expect read_file("game") == "{header}Rose: {moves[first]}\n"
+  })
+}
+
+test "whatever fails, the file holds a whole record of the game" with scenarios {
+  with_tool(() => {
+    write_file("notes.txt", "Buy bait.\n")
+    is_new = each(true, false)
+    if not is_new { write_file("game", header) }
+    simulate(() => {
+      _ = run_command(
+        if is_new { "--seed 3 --save game" } else { "--resume game" },
+        input: "b6 a9\ng7 g8\n",
+      )
+    })
+
+    records = ["", "Rose: b6 a9\n", "Rose: b6 a9, g7 g8\n"].map(turn => header + turn)
+    expect if read_file("game") is some(text) { records.has(text) } else { is_new }
+    expect read_file("notes.txt") == "Buy bait.\n"
   })
 }

@@ -296,6 +296,12 @@ fn Session.reach(self, square: Square) -> List<Text> {
   narration.destinations(@referee.game, square)
 }
 
+// Adds lines to the latest reply, and leaves its warning or its prompt at the end.
+pub fn Session.with_notices(self, reply: [Text], notices: [Text]) -> List<Text> {
+  at = if @referee.held is none { reply.size - @prompt().size } else { 0 }
+  reply[..at] + notices + reply[at..]
+}
+
 // A warning ends with its own question.
 fn Session.prompt(self) -> List<Text> {
   claim if @referee.held is not none { result.is_empty() }
