@@ -4,7 +4,16 @@ import ./game { Move, moves_per_turn, stranding_cost, swim_range }
 import ./grid { Square }
 import ./referee { Request }
 
-pub type Command = play(Request) | reach(Square) | map(Level?) | tree | hint | help | rules | quit
+pub type Command =
+  | play(Request)
+  | reach(Square)
+  | map(Level?)
+  | tree
+  | hint
+  | save(Text)
+  | help
+  | rules
+  | quit
 
 pub spec fn is_yes(line: Str) -> Bool {
   line.lower_ascii().word_list() is [word] and (word == "yes" or word == "y")
@@ -23,6 +32,7 @@ pub fn parse(line: Str) -> Command? {
     ["map", level] => :map(try Level.of(try level.to_int()))
     ["tree"] => :tree
     ["hint"] => :hint
+    ["save", _] => :save(line.words().list()[1])  // A file's name keeps its case.
     ["help"] | ["?"] => :help
     ["rules"] => :rules
     ["quit"] => :quit
@@ -68,8 +78,10 @@ pub const rules: Text = """
 expect parse("  A1   n11 ") == :play(:act(:swim(Move { from: 0, to: grid.square_count - 1 })))
 expect parse("b1") == :reach(1)
 expect parse("map 3") == :map(3)
+expect parse(" SAVE  Monday.txt ") == :save("Monday.txt")
 expect parse("n") == :play(:decline)
 
 test "anything else isn't a command" {
   expect parse(each("", "a1 z9", "a1 b1 c1", "map 9", "map -1", "map x", "yes please")) is none
+  expect parse(each("save", "save my game")) is none
 }

@@ -2,6 +2,7 @@ import cli
 import error
 import io
 import system
+import ./command
 import ./computer
 import ./game { Game, has_full_pods }
 import ./majority { max_pods }
@@ -86,14 +87,21 @@ fn play(edit session: Session, seed: u64, edit file: SaveFile?) {
       and line == if typed is some(bytes) { bytes.utf8_lossy() } else { "quit" }
   }
 
-  var input = io.stdin(), reply = session.start()
+  var input = io.stdin(), reply = session.start(), notices = List<Text>()
   loop {
     // Saving comes first, so that whatever the player has seen is in the file.
-    notices = save_file.keep(edit file, Record.of(seed, session))
+    if save_file.keep(edit file, Record.of(seed, session)) is some(failure) {
+      notices.push_unique(failure)
+    }
+
     print_lines(session.with_notices(reply, notices))
+    notices.clear()
     if session.is_finished() { return }
-    line = input.read_line()
-    reply = session.answer(if line is some(bytes) { bytes.utf8_lossy() } else { "quit" })
+    line = if input.read_line() is some(bytes) { bytes.utf8_lossy() } else { "quit" }
+    reply = session.answer(line)
+    if command.parse(line) is some(:save(name)) {
+      notices.push(save_file.save_as(edit file, name, Record.of(seed, session)))
+    }
   }
 }
 

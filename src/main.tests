@@ -1,4 +1,5 @@
 // These tests run the real main on a simulated machine.
+import file_details
 import io
 import tasks
 import server/scenarios {
@@ -367,7 +368,7 @@ const monday_in_round_two = monday.replace(", done\nRose: j6 i9", ", j6 i9")
 test "a resumed game isn't retold, and undo reaches the start of its turn" with scenarios {
   with_tool(() => {
     write_file("Monday.txt", monday_in_round_two)
-    typed = "undo, undo, undo, a9 b7, done, j6 i9"
+    typed = "undo, undo, undo, a9 b7, save Monday.txt, done, j6 i9"
     expect story("--resume Monday.txt", typed) == """
       Dolphins in the Falling Flood, map 3
       New here? Type rules to learn the game, and help for the commands and the key.
@@ -383,6 +384,8 @@ test "a resumed game isn't retold, and undo reaches the start of its turn" with 
       You haven't moved in this turn.
       Rose, 3 moves left. Type FROM TO, done or help:
       Rose swims a9 to b7.
+      Rose, 2 moves left. Type FROM TO, done or help:
+      Saved to Monday.txt.
       Rose, 2 moves left. Type FROM TO, done or help:
 
       The water falls to 6.
@@ -681,17 +684,134 @@ test "of two games that share a file, the second to move doesn't undo the first'
 test "whatever fails, the file holds a whole record of the game" with scenarios {
   with_tool(() => {
     write_file("notes.txt", "Buy bait.\n")
-    is_new = each(true, false)
+    (arguments, typed) = each(
+      ("--seed 3 --save game", ""),
+      ("--seed 3", "save notes.txt\nsave game\n"),
+      ("--resume game", ""),
+    )
+    is_new = arguments != "--resume game"
     if not is_new { write_file("game", header) }
-    simulate(() => {
-      _ = run_command(
-        if is_new { "--seed 3 --save game" } else { "--resume game" },
-        input: "b6 a9\ng7 g8\n",
-      )
-    })
-
+    simulate(() => { _ = run_command(arguments, input: "{typed}b6 a9\ng7 g8\n") })
     records = ["", "Rose: b6 a9\n", "Rose: b6 a9, g7 g8\n"].map(turn => header + turn)
     expect if read_file("game") is some(text) { records.has(text) } else { is_new }
     expect read_file("notes.txt") == "Buy bait.\n"
+  })
+}
+
+test "save takes a good name that's free, and the file is then kept up to date" with scenarios {
+  with_tool(() => {
+    write_file("notes.txt", "Buy bait.\n")
+    typed =
+      "b6 a9, done, g7 g8, undo, a9 b7, d7 d9, save notes.txt, save ../up, save Monday.txt, j6 i9"
+    expect story("--seed 3", typed).ends_with("""
+      Rose swims g7 to g8.
+      Rose, 2 moves left. Type FROM TO, done or help:
+      Your last move is taken back.
+      Rose, 3 moves left. Type FROM TO, done or help:
+      Rose swims a9 to b7.
+      Rose, 2 moves left. Type FROM TO, done or help:
+      Warning: the next drop would strand a dolphin on d9.
+      Swim there anyway? (yes or no)
+      Canceled.
+      notes.txt already exists.
+      Rose, 2 moves left. Type FROM TO, done or help:
+      Can't save to ../up.
+      Rose, 2 moves left. Type FROM TO, done or help:
+      Saved to Monday.txt.
+      Rose, 2 moves left. Type FROM TO, done or help:
+      Rose swims j6 to i9.
+      Rose, 1 move left. Type FROM TO, done or help:
+      The game is left unfinished.
+      """)
+    expect read_file("Monday.txt") == monday_in_round_two
+    expect read_file("notes.txt") == "Buy bait.\n" and files() == ["Monday.txt", "notes.txt"]
+  })
+}
+
+// Plays a game, and keeps what's said of saving.
+fn answers(arguments: Str, typed: Str) -> Text {
+  story(arguments, typed)
+    .lines()
+    .filter(line => ["Saved to", "Can't save", "exists"].any(words => line.contains(words)))
+    .join(" ")
+}
+
+test "a bad name gets no file" with scenarios {
+  with_tool(() => {
+    name = each(
+      ".",
+      "..",
+      ".game",
+      "-game",
+      "_game",
+      "data/game",
+      "/tmp/game",
+      "a:b",
+      "é",
+      "x".repeat(300),
+    )
+    expect answers("--seed 3", "save {name}") == "Can't save to {name}." and files().is_empty()
+    expect answers("--seed 3", "save 9_Az-0.") == "Saved to 9_Az-0.."
+  })
+}
+
+test "a new file takes the place of the earlier one, unless it's refused" with scenarios {
+  with_tool(() => {
+    expect answers(
+      "--seed 3 --save one",
+      "b6 a9, save two, g7 g8, save one, save data, save ?, undo, undo",
+    ) == "Saved to two. one already exists. data already exists. Can't save to ?."
+    expect read_file("one") == header + "Rose: b6 a9\n" and read_file("two") == header
+  })
+}
+
+test "a game that's tried again can't be saved over its record" with scenarios {
+  with_tool(() => {
+    write_file("game", monday)
+    expect answers("--resume game --round 1", "save game, save new")
+      == "game already exists. Saved to new."
+    expect read_file("game") == monday and read_file("new") == header
+  })
+}
+
+test "the game's own file is known by any of its names" with scenarios {
+  with_tool(() => {
+    write_file("game", header)
+    file_details.make_symlink("game", "soft")
+    (given, name) = each(
+      ("./game", "game"),
+      ("soft", "soft"),
+      ("soft", "game"),
+      ("game", "soft"),
+      ("game", "hard"),
+    )
+    if name == "hard" { file_details.make_hard_link("game", "hard") }
+    expect answers("--resume {given}", "save {name}, b6 a9") == "Saved to {name}."
+    expect io.read_text("./{name}") == header + "Rose: b6 a9\n"
+  })
+}
+
+test "a link to another file, or to none, is in the way too" with scenarios {
+  with_tool(() => {
+    write_file("notes.txt", "Buy bait.\n")
+    target: Path = each("notes.txt", "missing")
+    file_details.make_symlink(target, "link")
+    expect answers("--seed 3 --save game", "save link, b6 a9") == "link already exists."
+    expect run_command("--save link").exit_code == 1
+    expect read_file("notes.txt") == "Buy bait.\n" and read_file("missing") is none
+  })
+}
+
+test "a save that fails says so once, and the game keeps the file it had" with scenarios {
+  with_tool(() => {
+    game = start_command("--seed 3 --save game")
+    _ = prompted(game)
+    main_host().edit_disk(disk => disk.free_bytes = 0)
+    expect prompted(game, "save new").starts_with("Can't save to new.\nRose, 3 moves")
+    _ = prompted(game, "b6 a9")
+    expect prompted(game, "save game").starts_with("Can't save to game.\nRose, 2 moves")
+    main_host().edit_disk(disk => disk.free_bytes = 1_000_000)
+    _ = prompted(game, "")
+    expect read_file("game") == header + "Rose: b6 a9\n" and files() == ["game"]
   })
 }

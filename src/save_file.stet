@@ -1,6 +1,7 @@
 // The file that holds a game's record. It's only ever replaced whole, and never once something else
 // has been put in it.
 import file_changes
+import file_details
 import io
 import ./record { Record }
 
@@ -37,11 +38,47 @@ fn SaveFile.update(edit self, record: Record) {
   @own_contents = [wanted]
 }
 
-// Brings the game's file up to date, if it has one. Returns what to tell the player.
-pub fn keep(edit file: SaveFile?, record: Record) -> List<Text> {
-  edit present = file else return []
-  present.update(record) catch _ { return [cant_save(present.name)] }
-  []
+// Brings the game's file up to date, if it has one. Returns what to say if that fails.
+pub fn keep(edit file: SaveFile?, record: Record) -> Text? {
+  edit present = file else return none
+  present.update(record) catch _ { return cant_save(present.name) }
+  none
+}
+
+// Gives the game a file in the current folder, and returns the answer.
+pub fn save_as(edit file: SaveFile?, name: Str, record: Record) -> Text {
+  if not is_good_name(name) { return cant_save(name) }
+  switch_to(edit file, name, record) catch e {
+    return if e.reason is :exists | :changed { "{name} already exists." } else { cant_save(name) }
+  }
+
+  "Saved to {name}."
+}
+
+fn is_good_name(name: Str) -> Bool {
+  name.get(0) is some('a'..='z' | 'A'..='Z' | '0'..='9')
+    and name.bytes.all(byte => byte is 'a'..='z' | 'A'..='Z' | '0'..='9' | '.' | '-' | '_')
+}
+
+fn switch_to(edit file: SaveFile?, name: Str, record: Record) {
+  path: Path = "./{name}"
+  if edit file is some(present) {
+    if name == present.name { return present.update(record) }
+
+    // A name that can't be looked up isn't known to be this game's, so it has to be free.
+    if io.is_same_file(path, present.path) catch _ { false } {
+      present.update(record)
+
+      // A symbolic link follows later saves, but a hard link would be left behind.
+      if file_details.metadata(path, follow: false)?.kind == :file {
+        (present.name, present.path) = (name, path)
+      }
+
+      return
+    }
+  }
+
+  file = SaveFile.create(name, path, record)
 }
 
 fn cant_save(name: Str) -> Text { "Can't save to {name}." }

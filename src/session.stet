@@ -175,6 +175,7 @@ fn Session.obey(edit self, typed: Command) -> List<Text> {
     :map(some(level)) => @look_ahead(level)
     :tree => view.tree(@referee.game)
     :hint => narration.hint(@referee.game)
+    :save(_) => []  // Main has the file, and adds its answer as a notice.
     :help => [command.help]
     :rules => [command.rules]
     :quit => {
