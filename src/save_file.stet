@@ -27,6 +27,8 @@ pub fn SaveFile.holding(name: Str, path: Path, contents: [u8]) -> SaveFile {
 }
 
 fn SaveFile.update(edit self, record: Record) {
+  // A record may have come from a pipe, and a second read of that could wait forever.
+  if io.stat(@path) is some(stat) and stat.kind is not :file { fail io.error(@path, :not_file) }
   wanted = record.text().into_bytes()
   seen = file_changes.snapshot(@path)
   if seen.bytes != wanted {
