@@ -4,6 +4,9 @@
 - What if something else changes my game's file while I play, such as an editor, or a second game
   resumed from it? It's taken to be another file now (rule 14), so it's left alone, and the game says
   `Can't save to NAME.` until I give it a new one. The other choice is to write over it.
+- Should FILE be able to go through a symbolic link that leads out of the current folder? It's
+  refused with exit 1, and the file's real path works. Following it takes `may edit anything` in
+  package.stet, which would lift the limit on what the program can write.
 
 ## Rules that must always hold
 1. Two squares share a pool exactly when water connects them at the current level.

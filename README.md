@@ -9,6 +9,9 @@ off, and then get out while you can. People and the computer can play in any mix
     tmp/main --seed 3                     # the same map each time
     tmp/main human human computer         # name who plays each pod
     tmp/main computer computer            # watch a game
+    tmp/main --save Monday.txt            # keep the game in a new file
+    tmp/main --resume Monday.txt          # go on with it
+    tmp/main --replay Monday.txt          # watch it again
 
 ## Rules
 - Squares have heights from 0 (the river) to 9. The water starts at 8, and covers all ground that's
@@ -45,6 +48,7 @@ As Rose, type `b6 a9` and then `done` to go for those seven fish. Next turn, `a9
 | `map`, `map 3` | see the map, or look ahead to level 3 |
 | `tree` | see the tree of future splits |
 | `hint` | ask what the computer would do |
+| `save Monday.txt` | keep the game in that file from now on |
 | `help`, `rules`, `quit` | |
 
 If the next drop would strand a dolphin that you move or leave behind, you're warned, and asked for
@@ -61,6 +65,45 @@ next turn, since you couldn't get them all out. Answer `no`, and you can still `
 
 The computer reads each coming contest off the tree of splits. It searches combinations of moves,
 and weighs the fish, its rivals' replies, and the cost of getting out.
+
+## Saving, resuming and replaying
+A game's record is plain text. Each ended turn has a line, even one that was passed over. The turn in
+progress comes last, without `done`, if it has any moves. Undone moves, and actions that await a
+yes, are left out.
+
+    map 3
+    players human computer
+    Rose: b6 a9, done
+    Slate: c7 a8, h7 f9, n6 k6, done
+    Slate: a8 a4, f6 e3, f9 g10, done
+    Rose: a9 b7
+
+**Saving.** `--save FILE` gives the game a new file from the start. At any prompt, `save NAME` gives
+it one in the current folder, in place of any earlier one. NAME starts with a letter or digit, and
+has only those, `.`, `-` and `_`. The file is then brought up to date before each line is read, and
+when the game ends. Another file's name gets `NAME already exists.`, and a bad name or a failed write
+gets `Can't save to NAME.` Either way play goes on, and the game keeps the file it had.
+
+**Resuming.** `--resume FILE` goes on from the record's end, and undo reaches the start of the turn
+in progress. FILE stays the game's file, unless `--save` names a new one. Players that you name take
+over the pods, even in mid-turn, and are recorded from then on. `--round N`, from 1 to 8, goes on
+from the start of that round instead. FILE is then left untouched, and the game has no file until
+you give it one.
+
+    tmp/main --resume Monday.txt --round 2 --save retry.txt human human
+
+**Replaying.** `--replay FILE` prints what someone watching would see, with a board for each round,
+and moves without reasons. It reads no input, and writes no file.
+
+**Editing a record.** Letter case, blank lines and extra white space are ignored, and any allowed
+move stands, with no warning. The whole record is refused for a malformed line, a pod out of turn, a
+move that isn't allowed, an unfinished turn that isn't last, or a turn after the game's end. Standard
+error says why, with the first such line's number.
+
+| Exit | For |
+|-|-|
+| 1 | a record that's refused or can't be read, a round that it doesn't reach, the wrong number of players for it, or a `--save` file that exists or can't be written |
+| 2 | `--seed` with `--resume`, `--round` without it or out of range, `--replay` with any other argument, or any other wrong option |
 
 ## What's proved
 These hold on any map, for people and the computer alike.

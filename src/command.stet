@@ -50,12 +50,21 @@ pub const help: Text = """
   map      show the map again; map 3 looks ahead to level 3
   tree     show the tree of future splits
   hint     ask what the computer would do
+  save x   keep the game in a new file called x, from now on
   rules    explain the game
   quit     stop playing
 
   Left map:   4 water over ground of height 4   ~ the river   * fish
   Right map:  ~ water that reaches the river    o a pool that's cut off   7 seven fish
   Both:       . mud   # dry land   R S P A a dolphin of Rose, Slate, Pearl or Amber
+
+  A file's name starts with a letter or digit, and has only those, . - and _
+  The file is a record that you may edit, with a line such as Rose: b6 a9, done for
+  each turn. When you start the program, you can give:
+  --save FILE     to keep the game in a new file from the start
+  --resume FILE   to go on with it; name players too, and they take over the pods
+  --round N       with --resume, to try again from round N, and leave FILE as it is
+  --replay FILE   to watch it from the start
   """
 
 pub const rules: Text = """

@@ -13,13 +13,17 @@ import ./session { Player, Session, warns_of }
 import ./view { Style }
 
 // Dolphins in the Falling Flood: a majority game in a flooded forest.
+//
+// A saved game is a plain text record that you may edit, with a line such as `Rose: b6 a9, done`
+// for each turn. At any prompt, `save NAME` keeps the game in a new file in the current folder.
 data Options {
-  players: List<Player>,  // who plays each of 2 to 4 pods; human computer, or as recorded, if none
-  seed: u64?,             // which map to play, or a random one if it's left out
-  save: cli.File?,        // keep the game in this new file as it's played
-  resume: cli.File?,      // go on with a saved game, and keep it in the same file
-  round: Round?,          // with --resume, try again from round 1 to 8, and leave that file alone
-  replay: cli.File?,      // watch a saved game from its start; takes no other argument
+  // who plays or takes over each of 2 to 4 pods; if none are named, human computer or the record's
+  players: List<Player>,
+  seed: u64?,         // which map to play, or a random one if it's left out
+  save: cli.File?,    // keep the game in this new file as it's played
+  resume: cli.File?,  // go on with a saved game, and keep it in the same file
+  round: Round?,      // with --resume, leave that file alone, and try again from this round
+  replay: cli.File?,  // watch a saved game from its start; takes no other argument
 }
   where resume is not none or players.size == 0 or 2 <= players.size <= max_pods,
     "name 2 to 4 players",

@@ -815,3 +815,14 @@ test "a save that fails says so once, and the game keeps the file it had" with s
     expect read_file("game") == header + "Rose: b6 a9\n" and files() == ["game"]
   })
 }
+
+test "both kinds of help explain saving, resuming and replaying" with scenarios {
+  with_tool(() => {
+    help = run_command(each("--seed 3", "--help"), input: "help\n").stdout
+    for words in [
+      "save ", "--save FILE", "--resume FILE", "--round N", "--replay FILE", "b6 a9, done",
+    ] {
+      expect help.contains(words)
+    }
+  })
+}
