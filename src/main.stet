@@ -1,5 +1,6 @@
 import cli
 import error
+import file_changes
 import io
 import system
 import ./command
@@ -48,6 +49,12 @@ claim never uses Referee.handle except [Session.start, Session.answer, Session.f
 claim never uses Referee.new except [Session.new]
 claim never uses Session.answer except [play]
 
+// There are just two ways to write: make a file whose name is free, or replace the game's own
+// whole.
+claim never uses files except [files.read, io.save_new, file_changes.Snapshot.replace_if_unchanged]
+claim never uses io.save_new except [SaveFile.create]
+claim never uses file_changes.Snapshot.replace_if_unchanged except [SaveFile.update]
+
 fn read_options() -> Options {
   options = cli.read<Options>("dolphins")
 
@@ -91,8 +98,22 @@ fn play(edit session: Session, seed: u64, edit file: SaveFile?) {
       and line == if typed is some(bytes) { bytes.utf8_lossy() } else { "quit" }
   }
 
+  // Each line is read after the file has been given the game as it then stands.
+  claim before io.Reader.read_line { save_file.keep.calls.size == Session.answer.calls.size + 1 }
+  claim before Session.answer(now, _) {
+    last save_file.keep(_, kept) returned _ and kept == Record.of(seed, now)
+  }
+
+  claim if succeeds {
+    last save_file.keep(_, kept) returned _ and kept == Record.of(seed, session)
+  }
+
   var input = io.stdin(), reply = session.start(), notices = List<Text>()
   loop {
+    invariant if session.referee.held is some(action) {
+      warns_of(reply, session.referee.game, action)
+    }
+
     // Saving comes first, so that whatever the player has seen is in the file.
     if save_file.keep(edit file, Record.of(seed, session)) is some(failure) {
       notices.push_unique(failure)
@@ -121,6 +142,9 @@ fn record_in(path: Path, contents: [u8]) -> Record {
 }
 
 fn replay(path: Path) {
+  claim never uses files except [files.read]
+  claim never uses Stdin
+
   saved = record_in(path, io.read(path))
   print_title(saved.seed)
   print_lines(saved.replay(style()))

@@ -1,7 +1,7 @@
 // A game written down as plain text: its map, its players, and a line for each turn.
 import ./command
 import ./forest { top_level }
-import ./game { Game, Move, PodCount, Refusal, moves_per_turn, swim_range }
+import ./game { Game, Move, PodCount, Refusal, has_full_pods, moves_per_turn, swim_range }
 import ./grid
 import ./referee { Turn }
 import ./session { Foul, Player, Session }
@@ -37,6 +37,9 @@ pub fn Record.taken_over(take self, take players: List<Player>) -> Record? {
 
 // Returns a session that stands at the record's end, and has yet to start.
 pub fn Record.resume(self, style: Style = :plain) -> Session {
+  claim result.referee.held is none and has_full_pods(result.referee.game)
+  claim result.players == @players
+
   var session = Session(Game.from_seed(@seed, @players.size), @players, style)
   for turn in @turns {
     _ = session.follow(turn) catch _ { panic("a record's turns are allowed") }

@@ -124,6 +124,14 @@ pub fn Referee.handle(edit self, request: Request) -> Reply {
   claim is_reply_to(result, request, old @game, old @held)
   claim is_as_reported(@game, old @game, result)
 
+  // A turn is kept when it ends, with just the moves that stand, and never changes after that.
+  claim if result is :turn_ended(_) {
+    @ended
+      == old @ended + [Turn { pod: pod_to_move(old @game), moves: old @game.moves, is_ended: true }]
+  } else {
+    @ended == old @ended
+  }
+
   // Undo never reaches back past a drop, or into another pod's turn.
   claim if request is :undo { is_same_turn(@game, old @game) }
 

@@ -16,6 +16,13 @@ pub type SaveFile {
 
 // Fails if anything has that name already.
 pub fn SaveFile.create(name: Str, path: Path, record: Record) -> SaveFile {
+  claim before io.save_new(to, contents, _) { to == path and contents == record.text().bytes }
+  claim if succeeds {
+    io.save_new returned _
+      and result.path == path
+      and result.own_contents == [record.text().into_bytes()]
+  }
+
   text = record.text()
   io.save_new(path, text)
   SaveFile.holding(name, path, text)
@@ -27,6 +34,27 @@ pub fn SaveFile.holding(name: Str, path: Path, contents: [u8]) -> SaveFile {
 }
 
 fn SaveFile.update(edit self, record: Record) {
+  // It writes only the whole record, only to its own path, and only over what's this game's own.
+  claim before file_changes.Snapshot.replace_if_unchanged(seen, to, contents, _) {
+    to == old @path
+      and contents == record.text().bytes
+      and if seen.bytes is some(found) { (old @own_contents).has(found) }
+  }
+
+  claim @path == old @path
+  claim every contents in @own_contents {
+    (old @own_contents).has(contents) or contents == record.text().bytes
+  }
+
+  // It succeeds only if the record was there already, or has been written.
+  claim if succeeds {
+    file_changes.Snapshot.replace_if_unchanged returned _
+      or (last file_changes.snapshot(from, _) returned seen
+        and from == @path
+        and seen.bytes is some(found)
+        and found == record.text().bytes)
+  }
+
   // A record may have come from a pipe, and a second read of that could wait forever.
   if io.stat(@path) is some(stat) and stat.kind is not :file { fail io.error(@path, :not_file) }
   wanted = record.text().into_bytes()
@@ -42,6 +70,10 @@ fn SaveFile.update(edit self, record: Record) {
 
 // Brings the game's file up to date, if it has one. Returns what to say if that fails.
 pub fn keep(edit file: SaveFile?, record: Record) -> Text? {
+  claim if old file is not none and result is none {
+    any SaveFile.update(_, saved) returned _ { saved == record }
+  }
+
   edit present = file else return none
   present.update(record) catch _ { return cant_save(present.name) }
   none

@@ -7,7 +7,9 @@ import ./forest { Level }
 import ./game { Drop, Game, Move, Refusal, continues, has_way_to_river, is_same_turn, pod_to_move }
 import ./grid { Square }
 import ./narration
-import ./referee { Action, Referee, Reply, Request, Risk, Turn, is_allowed, is_risk, is_risky }
+import ./referee {
+  Action, Referee, Reply, Request, Risk, Turn, is_allowed, is_as_reported, is_risk, is_risky,
+}
 import ./view { Style }
 
 pub type Player = human | computer
@@ -68,9 +70,43 @@ pub type Foul = game_over | out_of_turn | refused(Move, Refusal)
 
 // Plays a recorded turn, whoever has the pod, with no warnings.
 pub fn Session.follow(edit self, turn: Turn) -> Drop? {
+  proved require @referee.held is none
+  claim @referee.held is none
+
+  // It succeeds only in the pod's own turn, and only if none of its actions was refused.
+  claim if succeeds {
+    turn.pod == pod_to_move(old @referee.game) and old @referee.game.level > 0
+  }
+
+  claim if succeeds {
+    every Session.insist(_, _) returned reply { reply is not :refused(_) }
+  }
+
+  // The turn then stands just as it was written.
+  claim if succeeds and old @referee.game.moves.is_empty() {
+    if turn.is_ended {
+      @referee.ended == old @referee.ended + [turn] and @referee.game.moves.is_empty()
+    } else {
+      @referee.ended == old @referee.ended and @referee.game.moves == turn.moves
+    }
+  }
+
+  // Nothing that the rules allow is refused.
+  claim if fails Foul.game_over { old @referee.game.level == 0 }
+  claim if fails Foul.out_of_turn { turn.pod != pod_to_move(old @referee.game) }
+  claim if fails Foul.refused(move, _) {
+    turn.moves.has(move) and not is_allowed(@referee.game, :swim(move))
+  }
+
   if @referee.game.is_over() { fail Foul.game_over }
   if turn.pod != @referee.game.current_pod() { fail Foul.out_of_turn }
-  for move in turn.moves {
+  for at, move in turn.moves {
+    invariant @referee.held is none and @players == old @players
+    invariant continues(@referee.game, old @referee.game)
+    invariant is_same_turn(@referee.game, old @referee.game)
+    invariant @referee.ended == old @referee.ended
+    invariant @referee.game.moves == old @referee.game.moves + turn.moves[..at]
+
     if @insist(:swim(move)) is :refused(reason) { fail Foul.refused(move, reason) }
   }
 
@@ -89,8 +125,13 @@ pub fn Session.start(edit self) -> List<Text> {
 
 // Plays recorded turns, and returns what someone watching would see.
 pub fn Session.replay(edit self, turns: [Turn]) -> List<Text> {
+  proved require @referee.held is none
+
   var lines: List<Text> = [@seats()]
   for turn in turns {
+    invariant @referee.held is none and @players == old @players
+    invariant continues(@referee.game, old @referee.game)
+
     if @referee.game.turns_taken == 0 { lines.append(@board()) }
     lines.push("")
     for move in turn.moves { lines.push("{narration.swim(turn.pod, move)}.") }
@@ -271,6 +312,9 @@ fn Session.play_turn(edit self, moves: [Move]) -> List<Text> {
 
 // The computer and a record go through the same referee as a person, but need no warning.
 fn Session.insist(edit self, action: Action) -> Reply {
+  claim (result is :refused(_)) == not is_allowed(old @referee.game, action)
+  claim is_as_reported(@referee.game, old @referee.game, result)
+
   reply = @referee.handle(:act(action))
   if reply is :warned(_, _) { @referee.handle(:agree) } else { reply }
 }
@@ -299,7 +343,13 @@ fn Session.reach(self, square: Square) -> List<Text> {
 
 // Adds lines to the latest reply, and leaves its warning or its prompt at the end.
 pub fn Session.with_notices(self, reply: [Text], notices: [Text]) -> List<Text> {
-  at = if @referee.held is none { reply.size - @prompt().size } else { 0 }
+  claim if @referee.held is some(action) and warns_of(reply, @referee.game, action) {
+    warns_of(result, @referee.game, action)
+  }
+
+  proof warning_survives(notices, reply, @referee)
+  if @referee.held is not none { return notices + reply }
+  at = reply.size - @prompt().size
   reply[..at] + notices + reply[at..]
 }
 
