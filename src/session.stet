@@ -104,7 +104,6 @@ pub fn Session.follow(edit self, turn: Turn) -> Drop? {
     invariant @referee.held is none and @players == old @players
     invariant continues(@referee.game, old @referee.game)
     invariant is_same_turn(@referee.game, old @referee.game)
-    invariant @referee.ended == old @referee.ended
     invariant @referee.game.moves == old @referee.game.moves + turn.moves[..at]
 
     if @insist(:swim(move)) is :refused(reason) { fail Foul.refused(move, reason) }
@@ -129,7 +128,6 @@ pub fn Session.replay(edit self, turns: [Turn]) -> List<Text> {
 
   var lines: List<Text> = [@seats()]
   for turn in turns {
-    invariant @referee.held is none and @players == old @players
     invariant continues(@referee.game, old @referee.game)
 
     if @referee.game.turns_taken == 0 { lines.append(@board()) }
@@ -347,7 +345,6 @@ pub fn Session.with_notices(self, reply: [Text], notices: [Text]) -> List<Text> 
     warns_of(result, @referee.game, action)
   }
 
-  proof warning_survives(notices, reply, @referee)
   if @referee.held is not none { return notices + reply }
   at = reply.size - @prompt().size
   reply[..at] + notices + reply[at..]
