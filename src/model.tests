@@ -70,6 +70,7 @@ pub fn Model.to_get_out(self) -> List<Int> {
 
 // A pod with dolphins keeps its turn while anyone's score still hangs on a move.
 pub fn Model.is_passed_over(self) -> Bool {
+  if not @arrivals.is_empty() { return false }
   if @unmoved().is_empty() { return true }
   if @level > 1 { return false }
   var ending = copy self

@@ -3,6 +3,7 @@ import ./drawings { at, drawn, lagoon_game }
 import ./fishery { Fish }
 import ./majority { Dolphin }
 import ./model { Model }
+import ./record
 
 fn Session.say(edit self, line: Str) -> Text { @answer(line).join("\n") }
 
@@ -471,4 +472,57 @@ type Seats = List<Player> where 2 <= it.size <= 4
 test "a game on any map matches the model" (seed: u64, players: Seats) {
   set_time_limit(120s)
   _ = play_against_model(seed, players)
+}
+
+// Writes random turns, and plays them on the model. Now and then it writes a move that the model
+// doesn't allow, and stops there, returning false.
+fn write_turns(edit text: Text, edit model: Model, edit rng: Rng) -> Bool {
+  while model.level > 0 {
+    var actions = List<Text>()
+    text.add("\n{pod_names[model.pod()]}: ")
+    for _ in 0..8 {
+      from =
+        rng.choice(if rng.below(4) == 0 { model.dolphins.keys() } else { model.own() }) else break
+      to = (from + rng.between(-2, 2) * grid.width + rng.between(-3, 3)).floor_mod(
+        grid.square_count
+      )
+      is_allowed = model.allows(from, to)
+      if not is_allowed and rng.below(100) > 0 { continue }
+      actions.push(names_of([from, to]))
+      if is_allowed { model.swim(from, to) }
+      if not is_allowed or rng.below(60) == 0 {
+        text.add(actions.join(", "))
+        return is_allowed
+      }
+    }
+
+    text.add((actions + ["done"]).join(", "))
+    model.end_turn()
+  }
+
+  true
+}
+
+test "a record that's written by hand is refused, or resumed, just as the model says" {
+  set_time_limit(120s)
+  var endings = Set<Text>()
+  for seed in 0..30 {
+    players = List.filled(2 + seed % 3, Player.human)
+    var rng = random.new(seed), model = model_of(Game.from_seed(seed, players.size))
+    var text = "map {seed}\nplayers{" human".repeat(players.size)}"
+    if not write_turns(edit text, edit model, edit rng) {
+      endings.add("refused")
+      expect record.parse(text) fails record.Fault { problem: :foul(:refused(_, _)), line_number }
+        and line_number == text.lines().size
+      continue
+    }
+
+    endings.add(if model.level == 0 { "finished" } else { "in mid-turn" })
+    var both = Table { session: record.parse(text).resume(), players, model, rng }
+    _ = both.session.start()
+    expect both.model.level == 0 or not both.model.is_passed_over()
+    both.expect_same_game()
+  }
+
+  expect endings.keys().sorted() == ["finished", "in mid-turn", "refused"]
 }
