@@ -127,7 +127,7 @@ These hold on any map, for people and the computer alike.
 - A pod's score is its fish, less 3 for each stranded dolphin. The winners are exactly the pods with
   the highest score, and there's always at least one.
 
-**Warnings**
+**Warnings** (of what's typed, since a record's moves get none)
 - An allowed move is held back exactly when the next drop would strand the dolphin, or a later one
   would however it swam in the turns between. So is ending a turn with such a dolphin unmoved, or
   with more than three dolphins that aren't in danger now, but would be in the next round. Any other
@@ -137,11 +137,22 @@ These hold on any map, for people and the computer alike.
 - What's held back in your turn is carried out only if your very next line is `yes` or `y`. Before
   that line is read, each of those warnings that applies has been printed, and then the question.
   The yes does just what you were warned of.
-- In your turn, your pod does only what you type. The turn is ended for you only if you have no
-  dolphins, or if it's the last round and every pod's dolphins are safe, so that never skips a
-  warning. No line is read in the computer's turn.
+- In your turn, your pod does only what you type. The turn is ended for you only if it has no moves
+  yet, and either you have no dolphins, or it's the last round and every pod's dolphins are safe, so
+  that never skips a warning. No line is read in the computer's turn.
 - The two lines on dolphins in danger divide up those of the pod to move. A dolphin is under "Move
   now" exactly when an allowed move would take it to a safe square. An empty line is left out.
+
+**Records and files**
+- No record gets a move past the rules. A recorded turn is played only in its pod's turn, before the
+  game's end, and only if each move is allowed. Its moves then stand as written, and a move is never
+  refused if the rules allow it.
+- Each turn is kept as it ends, with just the moves that stand, and never changes afterward.
+- The program writes in just two ways: it makes a file whose name is free, or it replaces the game's
+  file, having found it missing or holding what this game read or wrote there. Each write is the whole
+  text of a record.
+- Before each line is read, and at the end, it tries to save the game as it then stands, if the game
+  has a file. A replay reads no input and writes no file.
 
 ## Where the proofs stop
 - They don't say that the program never panics, that it always finishes, or that it doesn't stop
@@ -154,9 +165,15 @@ These hold on any map, for people and the computer alike.
   squares, in order.
 - Danger is judged for one dolphin alone, and the warning of too many only counts them. Other
   dolphins, even your own, may fill the squares that one needs.
+- Writing a record's text and reading it are only tested, and so is that a resumed game goes on as if
+  it had never stopped. So are which file is the game's, the rule for its name, and the answers to
+  `save`.
+- That a file is replaced all at once is up to Stet's library. A kill may leave its hidden temporary
+  file behind, and another program's write in the instant before a save can be lost.
 
-Two things are checked as the program runs, and it panics if either fails: that the river has room
-for all the dolphins at the start, and that each move the computer has chosen is allowed.
+Three things are checked as the program runs, and it panics if one fails: that the river has room for
+all the dolphins at the start, that each move the computer has chosen is allowed, and that a record
+that was accepted can be played again.
 
 ## What's only tested
 Whole games of random typing are compared with a plain model of the rules, with people and the
@@ -166,6 +183,11 @@ printed: the moves, where a dolphin can swim, the warnings, each board's dolphin
 strandings, the scores and the winners. When a hint or the computer says that a move is for the
 fish, gets out in time or has no way back, they check that it's so.
 
+Games of random typing are also written down and resumed before every line, and have to print just
+what an unbroken game does. Random records, some with a move that isn't allowed, are compared with
+the model. Saving is simulated with kills, power cuts, a failing disk and two games on one file.
+
 Other tests cover the maps that are generated, the tree of splits, the drawing of the maps, the
 words for awards and refusals, the options, and how well the computer plays. A script checks that
-prompts reach a real pipe before the program waits for a line.
+prompts reach a real pipe before the program waits for a line, and another saves, kills, resumes and
+replays on a real disk.
