@@ -1,12 +1,10 @@
 # Notes
 
 ## Open questions
-- What if something else changes my game's file while I play, such as an editor, or a second game
-  resumed from it? It's taken to be another file now (rule 14), so it's left alone, and the game says
-  `Can't save to NAME.` until I give it a new one. The other choice is to write over it.
-- Should FILE be able to go through a symbolic link that leads out of the current folder? It's
-  refused with exit 1, and the file's real path works. Following it takes `may edit anything` in
-  package.stet, which would lift the limit on what the program can write.
+- How should a turn that's typed on one line be warned of? The ticket doesn't say, and rules 5 and 11
+  still hold. Since a line is all or nothing, all of its warnings come before any of it is played,
+  under one question, `Play that line anyway? (yes or no)`. The other choice is to ask about each
+  action as it comes, and then a `no` could leave half a line played.
 
 ## Rules that must always hold
 1. Two squares share a pool exactly when water connects them at the current level.
@@ -14,8 +12,9 @@
 3. A pool that's cut off goes to the largest pod there. Tied pods get equal shares, rounded down,
    and nobody gets the rest.
 4. A dolphin is stranded exactly when a drop leaves it no way to the river over water or mud.
-5. I'm warned before a move that the next drop would strand, and it's made only if I agree. A move
-   that's read from a record stands as written, with no warning.
+5. I'm warned before a move that the next drop would strand, and it's made only if I agree. That
+   goes for a turn that I type on one line too. A move that's read from a record stands as written,
+   with no warning.
 6. Nobody cheats, not even the computer: a pod moves only its own dolphins, only a few in a turn,
    and only as far as they can swim.
 7. Two dolphins never share a square, and each pod's dolphins, swimming and stranded, add up to five.
@@ -31,6 +30,8 @@
 13. No record, however edited, gets a move past the rules.
 14. Saving never harms another file, and my game's file always holds a whole record, even if the
     program is killed.
+15. A line that's refused changes nothing, in the game or in its file.
+16. A turn played from one line leaves the same game and record as its actions typed one at a time.
 
 ## Other rules that a player would notice
 - A dolphin that a drop strands still counts toward its pod's size in that drop's awards.
@@ -49,7 +50,13 @@
   then on the same squares. One that's in danger already isn't counted, since by then no move could
   save it. Only `done` warns of them, after any other warnings and under the same question, and never
   in the last round.
-- After a warning, anything but `yes` or `y` cancels the action.
+- After a warning, anything but `yes` or `y` cancels the action, or all of a turn that was typed on
+  one line. Even a line that's then refused cancels it.
+- A turn on one line is warned of only if all of it is allowed. Its `done` is judged with the
+  dolphins where its moves would leave them.
+- Before a colon, any of the four pods' names is understood, even one that isn't in this game, and
+  no other word is. A name with nothing after it isn't understood.
+- One move with a pod's name, as in `Rose: b6 a9`, is a turn on one line, and is answered as one.
 - Your turn is passed over if you have no dolphins, or if it's the last round and every pod's
   dolphins are safe. A turn that's resumed with a move already made is never passed over.
 - A hint, or a move of the computer's, is "for the fish" only if the pod would get some of them once
@@ -64,7 +71,7 @@
 - Resuming rewrites a hand-edited record in the usual form. The file that `save` replaces as the
   game's stays as it was, and is another file from then on.
 - A record reaches a round once the round before it has ended, even if nobody has moved since.
-- A line such as `Rose:`, with no move and no `done`, is malformed. An unfinished turn that isn't
-  last is reported at its own line, and a missing `map` or `players` line at the record's end.
+- In a record, a turn with no name, or with no move and no `done`, is malformed. An unfinished turn
+  that isn't last is reported at its own line, and a missing `map` or `players` line at the end.
 - With `--resume`, any number of players but the record's exits with 1, even one or five.
 - A computer that takes over in mid-turn keeps the moves that were made, and "waits" if it adds none.
