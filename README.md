@@ -84,6 +84,12 @@ has only those, `.`, `-` and `_`. The file is then brought up to date before eac
 when the game ends. Another file's name gets `NAME already exists.`, and a bad name or a failed write
 gets `Can't save to NAME.` Either way play goes on, and the game keeps the file it had.
 
+If something else changes the game's file while you play, such as an editor or a second game, that
+file is left alone. You're told `Can't save to NAME.` until you give the game a new one.
+
+A FILE that goes through a symbolic link leading out of the current folder is refused, with exit 1.
+Give the file's real path instead.
+
 **Resuming.** `--resume FILE` goes on from the record's end, and undo reaches the start of the turn
 in progress. FILE stays the game's file, unless `--save` names a new one. Players that you name take
 over the pods, even in mid-turn, and are recorded from then on. `--round N`, from 1 to 8, goes on
