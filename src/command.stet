@@ -2,7 +2,8 @@
 import ./forest { Level }
 import ./game { Move, moves_per_turn, stranding_cost, swim_range }
 import ./grid { Square }
-import ./referee { Request }
+import ./referee { Request, TurnLine }
+import ./view
 
 pub type Command =
   | play(Request)
@@ -40,6 +41,23 @@ pub fn parse(line: Str) -> Command? {
     [from, to] => :play(:act(:swim(Move { from: try grid.parse(from), to: try grid.parse(to) })))
     else => none
   }
+}
+
+// Reads a line such as `Rose: b6 a9, done`, with or without the name.
+pub fn parse_turn(line: Str) -> TurnLine? {
+  var turn = TurnLine { pod: none, moves: [], is_ended: false }
+  (name, after_name) = line.cut(':')
+  if after_name is not none { turn.pod = try view.pod_named(name.trim()) }
+  for action in (after_name else line).split(',') {
+    if turn.is_ended { return none }
+    match parse(action) {
+      some(:play(:act(:swim(move)))) => turn.moves.push(move)
+      some(:play(:act(:end_turn))) => turn.is_ended = true
+      else => return none
+    }
+  }
+
+  turn
 }
 
 pub const help: Text = """
@@ -89,6 +107,12 @@ expect parse("b1") == :reach(1)
 expect parse("map 3") == :map(3)
 expect parse(" SAVE  Monday.txt ") == :save("Monday.txt")
 expect parse("n") == :play(:decline)
+
+expect parse_turn(" SLATE :A1  b1 ,Done")
+  == TurnLine { pod: 1, moves: [Move { from: 0, to: 1 }], is_ended: true }
+
+expect parse_turn("a1 b1")
+  == TurnLine { pod: none, moves: [Move { from: 0, to: 1 }], is_ended: false }
 
 test "anything else isn't a command" {
   expect parse(each("", "a1 z9", "a1 b1 c1", "map 9", "map -1", "map x", "yes please")) is none

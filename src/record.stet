@@ -111,20 +111,10 @@ fn parse_players(line: Str) -> List<Player>? {
   if PodCount.of(players.size) is none { none } else { players }
 }
 
-// A turn's actions are written as they're typed.
+// A turn is written as it's typed, but always with its pod's name.
 fn parse_turn(line: Str) -> Turn? {
-  (name, some(actions)) = line.cut(':') else return none
-  var turn = Turn { pod: try view.pod_named(name.trim()), moves: [], is_ended: false }
-  for action in actions.split(',') {
-    if turn.is_ended { return none }
-    match command.parse(action) {
-      some(:play(:act(:swim(move)))) => turn.moves.push(move)
-      some(:play(:act(:end_turn))) => turn.is_ended = true
-      else => return none
-    }
-  }
-
-  turn
+  written = try command.parse_turn(line)
+  Turn { pod: try written.pod, moves: written.moves, is_ended: written.is_ended }
 }
 
 pub fn Fault.message(self) -> Text {

@@ -86,6 +86,8 @@ test "a malformed turn is refused" {
     "Rose",
     "Rose:",
     "Rose done",
+    "done",
+    "b6 a9, done",
     "Ruby: done",
     ": done",
     "Rose: b6",

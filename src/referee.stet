@@ -12,6 +12,9 @@ pub type Request = act(Action) | agree | decline | undo
 
 pub data Turn { pod: Pod, moves: List<Move>, is_ended: Bool }
 
+// A turn, or a part of one, as it's written on a line. The pod's name may be left out.
+pub data TurnLine { pod: Pod?, moves: List<Move>, is_ended: Bool }
+
 pub type Risk =
   | in_danger(Square, Danger)
   | too_many(List<Square>)  // more dolphins to get out in the next turn than there are moves
