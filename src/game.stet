@@ -17,6 +17,9 @@ pub type PodCount = Int where 2 <= it <= max_pods
 
 pub data Move { from: Square, to: Square }
 
+// Writes a move as it's typed.
+pub fn Move.text(self) -> Text { "{grid.name(@from)} {grid.name(@to)}" }
+
 pub type Game {
   pub readonly forest: Frozen<Forest>,
   pub readonly pod_count: PodCount,
@@ -276,8 +279,31 @@ pub spec fn is_same_turn(after: Game, before: Game) -> Bool {
     and after.turns_taken == before.turns_taken
 }
 
+// The game once this move has been asked for. One that isn't allowed changes nothing.
+pub spec fn after_move(game: Game, move: Move) -> Game {
+  if not is_legal(game, move) { return game }
+  at = game.dolphins.find_where(each => each.square == move.from) else return game
+  Game {
+    ..game,
+    dolphins: game.dolphins.with_item_at(at, Dolphin { pod: pod_to_move(game), square: move.to }),
+    moves: game.moves + [move],
+  }
+}
+
+// The same for several moves, one at a time.
+pub spec fn after_moves(game: Game, moves: [Move]) -> Game {
+  last = moves.last() else return game
+  after_move(after_moves(game, moves[..moves.size - 1]), last)
+}
+
+// Each move is allowed once those before it have been made.
+pub spec fn are_legal(game: Game, moves: [Move]) -> Bool {
+  every at in 0..moves.size { is_legal(after_moves(game, moves[..at]), moves[at]) }
+}
+
 pub fn Game.swim(edit self, move: Move) {
   claim succeeds == is_legal(old self, move)
+  claim identical(self, after_move(old self, move))
   claim if succeeds { has_swum(self, old self, move) } else { identical(self, old self) }
   claim identical(self, Game { ..old self, dolphins: @dolphins, moves: @moves })
 

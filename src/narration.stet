@@ -7,7 +7,7 @@ import ./game {
 }
 import ./grid { Square }
 import ./majority { Pod, max_pods }
-import ./referee { Action, Risk }
+import ./referee { Action, LineRefusal, Risk }
 import ./view { pod_name, pool_name }
 
 pub fn refusal(reason: Refusal) -> Text {
@@ -22,6 +22,16 @@ pub fn refusal(reason: Refusal) -> Text {
   }
 }
 
+pub fn line_refusal(pod: Pod, reason: LineRefusal) -> List<Text> {
+  why = match reason {
+    :out_of_turn => "It's {pod_name(pod)}'s turn."
+    :too_many_moves => "That's more than {moves_per_turn} moves in a turn."
+    :refused_move(move, cause) => "{move.text()}: {refusal(cause)}"
+  }
+
+  [why, "Nothing on that line was played."]
+}
+
 // Some line names this risk and its squares.
 pub spec fn names_risk(lines: [Text], risk: Risk) -> Bool { lines.has(risk_line(risk)) }
 
@@ -29,6 +39,7 @@ pub spec fn ends_with_question(lines: [Text], action: Action) -> Bool {
   lines.last() is some(line) and match action {
     :swim(_) => line == "Swim there anyway? (yes or no)"
     :end_turn => line == "End your turn anyway? (yes or no)"
+    :line(_) => line == "Play that line anyway? (yes or no)"
   }
 }
 
@@ -39,6 +50,7 @@ pub fn warning(action: Action, risks: [Risk]) -> List<Text> {
   question = match action {
     :swim(_) => "Swim there anyway? (yes or no)"
     :end_turn => "End your turn anyway? (yes or no)"
+    :line(_) => "Play that line anyway? (yes or no)"
   }
 
   risks.map(risk => risk_line(risk)) + [question]

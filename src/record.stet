@@ -1,8 +1,7 @@
 // A game written down as plain text: its map, its players, and a line for each turn.
 import ./command
 import ./forest { top_level }
-import ./game { Game, Move, PodCount, Refusal, has_full_pods, moves_per_turn, swim_range }
-import ./grid
+import ./game { Game, PodCount, Refusal, has_full_pods, moves_per_turn, swim_range }
 import ./referee { Turn }
 import ./session { Foul, Player, Session }
 import ./view { Style, pod_name }
@@ -56,15 +55,13 @@ pub fn Record.replay(self, style: Style) -> List<Text> {
 pub fn Record.text(self) -> Text {
   var text = "map {@seed}\nplayers {@players.map(player => player.name).join(" ")}\n"
   for turn in @turns {
-    var actions = turn.moves.map(move => move_text(move))
+    var actions = turn.moves.map(move => move.text())
     if turn.is_ended { actions.push("done") }
     text.add("{pod_name(turn.pod)}: {actions.join(", ")}\n")
   }
 
   text
 }
-
-fn move_text(move: Move) -> Text { "{grid.name(move.from)} {grid.name(move.to)}" }
 
 pub type Problem = no_map | no_players | malformed | unfinished | foul(Foul)
 
@@ -125,7 +122,7 @@ pub fn Fault.message(self) -> Text {
     :unfinished => "this turn has no `done`, but isn't the last"
     :foul(:game_over) => "the game is already over"
     :foul(:out_of_turn) => "it isn't that pod's turn"
-    :foul(:refused(move, reason)) => "{move_text(move)} isn't allowed, since {refusal_text(reason)}"
+    :foul(:refused(move, reason)) => "{move.text()} isn't allowed, since {refusal_text(reason)}"
   }
 
   "line {@line_number}: {why}"

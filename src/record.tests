@@ -1,6 +1,7 @@
 import random { Rng }
 import ./computer
 import ./drawings { lagoon_game }
+import ./game { Move }
 
 // Plays map 3 against the computer, and returns the record.
 fn record_after(typed: Str) -> Text {
@@ -140,10 +141,10 @@ test "no turn follows the game's end" {
 // take dolphins into pools and get them out again in the last round.
 fn any_line(game: Game, edit rng: Rng) -> Text {
   match rng.below(10) {
-    0..=2 => if computer.plan(game).first() is some(move) { move_text(move) } else { "done" }
+    0..=2 => if computer.plan(game).first() is some(move) { move.text() } else { "done" }
     3 | 4 => {
       from = rng.choice(game.squares_of(game.current_pod())) else return "done"
-      move_text(Move { from, to: rng.choice(game.destinations(from)) else return "done" })
+      Move { from, to: rng.choice(game.destinations(from)) else return "done" }.text()
     }
     5 | 6 => "done"
     7 => "undo"

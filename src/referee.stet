@@ -1,13 +1,15 @@
 // Stands between the players and the game. It holds back a dangerous action until the player agrees
 // to it, lets a player take back the moves of the turn, and keeps the turns that have been played.
 import ./game {
-  Danger, Drop, Game, Move, Refusal, continues, danger_on, has_ended_turn, has_swum,
-  has_way_to_river, is_legal, is_same_turn, moves_per_turn, pod_to_move, squares_due_to_leave,
+  Danger, Drop, Game, Move, Refusal, after_moves, are_legal, continues, danger_on, has_ended_turn,
+  has_swum, has_way_to_river, is_legal, is_same_turn, moves_per_turn, pod_to_move,
+  squares_due_to_leave,
 }
 import ./grid { Square }
 import ./majority { Pod }
 
-pub type Action = swim(Move) | end_turn
+// A line is one action, so it's refused, held back or carried out as a whole.
+pub type Action = swim(Move) | end_turn | line(TurnLine)
 pub type Request = act(Action) | agree | decline | undo
 
 pub data Turn { pod: Pod, moves: List<Move>, is_ended: Bool }
@@ -19,11 +21,15 @@ pub type Risk =
   | in_danger(Square, Danger)
   | too_many(List<Square>)  // more dolphins to get out in the next turn than there are moves
 
+pub type LineRefusal = out_of_turn | too_many_moves | refused_move(Move, Refusal)
+
 pub type Reply =
   | refused(Refusal)
+  | line_refused(LineRefusal)
   | warned(Action, List<Risk>)
   | swam(Move)
   | turn_ended(Drop?)
+  | line_played(Turn, Drop?)  // with just the line's own moves
   | declined
   | nothing_asked
   | undone
@@ -66,7 +72,12 @@ pub spec fn is_allowed(game: Game, action: Action) -> Bool {
   match action {
     :swim(move) => is_legal(game, move)
     :end_turn => game.level > 0
+    :line(line) => game.level > 0 and not names_a_rival(game, line) and are_legal(game, line.moves)
   }
+}
+
+spec fn names_a_rival(game: Game, line: TurnLine) -> Bool {
+  line.pod is some(pod) and pod != pod_to_move(game)
 }
 
 pub spec fn is_risky(game: Game, action: Action) -> Bool {
@@ -77,6 +88,8 @@ spec fn says_done(reply: Reply, action: Action) -> Bool {
   match action {
     :swim(move) => reply == :swam(move)
     :end_turn => reply is :turn_ended(_)
+    :line(line) =>
+      reply is :line_played(turn, _) and turn.moves == line.moves and turn.is_ended == line.is_ended
   }
 }
 
@@ -84,7 +97,11 @@ spec fn says_done(reply: Reply, action: Action) -> Bool {
 pub spec fn is_reply_to(reply: Reply, request: Request, game: Game, held: Action?) -> Bool {
   match request {
     :act(action) => if not is_allowed(game, action) {
-      reply is :refused(_)
+      if action is :line(_) and game.level > 0 {
+        reply is :line_refused(_)
+      } else {
+        reply is :refused(_)
+      }
     } else if is_risky(game, action) {
       reply is :warned(about, found) and about == action and are_risks_of(found, game, action)
     } else {
@@ -101,10 +118,26 @@ pub spec fn is_as_reported(after: Game, before: Game, reply: Reply) -> Bool {
   match reply {
     :swam(move) => has_swum(after, before, move)
     :turn_ended(drop) => has_ended_turn(after, before, drop)
+    :line_played(turn, drop) => has_played(after, before, turn, drop)
     :undone => is_one_move_on(before, after)
-    :refused(_) | :warned(_, _) | :declined | :nothing_asked | :nothing_to_undo =>
-      identical(after, before)
+    :refused(_)
+      | :line_refused(_)
+      | :warned(_, _)
+      | :declined
+      | :nothing_asked
+      | :nothing_to_undo => identical(after, before)
   }
+}
+
+// The game is as the turn's actions would leave it, one at a time.
+spec fn has_played(after: Game, before: Game, turn: Turn, drop: Drop?) -> Bool {
+  turn.pod == pod_to_move(before)
+    and are_legal(before, turn.moves)
+    and if turn.is_ended {
+      has_ended_turn(after, after_moves(before, turn.moves), drop)
+    } else {
+      identical(after, after_moves(before, turn.moves)) and drop is none
+    }
 }
 
 spec fn would_be_stranded(game: Game, square: Square) -> Bool {
@@ -115,11 +148,17 @@ spec fn would_be_stranded(game: Game, square: Square) -> Bool {
 spec fn would_strand_a_dolphin(game: Game, action: Action) -> Bool {
   match action {
     :swim(move) => would_be_stranded(game, move.to)
-    :end_turn => any dolphin in game.dolphins {
-      dolphin.pod == pod_to_move(game)
-        and would_be_stranded(game, dolphin.square)
-        and every move in game.moves { move.to != dolphin.square }
-    }
+    :end_turn => would_leave_one_to_strand(game)
+    :line(line) => (any move in line.moves { would_be_stranded(game, move.to) })
+      or (line.is_ended and would_leave_one_to_strand(after_moves(game, line.moves)))
+  }
+}
+
+spec fn would_leave_one_to_strand(game: Game) -> Bool {
+  any dolphin in game.dolphins {
+    dolphin.pod == pod_to_move(game)
+      and would_be_stranded(game, dolphin.square)
+      and every move in game.moves { move.to != dolphin.square }
   }
 }
 
@@ -131,6 +170,8 @@ pub fn Referee.handle(edit self, request: Request) -> Reply {
   claim if result is :turn_ended(_) {
     @ended
       == old @ended + [Turn { pod: pod_to_move(old @game), moves: old @game.moves, is_ended: true }]
+  } else if result is :line_played(turn, _) and turn.is_ended {
+    @ended == old @ended + [Turn { ..turn, moves: old @game.moves + turn.moves }]
   } else {
     @ended == old @ended
   }
@@ -141,7 +182,7 @@ pub fn Referee.handle(edit self, request: Request) -> Reply {
   // Asking for something that would strand a dolphin never does it, but gets a warning or a
   // refusal.
   claim if request is :act(action) and would_strand_a_dolphin(old @game, action) {
-    identical(@game, old @game) and (result is :warned(_, _) | :refused(_))
+    identical(@game, old @game) and (result is :warned(_, _) | :refused(_) | :line_refused(_))
   }
 
   // Agreeing does only what the reply just before it warned about.
@@ -149,7 +190,11 @@ pub fn Referee.handle(edit self, request: Request) -> Reply {
   claim if request is :agree and old @held is none { identical(@game, old @game) }
   claim if request is :agree and result is :swam(move) { old @held == :swim(move) }
   claim if request is :agree and result is :turn_ended(_) { old @held == :end_turn }
-  claim if result is not :swam(_) | :turn_ended(_) | :undone { identical(@game, old @game) }
+  claim if request is :agree and result is :line_played(_, _) { old @held is some(:line(_)) }
+  claim if result is not :swam(_) | :turn_ended(_) | :line_played(_, _) | :undone {
+    identical(@game, old @game)
+  }
+
   claim if request is :decline { identical(@game, old @game) }
 
   held = @held.take()
@@ -169,52 +214,81 @@ fn Referee.consider(edit self, action: Action) -> Reply {
 
   if action is :swim(move) and @game.refusal(move) is some(refusal) { return :refused(refusal) }
   if @game.is_over() { return :refused(:game_over) }
-  found = risks(@game, action)
+  found = match action {
+    :swim(move) => move_risks(@game, move)
+    :end_turn => ending_risks(@game)
+    :line(line) => try_out(@game, line) catch refusal { return :line_refused(refusal) }
+  }
+
   if found.is_empty() { return @perform(action) }
   prove is_risk(@game, action, found[0])
   @held = action
   :warned(action, found)
 }
 
-// The action puts a dolphin on this square, or leaves one there that it could have moved.
-spec fn exposes(game: Game, action: Action, square: Square) -> Bool {
+pub spec fn is_risk(game: Game, action: Action, risk: Risk) -> Bool {
   match action {
-    :swim(move) => square == move.to
-    :end_turn => (any each in game.dolphins {
-      each.pod == pod_to_move(game) and each.square == square
-    }) and every move in game.moves { move.to != square }
+    :swim(move) => is_move_risk(game, move, risk)
+    :end_turn => is_ending_risk(game, risk)
+    :line(line) => (any move in line.moves { is_move_risk(game, move, risk) })
+      or (line.is_ended and is_ending_risk(after_moves(game, line.moves), risk))
   }
 }
 
-pub spec fn is_risk(game: Game, action: Action, risk: Risk) -> Bool {
+spec fn is_move_risk(game: Game, move: Move, risk: Risk) -> Bool {
+  risk is :in_danger(square, danger)
+    and square == move.to
+    and danger_on(game.forest, game.level, square) == danger
+}
+
+spec fn is_ending_risk(game: Game, risk: Risk) -> Bool {
   match risk {
     :in_danger(square, danger) =>
-      exposes(game, action, square) and danger_on(game.forest, game.level, square) == danger
-    :too_many(squares) =>
-      action is :end_turn and squares == squares_due_to_leave(game) and squares.size > 3
+      has_stayed(game, square) and danger_on(game.forest, game.level, square) == danger
+    :too_many(squares) => squares == squares_due_to_leave(game) and squares.size > 3
   }
+}
+
+// The pod to move has a dolphin on this square that it could have moved.
+spec fn has_stayed(game: Game, square: Square) -> Bool {
+  (any each in game.dolphins { each.pod == pod_to_move(game) and each.square == square })
+    and every move in game.moves { move.to != square }
 }
 
 pub spec fn are_risks_of(found: [Risk], game: Game, action: Action) -> Bool {
   every risk: Risk { found.has(risk) == is_risk(game, action, risk) }
 }
 
-pub fn risks(game: Game, action: Action) -> List<Risk> {
-  claim are_risks_of(result, game, action)
-  claim if would_strand_a_dolphin(game, action) { result.size > 0 }
+fn move_risks(game: Game, move: Move) -> List<Risk> {
+  claim are_risks_of(result, game, :swim(move))
+  claim if would_strand_a_dolphin(game, :swim(move)) { result.size > 0 }
 
-  squares: List<Square> = match action {
-    :swim(move) => [move.to]
-    :end_turn => game.squares_of(game.current_pod()).filter(square => not game.has_moved(square))
-  }
+  if game.danger(move.to) is some(danger) { [:in_danger(move.to, danger)] } else { [] }
+}
 
+fn ending_risks(game: Game) -> List<Risk> {
+  claim are_risks_of(result, game, :end_turn)
+  claim if would_strand_a_dolphin(game, :end_turn) { result.size > 0 }
+
+  squares = game.squares_of(game.current_pod()).filter(square => not game.has_moved(square))
   var found =
     squares.filter_map(square => game.danger(square).map(danger => Risk.in_danger(square, danger)))
-  if action is :end_turn {
-    leaving = game.due_to_leave()
-    if leaving.size > moves_per_turn { found.push(:too_many(leaving)) }
+  leaving = game.due_to_leave()
+  if leaving.size > moves_per_turn { found.push(:too_many(leaving)) }
+  found
+}
+
+// Makes the line's moves on a copy of the game, and returns the risks of its actions, in order.
+fn try_out(game: Game, line: TurnLine) -> List<Risk> {
+  if line.pod is some(pod) and pod != game.current_pod() { fail LineRefusal.out_of_turn }
+  if line.moves.size > moves_per_turn - game.moves.size { fail LineRefusal.too_many_moves }
+  var trial = copy game, found = List<Risk>()
+  for move in line.moves {
+    trial.swim(move) catch reason { fail LineRefusal.refused_move(move, reason) }
+    found.append(move_risks(game, move))
   }
 
+  if line.is_ended { found.append(ending_risks(trial)) }
   found
 }
 
@@ -225,15 +299,30 @@ fn Referee.perform(edit self, action: Action) -> Reply {
 
   match action {
     :swim(move) => {
-      before = @game
-      @game.swim(move) catch refusal { return :refused(refusal) }
-      @earlier.push(before)
+      @swim(move)
       :swam(move)
     }
-    :end_turn => {
-      @earlier.clear()
-      @ended.push(Turn { pod: @game.current_pod(), moves: @game.moves, is_ended: true })
-      :turn_ended(@game.end_turn())
+    :end_turn => :turn_ended(@end_turn())
+    :line(line) => {
+      turn = Turn { pod: @game.current_pod(), moves: line.moves, is_ended: line.is_ended }
+      for move in line.moves { @swim(move) }
+      :line_played(turn, if line.is_ended { @end_turn() } else { none })
     }
   }
+}
+
+fn Referee.swim(edit self, move: Move) {
+  proved require @held is none and is_legal(@game, move)
+
+  before = @game
+  @game.swim(move) catch _ { panic("the move is legal") }
+  @earlier.push(before)
+}
+
+fn Referee.end_turn(edit self) -> Drop? {
+  proved require @held is none and @game.level > 0
+
+  @earlier.clear()
+  @ended.push(Turn { pod: @game.current_pod(), moves: @game.moves, is_ended: true })
+  @game.end_turn()
 }

@@ -1,3 +1,4 @@
+import ./command
 import ./drawings { at, drawn, finish_round, lagoon_game, move }
 import ./majority { Dolphin }
 
@@ -102,7 +103,57 @@ test "undo can't put back the fish that a drop has awarded" {
 test "nothing is accepted once the game is over" {
   var referee = Referee(lagoon_game(["a1", "a2"]))
   while not referee.game.is_over() { _ = referee.handle(:act(:end_turn)) }
-  action = each(Action.end_turn, Action.swim(move("a1", "b1")))
+  action = each(Action.end_turn, Action.swim(move("a1", "b1")), typed("done"), typed("a1 b1"))
   expect referee.handle(:act(action)) == :refused(:game_over)
   expect referee.handle(:undo) == :nothing_to_undo
+}
+
+fn typed(line: Str) -> Action { :line(command.parse_turn(line) else panic("not a turn")) }
+
+test "a line's moves are made in order, and taken back one at a time" {
+  var referee = after_first_drop("c1 c2")
+  moves: List<Move> = [move("c1", "b1"), move("c2", "c1")]
+  expect referee.handle(:act(typed("Slate: c1 b1, c2 c1")))
+    == :line_played(Turn { pod: 1, moves, is_ended: false }, none)
+  expect referee.handle(:undo) == :undone
+  expect referee.game.squares_of(1) == [at("b1"), at("c2")]
+  expect referee.handle(:act(typed("c2 c1, done"))) is :line_played(_, none)
+  expect referee.turns() == [Turn { pod: 1, moves, is_ended: true }]
+}
+
+test "a line is refused for its first fault, and none of it is played or warned of" {
+  var referee = after_first_drop("c1 c2 c3")
+  _ = referee.handle(:act(:swim(move("c3", "b3"))))
+  before = referee
+  (line, why) = each(
+    ("Rose: c1 d3, c2 b2, b3 a3", LineRefusal.out_of_turn),
+    ("c1 d3, c2 b2, b3 a3", LineRefusal.too_many_moves),
+    ("c1 d3, a1 a2", LineRefusal.refused_move(move("c1", "d3"), :dry_land)),
+    ("c1 e1, c2 e1, done", LineRefusal.refused_move(move("c2", "e1"), :occupied)),
+  )
+  expect referee.handle(:act(typed(line))) == :line_refused(why)
+  expect referee == before
+}
+
+test "a line waits whole for a yes, with the risks of its moves and then of its end" {
+  var referee = after_first_drop("c1 c2 d1 e2")
+  before = referee
+  line = typed("d1 b1, c1 e1, done")
+  warning = Reply.warned(line, ["e1", "e2"].map(name => Risk.in_danger(at(name), :stranded)))
+  expect referee.handle(:act(line)) == warning
+  expect referee.handle(:decline) == :declined
+  expect referee == before
+
+  expect referee.handle(:act(line)) == warning
+  expect referee.handle(:agree) is :line_played(_, none)
+  expect referee.game.squares_of(1) == ["e1", "c2", "b1", "e2"].map(name => at(name))
+}
+
+test "a line's end is judged where its moves leave the dolphins" {
+  var referee = Referee(lagoon_game(["d1 e1 e2 c2", "a1"]))
+  line = typed("c2 d2, done")
+  leaving = ["d1", "e1", "e2", "d2"].map(name => at(name))
+  expect referee.handle(:act(line)) == :warned(line, [:too_many(leaving)])
+  expect referee.handle(:act(typed("c2 d2"))) is :line_played(_, none)
+  expect referee.handle(:act(typed("d1 c1, done"))) is :line_played(_, none)
 }

@@ -227,7 +227,12 @@ fn Session.obey(edit self, typed: Command) -> List<Text> {
 fn Session.report(edit self, reply: Reply) -> List<Text> {
   proved require @referee.held == if reply is :warned(action, _) { some(action) } else { none }
   claim @referee.held == old @referee.held
-  claim if reply is :turn_ended(_) { @awaits_a_person() } else { identical(self, old self) }
+  claim if reply is :turn_ended(_) | :line_played(Turn { is_ended: true, .. }, _) {
+    @awaits_a_person()
+  } else {
+    identical(self, old self)
+  }
+
   claim if reply is :warned(action, risks) {
     narration.ends_with_question(result, action)
       and every risk in risks { narration.names_risk(result, risk) }
@@ -235,15 +240,25 @@ fn Session.report(edit self, reply: Reply) -> List<Text> {
 
   match reply {
     :refused(reason) => [narration.refusal(reason)]
+    :line_refused(reason) => narration.line_refusal(@referee.game.current_pod(), reason)
     :warned(action, risks) => narration.warning(action, risks)
     :swam(move) => ["{narration.swim(@referee.game.current_pod(), move)}."]
-    :turn_ended(none) => @begin_turn()
-    :turn_ended(some(drop)) => narration.drop(drop) + @begin_turn()
+    :turn_ended(drop) => @after_turn(drop)
+    :line_played(turn, drop) => {
+      swims = turn.moves.map(move => "{narration.swim(turn.pod, move)}.")
+      if turn.is_ended { swims + @after_turn(drop) } else { swims }
+    }
     :declined => ["Canceled."]
     :nothing_asked => ["There's no question to answer."]
     :undone => ["Your last move is taken back."]
     :nothing_to_undo => ["You haven't moved in this turn."]
   }
+}
+
+fn Session.after_turn(edit self, drop: Drop?) -> List<Text> {
+  proved require @referee.held is none
+
+  if drop is some(event) { narration.drop(event) + @begin_turn() } else { @begin_turn() }
 }
 
 // Plays on until a person has something to decide, or the game is over.
@@ -310,7 +325,7 @@ fn Session.play_turn(edit self, moves: [Move]) -> List<Text> {
 
 // The computer and a record go through the same referee as a person, but need no warning.
 fn Session.insist(edit self, action: Action) -> Reply {
-  claim (result is :refused(_)) == not is_allowed(old @referee.game, action)
+  claim (result is :refused(_) | :line_refused(_)) == not is_allowed(old @referee.game, action)
   claim is_as_reported(@referee.game, old @referee.game, result)
 
   reply = @referee.handle(:act(action))
