@@ -20,9 +20,14 @@ pub spec fn is_yes(line: Str) -> Bool {
   line.lower_ascii().word_list() is [word] and (word == "yes" or word == "y")
 }
 
+// A simple command comes first, so `b6 a9` is just a move, and `save a,b` names a file.
 pub fn parse(line: Str) -> Command? {
   claim (result is some(:play(:agree))) == is_yes(line)
 
+  parse_simple(line) else :play(:act(:line(try parse_turn(line))))
+}
+
+fn parse_simple(line: Str) -> Command? {
   lower = line.lower_ascii()
   match lower.words().list() {
     ["done"] => :play(:act(:end_turn))
@@ -50,7 +55,7 @@ pub fn parse_turn(line: Str) -> TurnLine? {
   if after_name is not none { turn.pod = try view.pod_named(name.trim()) }
   for action in (after_name else line).split(',') {
     if turn.is_ended { return none }
-    match parse(action) {
+    match parse_simple(action) {
       some(:play(:act(:swim(move)))) => turn.moves.push(move)
       some(:play(:act(:end_turn))) => turn.is_ended = true
       else => return none
@@ -106,6 +111,8 @@ expect parse("  A1   n11 ") == :play(:act(:swim(Move { from: 0, to: grid.square_
 expect parse("b1") == :reach(1)
 expect parse("map 3") == :map(3)
 expect parse(" SAVE  Monday.txt ") == :save("Monday.txt")
+expect parse("save rose:done") == :save("rose:done")
+expect parse("rose:done") == :play(:act(:line(TurnLine { pod: 0, moves: [], is_ended: true })))
 expect parse("n") == :play(:decline)
 
 expect parse_turn(" SLATE :A1  b1 ,Done")
@@ -117,4 +124,6 @@ expect parse_turn("a1 b1")
 test "anything else isn't a command" {
   expect parse(each("", "a1 z9", "a1 b1 c1", "map 9", "map -1", "map x", "yes please")) is none
   expect parse(each("save", "save my game")) is none
+  expect parse(each(",", ":", ": done", "Rose done", "Rose: Rose: done", "Rose: yes")) is none
+  expect parse(each("a1 b1,, done", "done, done", "a1 b1, Rose: done", "a1, done")) is none
 }
