@@ -398,8 +398,7 @@ fn Table.type_at_random(edit self) {
   }
 }
 
-// Plays a whole game by random typing, and returns the kinds of event that came up.
-fn play_against_model(seed: i128, players: [Player], is_daring: Bool = false) -> Set<Text> {
+fn Table.start(seed: i128, players: [Player]) -> Table {
   game = Game.from_seed(seed, players.size)
   var both = Table {
     model: model_of(game),
@@ -411,6 +410,12 @@ fn play_against_model(seed: i128, players: [Player], is_daring: Bool = false) ->
   opening = both.session.start()
   both.follow(events_in(opening), opening)
   both.expect_same_game()
+  both
+}
+
+// Plays a whole game by random typing, and returns the kinds of event that came up.
+fn play_against_model(seed: i128, players: [Player], is_daring: Bool = false) -> Set<Text> {
+  var both = Table.start(seed, players)
   while not both.session.is_finished() {
     both.list_destinations()
     if is_daring { both.dare() } else { both.type_at_random() }
@@ -472,6 +477,141 @@ type Seats = List<Player> where 2 <= it.size <= 4
 test "a game on any map matches the model" (seed: u64, players: Seats) {
   set_time_limit(120s)
   _ = play_against_model(seed, players)
+}
+
+// Makes up some moves, which are mostly allowed, and now and then too many.
+fn Table.any_moves(edit self) -> List<Move> {
+  var game = copy @session.referee.game, moves = List<Move>()
+  for _ in 0..@rng.below(5) {
+    from = @rng.choice(game.squares_of(game.current_pod())) else break
+    squares = if @rng.below(8) == 0 { grid.squares } else { game.destinations(from) }
+    move = Move { from, to: @rng.choice(squares) else from }
+    moves.push(move)
+    _ = game.swim(move) catch _ {}
+  }
+
+  moves
+}
+
+// Returns how the model refuses a line, if it does. A move gets the words that it would by itself.
+fn Table.refusal_of(edit self, pod: Int, moves: [Move]) -> Text? {
+  if pod != @model.pod() {
+    @seen.add("another pod")
+    return "It's {pod_names[@model.pod()]}'s turn."
+  }
+
+  if @model.arrivals.size + moves.size > 3 {
+    @seen.add("too many moves")
+    return "That's more than 3 moves in a turn."
+  }
+
+  var trial = copy @model, session = copy @session
+  for move in moves {
+    line = names_of([move.from, move.to])
+    reply = session.answer_and_agree(line).0
+    if not trial.allows(move.from, move.to) {
+      @seen.add(if trial == @model { "a bad first move" } else { "a bad later move" })
+      return "{line}: {reply[0]}"
+    }
+
+    trial.swim(move.from, move.to)
+  }
+
+  none
+}
+
+// Says yes to any warning. Returns the reply, and the warnings that came before it.
+fn Session.answer_and_agree(edit self, line: Str) -> (List<Text>, List<Text>) {
+  reply = @answer(line)
+  if @referee.held is none { return (reply, []) }
+  (@answer("yes"), copy reply[..reply.size - 1])
+}
+
+// Types the actions on one line, and compares that with a second session that gets one at a time.
+fn Table.expect_same_as_one_at_a_time(edit self, line: Str, actions: [Text]) -> List<Text>? {
+  before = @session
+  var twin = copy @session, said = List<Text>(), warnings = List<Text>()
+  for action in actions {
+    (reply, warned) = twin.answer_and_agree(action)
+    _ = said.pop()  // Only the last prompt is kept.
+    said.append(reply)
+    warnings.append(warned)
+  }
+
+  var reply = @session.answer(line)
+  if not warnings.is_empty() {
+    @seen.add(if warnings.size == 1 { "a warning" } else { "several warnings" })
+    expect reply == warnings + ["Play that line anyway? (yes or no)"]
+    expect @session.referee.game == before.referee.game
+    if @rng.below(2) == 0 {
+      expect @session.answer("no")[0] == "Canceled." and @session == before
+      return none
+    }
+
+    reply = @session.answer("yes")
+  }
+
+  expect reply == said and @session == twin
+  reply
+}
+
+fn Table.type_a_line(edit self) {
+  moves = @any_moves()
+  is_ended = moves.is_empty() or @rng.below(3) == 0
+  var actions = moves.map(move => names_of([move.from, move.to]))
+  if is_ended { actions.push("done") }
+  pod = if @rng.below(8) == 0 { @rng.below(4) } else { @model.pod() }
+  has_name = pod != @model.pod() or actions.size == 1 or @rng.below(2) == 0
+  line = (if has_name { "{pod_names[pod]}: " } else { "" }) + actions.join(", ")
+  if @refusal_of(pod, moves) is some(why) {
+    before = @session
+    expect @session.answer(line) == [why, "Nothing on that line was played."] + before.prompt()
+    expect @session == before
+    return
+  }
+
+  lines = @expect_same_as_one_at_a_time(line, actions) else return
+  if not @history.is_empty() { @seen.add("after earlier moves") }
+  for move in moves {
+    @history.push(@model)
+    @model.swim(move.from, move.to)
+  }
+
+  if not is_ended { return }
+  @history.clear()
+  var events = events_in(lines[moves.size..])
+  @end_model_turn(edit events)
+  @follow(events, lines)
+}
+
+test "games of whole lines match the model, and the same actions typed one at a time" {
+  set_time_limit(120s)
+  var seen = Set<Text>()
+  for seed in 0..12 {
+    players = List.filled_by(2 + seed % 3, pod => {
+      if seed % 4 == 0 and pod == 1 { Player.computer } else { Player.human }
+    })
+
+    var both = Table.start(seed, players)
+    while not both.session.is_finished() {
+      if both.rng.below(5) == 0 { both.undo() } else { both.type_a_line() }
+      both.expect_same_game()
+    }
+
+    seen.add_all(both.seen)
+  }
+
+  expect seen.has_all(Set.of([
+    "another pod",
+    "too many moves",
+    "a bad first move",
+    "a bad later move",
+    "a warning",
+    "several warnings",
+    "after earlier moves",
+    "undo of a later move",
+    "the computer swims",
+  ]))
 }
 
 // Writes random turns, and plays them on the model. Now and then it writes a move that the model

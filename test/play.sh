@@ -30,3 +30,9 @@ grep -Eq '(wins|share the win)\.$' watched
 # A huge line and bytes that aren't text are only mistakes.
 { head -c 20000000 /dev/zero | tr '\0' x; printf '\n\377\376 a1\nquit\n'; } | "$PROGRAM" > noise
 [ "$(grep -c "I don't understand" noise)" = 2 ]
+
+# So are millions of moves on one line, and none of them is played.
+{ yes 'b6 a9,' | head -n 3000000 | tr -d '\n'; printf 'done\nb6 a9, d7 a8\n'; } |
+  timeout 60 "$PROGRAM" --seed 3 > long
+grep -qx "That's more than 3 moves in a turn." long
+[ "$(grep -c '^Rose swims' long)" = 2 ]
