@@ -45,6 +45,7 @@ As Rose, type `b6 a9` and then `done` to go for those seven fish. Next turn, `a9
 | `b6 a9` | swim from b6 to a9 |
 | `b6` | list where that dolphin can swim |
 | `done`, `undo` | end your turn, or take back a move |
+| `b6 a9, d7 a8, done` | play a whole turn on one line |
 | `map`, `map 3` | see the map, or look ahead to level 3 |
 | `tree` | see the tree of future splits |
 | `hint` | ask what the computer would do |
@@ -65,6 +66,31 @@ next turn, since you couldn't get them all out. Answer `no`, and you can still `
 
 The computer reads each coming contest off the tree of splits. It searches combinations of moves,
 and weighs the fish, its rivals' replies, and the cost of getting out.
+
+## A turn on one line
+You can type or paste a turn as a record has it, with or without your pod's name. Commas separate
+the actions, which are moves and `done`, and `done` can only come last. Letter case and extra white
+space are ignored.
+
+    b6 a9, d7 a8, done
+    Rose: b6 a9, d7 a8
+
+The moves are made in order, after any that you've already made, so one may take a square that
+another has just left. Without `done` your turn stays open, and `undo` takes back one move at a time.
+
+A line is all or nothing. If it's refused, you get the first of these answers that applies, and
+after any of the last three, `Nothing on that line was played.`
+
+| For | The answer is |
+|-|-|
+| any other action, or an empty one | `I don't understand that. Type help for the commands.` |
+| another pod's name | `It's Rose's turn.`, naming yours |
+| more moves than you have left | `That's more than 3 moves in a turn.` |
+| a move that isn't allowed | the first such move and why, as in `g7 e7: That's dry land.` |
+
+A line gets the same warnings as its actions would one at a time. They all come before any of it is
+played, under one question, `Play that line anyway? (yes or no)`. A yes plays the whole line, and
+anything else plays none of it.
 
 ## Saving, resuming and replaying
 A game's record is plain text. Each ended turn has a line, even one that was passed over. The turn in

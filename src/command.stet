@@ -77,6 +77,12 @@ pub const help: Text = """
   rules    explain the game
   quit     stop playing
 
+  You can type a whole turn on one line, with or without your pod's name:
+  b6 a9, d7 a8, done
+  Rose: b6 a9, d7 a8
+  Commas separate the moves. done can only come last, and without it your turn stays
+  open. A line is all or nothing, and undo takes back one move at a time.
+
   Left map:   4 water over ground of height 4   ~ the river   * fish
   Right map:  ~ water that reaches the river    o a pool that's cut off   7 seven fish
   Both:       . mud   # dry land   R S P A a dolphin of Rose, Slate, Pearl or Amber

@@ -1096,3 +1096,9 @@ test "a line is warned of before any of it is played or saved, and needs a yes" 
     expect read_file("game") == "{round_two}{line}\n"
   })
 }
+
+test "help explains a turn on one line" with scenarios {
+  with_tool(() => {
+    expect replies("--seed 3", ["help"]).contains("\nb6 a9, d7 a8, done\nRose: b6 a9, d7 a8\n")
+  })
+}
