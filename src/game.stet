@@ -292,6 +292,8 @@ pub spec fn after_move(game: Game, move: Move) -> Game {
 
 // The same for several moves, one at a time.
 pub spec fn after_moves(game: Game, moves: [Move]) -> Game {
+  claim is_same_turn(result, game)
+
   last = moves.last() else return game
   after_move(after_moves(game, moves[..moves.size - 1]), last)
 }

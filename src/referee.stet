@@ -1,9 +1,9 @@
 // Stands between the players and the game. It holds back a dangerous action until the player agrees
 // to it, lets a player take back the moves of the turn, and keeps the turns that have been played.
 import ./game {
-  Danger, Drop, Game, Move, Refusal, after_moves, are_legal, continues, danger_on, has_ended_turn,
-  has_swum, has_way_to_river, is_legal, is_same_turn, moves_per_turn, pod_to_move,
-  squares_due_to_leave,
+  Danger, Drop, Game, Move, Refusal, after_move, after_moves, are_legal, legal_moves_stand,
+  continues, danger_on, has_ended_turn, has_swum, has_way_to_river, is_legal, is_same_turn,
+  moves_per_turn, pod_to_move, squares_due_to_leave,
 }
 import ./grid { Square }
 import ./majority { Pod }
@@ -80,6 +80,17 @@ spec fn names_a_rival(game: Game, line: TurnLine) -> Bool {
   line.pod is some(pod) and pod != pod_to_move(game)
 }
 
+// This is the first of the line's faults.
+spec fn is_refusal_of(refusal: LineRefusal, game: Game, line: TurnLine) -> Bool {
+  if names_a_rival(game, line) { return refusal is :out_of_turn }
+  if game.moves.size + line.moves.size > 3 { return refusal is :too_many_moves }
+  refusal is :refused_move(move, _) and any at in 0..line.moves.size {
+    line.moves[at] == move
+      and are_legal(game, line.moves[..at])
+      and not is_legal(after_moves(game, line.moves[..at]), move)
+  }
+}
+
 pub spec fn is_risky(game: Game, action: Action) -> Bool {
   any risk: Risk { is_risk(game, action, risk) }
 }
@@ -97,8 +108,8 @@ spec fn says_done(reply: Reply, action: Action) -> Bool {
 pub spec fn is_reply_to(reply: Reply, request: Request, game: Game, held: Action?) -> Bool {
   match request {
     :act(action) => if not is_allowed(game, action) {
-      if action is :line(_) and game.level > 0 {
-        reply is :line_refused(_)
+      if action is :line(line) and game.level > 0 {
+        reply is :line_refused(refusal) and is_refusal_of(refusal, game, line)
       } else {
         reply is :refused(_)
       }
@@ -140,6 +151,24 @@ spec fn has_played(after: Game, before: Game, turn: Turn, drop: Drop?) -> Bool {
     }
 }
 
+// The turns that have ended gain one if the reply ends it, with the moves of the game and the line.
+spec fn is_kept_as_reported(after: [Turn], before: [Turn], game: Game, reply: Reply) -> Bool {
+  match reply {
+    :turn_ended(_) => adds_turn(after, before, pod_to_move(game), game.moves)
+    :line_played(turn, _) if turn.is_ended =>
+      adds_turn(after, before, pod_to_move(game), game.moves + turn.moves)
+    else => after == before
+  }
+}
+
+spec fn adds_turn(after: [Turn], before: [Turn], pod: Int, moves: [Move]) -> Bool {
+  after.last() is some(turn)
+    and after == before + [turn]
+    and turn.pod == pod
+    and turn.moves == moves
+    and turn.is_ended
+}
+
 spec fn would_be_stranded(game: Game, square: Square) -> Bool {
   not has_way_to_river(game.forest, game.level - 1, square)
 }
@@ -166,15 +195,11 @@ pub fn Referee.handle(edit self, request: Request) -> Reply {
   claim is_reply_to(result, request, old @game, old @held)
   claim is_as_reported(@game, old @game, result)
 
+  // A move by itself does just what it does in a line.
+  claim if result is :swam(move) { identical(@game, after_move(old @game, move)) }
+
   // A turn is kept when it ends, with just the moves that stand, and never changes after that.
-  claim if result is :turn_ended(_) {
-    @ended
-      == old @ended + [Turn { pod: pod_to_move(old @game), moves: old @game.moves, is_ended: true }]
-  } else if result is :line_played(turn, _) and turn.is_ended {
-    @ended == old @ended + [Turn { ..turn, moves: old @game.moves + turn.moves }]
-  } else {
-    @ended == old @ended
-  }
+  claim is_kept_as_reported(@ended, old @ended, old @game, result)
 
   // Undo never reaches back past a drop, or into another pod's turn.
   claim if request is :undo { is_same_turn(@game, old @game) }
@@ -271,6 +296,7 @@ fn ending_risks(game: Game) -> List<Risk> {
   claim if would_strand_a_dolphin(game, :end_turn) { result.size > 0 }
 
   squares = game.squares_of(game.current_pod()).filter(square => not game.has_moved(square))
+  prove every square in 0..grid.square_count { squares.has(square) == has_stayed(game, square) }
   var found =
     squares.filter_map(square => game.danger(square).map(danger => Risk.in_danger(square, danger)))
   leaving = game.due_to_leave()
@@ -280,10 +306,23 @@ fn ending_risks(game: Game) -> List<Risk> {
 
 // Makes the line's moves on a copy of the game, and returns the risks of its actions, in order.
 fn try_out(game: Game, line: TurnLine) -> List<Risk> {
+  proved require game.level > 0
+  claim succeeds == is_allowed(game, :line(line))
+  claim if fails LineRefusal(refusal) { is_refusal_of(refusal, game, line) }
+  claim if succeeds { are_risks_of(result, game, :line(line)) }
+  claim if succeeds and would_strand_a_dolphin(game, :line(line)) { result.size > 0 }
+
+  proof legal_moves_stand(game, line.moves)
   if line.pod is some(pod) and pod != game.current_pod() { fail LineRefusal.out_of_turn }
   if line.moves.size > moves_per_turn - game.moves.size { fail LineRefusal.too_many_moves }
   var trial = copy game, found = List<Risk>()
-  for move in line.moves {
+  for at, move in line.moves {
+    invariant identical(trial, after_moves(game, line.moves[..at]))
+    invariant are_legal(game, line.moves[..at])
+    invariant every risk: Risk {
+      found.has(risk) == any made in line.moves[..at] { is_move_risk(game, made, risk) }
+    }
+
     trial.swim(move) catch reason { fail LineRefusal.refused_move(move, reason) }
     found.append(move_risks(game, move))
   }
@@ -295,6 +334,7 @@ fn try_out(game: Game, line: TurnLine) -> List<Risk> {
 fn Referee.perform(edit self, action: Action) -> Reply {
   proved require @held is none and is_allowed(@game, action)
   claim says_done(result, action) and is_as_reported(@game, old @game, result)
+  claim is_kept_as_reported(@ended, old @ended, old @game, result)
   claim @held is none
 
   match action {
@@ -305,7 +345,14 @@ fn Referee.perform(edit self, action: Action) -> Reply {
     :end_turn => :turn_ended(@end_turn())
     :line(line) => {
       turn = Turn { pod: @game.current_pod(), moves: line.moves, is_ended: line.is_ended }
-      for move in line.moves { @swim(move) }
+      for at, move in line.moves {
+        invariant identical(@game, after_moves(old @game, line.moves[..at]))
+        invariant @game.moves == old @game.moves + line.moves[..at]
+        invariant @held is none and @ended == old @ended and continues(@game, old @game)
+
+        @swim(move)
+      }
+
       :line_played(turn, if line.is_ended { @end_turn() } else { none })
     }
   }

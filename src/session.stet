@@ -179,6 +179,13 @@ pub fn Session.answer(edit self, line: Str) -> List<Text> {
     identical(@referee.game, old @referee.game) and @referee.held == action
   }
 
+  // A line that's refused, or isn't understood, changes nothing in the game or in its record.
+  claim if command.parse(line) is none
+      or (command.parse(line) is some(:play(:act(action)))
+        and not is_allowed(old @referee.game, action)) {
+    identical(@referee.game, old @referee.game) and @referee.ended == old @referee.ended
+  }
+
   claim if (old self).awaits_a_person() { @awaits_a_person() }
 
   typed = command.parse(line)

@@ -1,4 +1,4 @@
-// Why the dolphins start on different squares, and five to a pod.
+// Why the dolphins start on different squares, and five to a pod, and why allowed moves all stand.
 part of game
 
 proof fn dealt_in_turn(dolphins: [Dolphin], pod_count: PodCount) {
@@ -26,4 +26,12 @@ proof fn dealt_so_far(dolphins: [Dolphin], dealt: Int, pod_count: PodCount, pod:
   decreases dealt
 
   if dealt > 0 { dealt_so_far(dolphins, dealt - 1, pod_count, pod) }
+}
+
+// Allowed moves are all added to the turn, so there can't be more of them than it has room for.
+pub proof fn legal_moves_stand(game: Game, moves: [Move]) {
+  claim if are_legal(game, moves) { after_moves(game, moves).moves == game.moves + moves }
+  decreases moves.size
+
+  if moves.size > 0 { legal_moves_stand(game, moves[..moves.size - 1]) }
 }
