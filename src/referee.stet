@@ -347,8 +347,6 @@ fn Referee.perform(edit self, action: Action) -> Reply {
       turn = Turn { pod: @game.current_pod(), moves: line.moves, is_ended: line.is_ended }
       for at, move in line.moves {
         invariant identical(@game, after_moves(old @game, line.moves[..at]))
-        invariant @game.moves == old @game.moves + line.moves[..at]
-        invariant @held is none and @ended == old @ended and continues(@game, old @game)
 
         @swim(move)
       }

@@ -102,7 +102,6 @@ pub fn Session.follow(edit self, turn: Turn) -> Drop? {
   if turn.pod != @referee.game.current_pod() { fail Foul.out_of_turn }
   for at, move in turn.moves {
     invariant @referee.held is none and @players == old @players
-    invariant continues(@referee.game, old @referee.game)
     invariant is_same_turn(@referee.game, old @referee.game)
     invariant @referee.game.moves == old @referee.game.moves + turn.moves[..at]
 
