@@ -159,6 +159,16 @@ These hold on any map, for people and the computer alike.
 - A pod's score is its fish, less 3 for each stranded dolphin. The winners are exactly the pods with
   the highest score, and there's always at least one.
 
+**A turn on one line**
+- A line is allowed exactly when the game isn't over, it names no other pod, and each move is allowed
+  after those before it. Otherwise it's refused for its first fault, in the order above.
+- A line that's refused, or isn't understood, changes nothing in the game or in the turns that its
+  record is written from.
+- A line that's played makes its moves just as they'd be made one at a time, and ends the turn only
+  if it has `done`. They join the turn's earlier moves, both for undo and in the turn that's kept.
+- An allowed line is held back, whole, exactly when one of its moves would be, or its `done` would
+  be after those moves. All that's said below of what's held back goes for a line too.
+
 **Warnings** (of what's typed, since a record's moves get none)
 - An allowed move is held back exactly when the next drop would strand the dolphin, or a later one
   would however it swam in the turns between. So is ending a turn with such a dolphin unmoved, or
@@ -190,7 +200,7 @@ These hold on any map, for people and the computer alike.
 - They don't say that the program never panics, that it always finishes, or that it doesn't stop
   before the last drop.
 - They take a command as it was understood. Only `yes` is proved down to its letters. Reading the
-  other commands, and the names of squares and pods, are only tested.
+  other commands, a turn on one line, and the names of squares and pods, are only tested.
 - Of what's printed, they cover the warnings, though their order, and the wording of the one about
   being too far in, are only tested. The lines on dolphins in danger, and the one that names a sole
   winner, are proved right, but that they're printed is only tested. So is writing out a list of
@@ -214,6 +224,9 @@ leave too many dolphins to get out, so every kind of warning comes up. They also
 printed: the moves, where a dolphin can swim, the warnings, each board's dolphins in danger, the
 strandings, the scores and the winners. When a hint or the computer says that a move is for the
 fish, gets out in time or has no way back, they check that it's so.
+
+Games of random turns on one line are compared with the model too, refusals and all. Each line that's
+played has to print, warn of and leave just what its actions do in a second game, one at a time.
 
 Games of random typing are also written down and resumed before every line, and have to print just
 what an unbroken game does. Random records, some with a move that isn't allowed, are compared with
