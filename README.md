@@ -162,39 +162,42 @@ These hold on any map, for people and the computer alike.
 **A turn on one line**
 - A line is allowed exactly when the game isn't over, it names no other pod, and each move is allowed
   after those before it. Otherwise it's refused for its first fault, in the order above.
-- A line that's refused, or isn't understood, changes nothing in the game or in the turns that its
-  record is written from.
+- A line that's refused, or isn't understood, changes nothing in the game, or in the list of turns
+  that its record is written from.
 - A line that's played makes its moves just as they'd be made one at a time, and ends the turn only
-  if it has `done`. They join the turn's earlier moves, both for undo and in the turn that's kept.
-- An allowed line is held back, whole, exactly when one of its moves would be, or its `done` would
-  be after those moves. All that's said below of what's held back goes for a line too.
+  if it has `done`. They're added to the turn's earlier moves, and undo treats them the same.
 
-**Warnings** (of what's typed, since a record's moves get none)
-- An allowed move is held back exactly when the next drop would strand the dolphin, or a later one
-  would however it swam in the turns between. So is ending a turn with such a dolphin unmoved, or
-  with more than three dolphins that aren't in danger now, but would be in the next round. Any other
-  allowed action is carried out at once.
-- If a turn ends without that last warning, at most three of the pod's dolphins can be under "Move
-  now" in the next round, whatever the rivals do.
-- What's held back in your turn is carried out only if your very next line is `yes` or `y`. Before
-  that line is read, each of those warnings that applies has been printed, and then the question.
-  The yes does just what you were warned of.
-- In your turn, your pod does only what you type. The turn is ended for you only if it has no moves
-  yet, and either you have no dolphins, or it's the last round and every pod's dolphins are safe, so
-  that never skips a warning. No line is read in the computer's turn.
-- The two lines on dolphins in danger divide up those of the pod to move. A dolphin is under "Move
-  now" exactly when an allowed move would take it to a safe square. An empty line is left out.
+**Warnings** (only for what you type, since the computer and a record get none)
+
+A dolphin is *in danger* if the next drop would strand it, or a later one would however it swam.
+- An allowed move is held back exactly when it would leave that dolphin in danger.
+- `done` is held back exactly when a dolphin that you haven't moved is in danger, or you have too
+  many to get out: more than three that aren't in danger now, but would be in the next round.
+- An allowed line is held back, whole, exactly when one of its actions would be, one at a time.
+- Any other allowed action is carried out at once.
+- What's held back is carried out only if your very next line is `yes` or `y`. By then, all its
+  warnings and the question have been printed. The yes does just what you were warned of.
+- If you end your turn and aren't warned of too many, at most three of your dolphins can be under
+  "Move now" in the next round, whatever the rivals do.
+- Each dolphin in danger of the pod to move is on just one of the board's two lines about them. It's
+  under "Move now" exactly when an allowed move would take it to a safe square.
+- In your turn, your pod does only what you type, and no line is read in the computer's turn.
+- Your turn is passed over only if you haven't moved in it, and either you have no dolphins, or it's
+  the last round and every pod's dolphins are safe. That never skips a warning.
 
 **Records and files**
 - No record gets a move past the rules. A recorded turn is played only in its pod's turn, before the
   game's end, and only if each move is allowed. Its moves then stand as written, and a move is never
   refused if the rules allow it.
-- Each turn is kept as it ends, with just the moves that stand, and never changes afterward.
+- When a turn ends, it's added to the game's list of turns, without any moves that were undone. It
+  never changes afterward.
 - The program writes in just two ways: it makes a file whose name is free, or it replaces the game's
   file, having found it missing or holding what this game read or wrote there. Each write is the whole
   text of a record.
-- Before each line is read, and at the end, it tries to save the game as it then stands, if the game
-  has a file. A replay reads no input and writes no file.
+- If the game has a file, then before each line is read, and at the end, either that file is up to
+  date or the program knows that it couldn't save. That saves succeed, and that you're told
+  `Can't save to NAME.` when one doesn't, are only tested.
+- A replay reads no input and writes no file.
 
 ## Where the proofs stop
 - They don't say that the program never panics, that it always finishes, or that it doesn't stop
@@ -204,12 +207,15 @@ These hold on any map, for people and the computer alike.
 - Of what's printed, they cover the warnings, though their order, and the wording of the one about
   being too far in, are only tested. The lines on dolphins in danger, and the one that names a sole
   winner, are proved right, but that they're printed is only tested. So is writing out a list of
-  squares, in order.
+  squares in order, and the reason that's given for refusing a move.
 - Danger is judged for one dolphin alone, and the warning of too many only counts them. Other
-  dolphins, even your own, may fill the squares that one needs.
-- Writing a record's text and reading it are only tested, and so is that a resumed game goes on as if
-  it had never stopped. So are which file is the game's, the rule for its name, and the answers to
-  `save`.
+  dolphins, even your own, may fill the squares that one needs, so you can lose a dolphin though you
+  only ever moved to safe squares.
+- Writing and reading a record are only tested: that it holds the whole game, with the turn in
+  progress, that a faulty one is refused whole, and that a resumed game goes on as if it had never
+  stopped.
+- Which file is the game's is only tested, and so is that `--round` leaves its FILE untouched. So are
+  the rule for a file's name, and the answers to `save`.
 - That a file is replaced all at once is up to Stet's library. A kill may leave its hidden temporary
   file behind, and another program's write in the instant before a save can be lost.
 
