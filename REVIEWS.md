@@ -44,3 +44,48 @@ All of it was on the built program.
   letters, and a record that has CR LF or a byte order mark, is cut in mid-line, or comes from a pipe.
 - A real terminal, options that conflict or repeat, and the program's output or its record as input.
 - Not tried: files that the player has no permission to write, since the review ran as root.
+
+## 2027-01-09, a second review, of commit 5d76d97
+No new bug was found. The code hasn't changed since the review above, so its findings still stand.
+
+### For the owner to decide
+1. **A game can end a round early, with no chance left to save it.** With `--seed 3`, type `done`
+   seven times, and then `save lost.txt`. Round 8 is passed over, the program exits, and no file is
+   made. A player who meant to save in the last round, or after seeing who won, can't replay the game
+   or try a round again.
+2. **A hint can cost a dolphin without saying so.** Run `--seed 892 --save g computer computer`, and
+   then `--resume g --round 4 human computer`. The hint is `b4 a2, m10 k10, i10 j8`, with no "no way
+   back", and playing it gets no warning. Next turn, saving all three takes four moves, since Rose's
+   own dolphin on b5 fills a2's only way out. `b4 b2` wins the same fish, and then all three get out.
+   The computer plays the same way, and made such a slip in at least 19 of 1,000 games for two.
+3. **"No safe move" is said of a dolphin that can still be saved in this turn.** After the hinted turn
+   above, the board says `In danger, with no safe move: a2.`, but `b5 a7, a2 b5` saves it. That's the
+   rule as you gave it, but a player may give the dolphin up.
+4. **A hint can throw away a safe dolphin for no fish.** Save `--seed 167` with four computers, and
+   resume it at round 6 with Rose as a human. The whole hint is `Rose swims c8 to b8, with no way
+   back.` Rose would otherwise have four dolphins to get out with three moves, so one is lost either
+   way, but the hint doesn't say that.
+5. **A no-break space isn't taken as white space.** A turn pasted from a web page or a mail may have
+   one. `printf 'b6 a9,\302\240done\n' | tmp/main --seed 3` gets `I don't understand that.` One after
+   `done` in a record gets the record refused, for a line that looks right.
+6. **A refused link shows the player advice that's meant for a programmer.** If `l` is a link out of
+   the folder, `--resume l` exits with 1, as it should, but first says to "list the link itself in
+   package.stet". `save l`, in a game that has a file, prints similar advice on standard error.
+
+### What was tried
+All of it was on the built program, and aimed at what the review above doesn't list.
+- In 5,400 positions from 600 random games, many in mid-turn, `tree` and `map N` match a new model in
+  Python. Each hint is allowed, and is true where it says "for the fish", "getting out in time" or
+  "no way back". A computer that takes over plays just the hinted moves. `--round` with `--save`
+  keeps the earlier rounds and leaves its FILE alone.
+- In 2,100 games between computers, "with an eye on" always brings a dolphin nearer to that pool, and
+  no game takes over 0.2 s. In 1,600 games, the last pod to move in a round never lost an extra dolphin,
+  for the same fish, by leaving a move unused or by swimming to a dangerous square.
+- Permissions, as root without its power to override them: a file that's read-only, unreadable or
+  someone else's, and a folder that's read-only or write-only. A save that's denied says `Can't save`
+  and harms nothing. One that succeeds keeps the file's mode.
+- Saving under a limit on file size, to a locked file, through a hard link, to odd names, and with
+  the folder renamed, deleted or made again in mid-play.
+- Signals while half a line is typed, input that's closed or non-blocking, full or closed output, a
+  line of 50 MB, and one of three million moves. In 30 games on a terminal, the colored output is the
+  plain output with color added.
