@@ -1102,3 +1102,70 @@ test "help explains a turn on one line" with scenarios {
     expect replies("--seed 3", ["help"]).contains("\nb6 a9, d7 a8, done\nRose: b6 a9, d7 a8\n")
   })
 }
+
+test "a pasted turn isn't played in place of the one that was warned of" with scenarios {
+  with_tool(() => {
+    expect replies("--seed 3", [
+      "Rose: done", "Rose: d7 d9, done", "Rose: j6 i3, done", "", "Rose: i3 j6, done", "no", "map",
+    ])
+      .ends_with("""
+        Rose, 3 moves left. Type FROM TO, done or help:
+        Warning: the next drop would strand a dolphin on d9.
+        Play that line anyway? (yes or no)
+        That line wasn't played. Answer yes or no first.
+        Warning: the next drop would strand a dolphin on d9.
+        Play that line anyway? (yes or no)
+        That line wasn't played. Answer yes or no first.
+        Warning: the next drop would strand a dolphin on d9.
+        Play that line anyway? (yes or no)
+        That line wasn't played. Answer yes or no first.
+        Warning: the next drop would strand a dolphin on d9.
+        Play that line anyway? (yes or no)
+        Canceled.
+        Rose, 3 moves left. Type FROM TO, done or help:
+
+        === Round 2 of 8. The water is at 7. ===
+        Rose to move, then the water falls. Dolphins: b6 d7 g7 j6 l7.
+        Rose, 3 moves left. Type FROM TO, done or help:
+        """)
+  })
+}
+
+test "a question outlasts the lines that it refuses, but not a command" with scenarios {
+  with_tool(() => {
+    expect replies("--seed 3", [
+      "b6 a9", "done", "d7 d9", "done", "oops", "Slate: done", "yes", "undo", "done", "a9 b7",
+      "undo", "yes", "a9 b7",
+    ])
+      .ends_with("""
+        Rose, 3 moves left. Type FROM TO, done or help:
+        Warning: the next drop would strand a dolphin on d9.
+        Swim there anyway? (yes or no)
+        That line wasn't played. Answer yes or no first.
+        Warning: the next drop would strand a dolphin on d9.
+        Swim there anyway? (yes or no)
+        That line wasn't played. Answer yes or no first.
+        Warning: the next drop would strand a dolphin on d9.
+        Swim there anyway? (yes or no)
+        That line wasn't played. Answer yes or no first.
+        Warning: the next drop would strand a dolphin on d9.
+        Swim there anyway? (yes or no)
+        Rose swims d7 to d9.
+        Rose, 2 moves left. Type FROM TO, done or help:
+        Your last move is taken back.
+        Rose, 3 moves left. Type FROM TO, done or help:
+        Warning: the next drop would strand a dolphin on a9.
+        End your turn anyway? (yes or no)
+        That line wasn't played. Answer yes or no first.
+        Warning: the next drop would strand a dolphin on a9.
+        End your turn anyway? (yes or no)
+        Canceled.
+        You haven't moved in this turn.
+        Rose, 3 moves left. Type FROM TO, done or help:
+        There's no question to answer.
+        Rose, 3 moves left. Type FROM TO, done or help:
+        Rose swims a9 to b7.
+        Rose, 2 moves left. Type FROM TO, done or help:
+        """)
+  })
+}
