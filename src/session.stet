@@ -161,6 +161,13 @@ pub fn Session.answer(edit self, line: Str) -> List<Text> {
     }
   }
 
+  // While a question waits, only a yes plays anything. At most, another line takes a move back.
+  claim if old @referee.held is not none and not is_yes(line) {
+    is_same_turn(@referee.game, old @referee.game)
+      and @referee.game.moves.is_prefix_of(old @referee.game.moves)
+      and @referee.ended == old @referee.ended
+  }
+
   // An action waits for a yes only if this line asked for it, and this reply warns of it.
   claim if @referee.held is some(action) {
     command.parse(line) == :play(:act(action)) and warns_of(result, @referee.game, action)
