@@ -1,10 +1,7 @@
 # Notes
 
 ## Open questions
-- How should a turn that's typed on one line be warned of? The ticket doesn't say, and rules 5 and 11
-  still hold. Since a line is all or nothing, all of its warnings come before any of it is played,
-  under one question, `Play that line anyway? (yes or no)`. The other choice is to ask about each
-  action as it comes, and then a `no` could leave half a line played.
+None.
 
 ## Rules that must always hold
 1. Two squares share a pool exactly when water connects them at the current level.
@@ -32,6 +29,8 @@
     program is killed.
 15. A line that's refused changes nothing, in the game or in its file.
 16. A turn played from one line leaves the same game and record as its actions typed one at a time.
+17. While a question waits, nothing is played but what it asks about, and only on a yes typed straight
+    after its warnings.
 
 ## Other rules that a player would notice
 - A dolphin that a drop strands still counts toward its pod's size in that drop's awards.
@@ -50,8 +49,8 @@
   then on the same squares. One that's in danger already isn't counted, since by then no move could
   save it. Only `done` warns of them, after any other warnings and under the same question, and never
   in the last round.
-- After a warning, anything but `yes` or `y` cancels the action, or all of a turn that was typed on
-  one line. Even a line that's then refused cancels it.
+- A command that cancels a question is then carried out, so `undo` also takes back your last move. A
+  square by itself is such a command, and so is a `save` that fails.
 - A turn on one line is warned of only if all of it is allowed. Its `done` is judged with the
   dolphins where its moves would leave them.
 - Before a colon, any of the four pods' names is understood, even one that isn't in this game, and

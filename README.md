@@ -53,7 +53,11 @@ As Rose, type `b6 a9` and then `done` to go for those seven fish. Next turn, `a9
 | `help`, `rules`, `quit` | |
 
 If the next drop would strand a dolphin that you move or leave behind, you're warned, and asked for
-`yes` or `no`. A terminal gets the maps in color, unless NO_COLOR is set.
+`yes` or `no`. While a question waits, a move, `done`, a turn on one line, a blank line or one that
+isn't understood gets `That line wasn't played. Answer yes or no first.`, and you're warned and asked
+again. `no` and the other commands cancel the question.
+
+A terminal gets the maps in color, unless NO_COLOR is set.
 
 A dolphin is *in danger* if its square would be listed as Dangerous. Each board names those of the
 pod to move: first the ones that could swim to a safe square right now, and then the others.
@@ -90,7 +94,10 @@ after any of the last three, `Nothing on that line was played.`
 
 A line gets the same warnings as its actions would one at a time. They all come before any of it is
 played, under one question, `Play that line anyway? (yes or no)`. A yes plays the whole line, and
-anything else plays none of it.
+a no plays none of it.
+
+**A refused line doesn't stop the rest of a paste.** The lines after it are still read, so the next
+turn may be played in its place.
 
 ## Saving, resuming and replaying
 A game's record is plain text. Each ended turn has a line, even one that was passed over. The turn in
@@ -175,8 +182,10 @@ A dolphin is *in danger* if the next drop would strand it, or a later one would 
   many to get out: more than three that aren't in danger now, but would be in the next round.
 - An allowed line is held back, whole, exactly when one of its actions would be, one at a time.
 - Any other allowed action is carried out at once.
-- What's held back is carried out only if your very next line is `yes` or `y`. By then, all its
-  warnings and the question have been printed. The yes does just what you were warned of.
+- While a question waits, no line but `yes` or `y` makes a move or ends a turn. Another action, or a
+  line that's blank or isn't understood, changes nothing, and the question still waits.
+- What's held back is carried out only on a yes, and only if the reply just before it had all its
+  warnings and the question. The yes does just what you were warned of.
 - If you end your turn and aren't warned of too many, at most three of your dolphins can be under
   "Move now" in the next round, whatever the rivals do.
 - Each dolphin in danger of the pod to move is on just one of the board's two lines about them. It's

@@ -651,6 +651,13 @@ test "a write that fails is reported, and the file catches up when it can" with 
       Swim there anyway? (yes or no)
 
       """
+    expect prompted(game, "done") == """
+      That line wasn't played. Answer yes or no first.
+      Can't save to game.
+      Warning: the next drop would strand a dolphin on d9.
+      Swim there anyway? (yes or no)
+
+      """
     expect read_file("game") == header
     main_host().edit_disk(disk => disk.free_bytes = 1_000_000)
     expect not prompted(game, "no").contains("save")
@@ -1087,8 +1094,12 @@ test "a line is warned of before any of it is played or saved, and needs a yes" 
 
       """
     expect prompted(game, line) == warning and read_file("game") == round_two
-    expect prompted(game, each("no", "", "undo", "Slate: done", "yes, done"))
-      .starts_with("Canceled.")
+    for other in ["", "Slate: done", "yes, done", "a9 b7"] {
+      expect prompted(game, other) == "That line wasn't played. Answer yes or no first.\n{warning}"
+      expect read_file("game") == round_two
+    }
+
+    expect prompted(game, each("no", "undo")).starts_with("Canceled.")
     expect prompted(game, "yes").starts_with("There's no question to answer.\nRose, 3 moves left.")
     expect prompted(game, line) == warning and read_file("game") == round_two
     expect prompted(game, "yes")

@@ -56,6 +56,8 @@ pub fn warning(action: Action, risks: [Risk]) -> List<Text> {
   risks.map(risk => risk_line(risk)) + [question]
 }
 
+pub const answer_first: Text = "That line wasn't played. Answer yes or no first."
+
 fn risk_line(risk: Risk) -> Text {
   claim if risk is :in_danger(square, :stranded) {
     result == "Warning: the next drop would strand a dolphin on {grid.name(square)}."

@@ -37,11 +37,13 @@ pub type Reply =
 
 pub type Referee {
   pub readonly game: Game,
-  pub readonly held: Action? = none,  // what the last reply warned about
-  earlier: List<Game> = [],           // the game before each move of this turn
+  pub readonly held: Action? = none,    // what the last reply warned about
+  pub readonly risks: List<Risk> = [],  // and why
+  earlier: List<Game> = [],             // the game before each move of this turn
   pub readonly ended: List<Turn> = [],
 }
   claim if @held is some(action) { is_allowed(@game, action) and is_risky(@game, action) }
+  claim if @held is some(action) { are_risks_of(@risks, @game, action) }
 
   // Each game that's kept for undo is from this turn, and is one move behind the next.
   claim @earlier.size == @game.moves.size
@@ -223,6 +225,7 @@ pub fn Referee.handle(edit self, request: Request) -> Reply {
   claim if request is :decline { identical(@game, old @game) }
 
   held = @held.take()
+  @risks.clear()
   match request {
     :act(action) => @consider(action)
     :agree => if held is some(action) { @perform(action) } else { :nothing_asked }
@@ -247,7 +250,7 @@ fn Referee.consider(edit self, action: Action) -> Reply {
 
   if found.is_empty() { return @perform(action) }
   prove is_risk(@game, action, found[0])
-  @held = action
+  (@held, @risks) = (action, found)
   :warned(action, found)
 }
 

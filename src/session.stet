@@ -168,18 +168,28 @@ pub fn Session.answer(edit self, line: Str) -> List<Text> {
       and @referee.ended == old @referee.ended
   }
 
-  // An action waits for a yes only if this line asked for it, and this reply warns of it.
+  // A line that neither answers the question nor is another command leaves it waiting.
+  spec is_put_off =
+    old @referee.held is not none and command.parse(line) is none | some(:play(:act(_)))
+  claim if is_put_off {
+    identical(self, old self) and result.first() == narration.answer_first
+  }
+
+  // Otherwise an action waits for a yes only if this line asked for it. Either way, this reply
+  // warns of it.
   claim if @referee.held is some(action) {
-    command.parse(line) == :play(:act(action)) and warns_of(result, @referee.game, action)
+    (is_put_off or command.parse(line) == :play(:act(action)))
+      and warns_of(result, @referee.game, action)
   }
 
   // What's typed gets to the referee.
-  claim if command.parse(line) is some(:play(request)) {
+  claim if not is_put_off and command.parse(line) is some(:play(request)) {
     any Referee.handle(_, asked) returned _ { asked == request }
   }
 
   // Asking for a legal but dangerous action leaves the game as it was, and the action waiting.
-  claim if command.parse(line) is some(:play(:act(action)))
+  claim if not is_put_off
+      and command.parse(line) is some(:play(:act(action)))
       and is_allowed(old @referee.game, action)
       and is_risky(old @referee.game, action) {
     identical(@referee.game, old @referee.game) and @referee.held == action
@@ -196,7 +206,12 @@ pub fn Session.answer(edit self, line: Str) -> List<Text> {
 
   typed = command.parse(line)
 
-  // Anything but an answer to a warning counts as no, so that a later yes can't be a surprise.
+  // Lines that were pasted together go on arriving after one of them is warned of.
+  if @referee.held is not none and typed is none | some(:play(:act(_))) {
+    return [narration.answer_first] + @warning()
+  }
+
+  // Any other command counts as no, so that a later yes can't be a surprise.
   var lines = List<Text>()
   if @referee.held is not none and typed is not some(:play(:agree | :decline)) {
     lines = @report(@referee.handle(:decline))
@@ -373,9 +388,15 @@ pub fn Session.with_notices(self, reply: [Text], notices: [Text]) -> List<Text> 
     warns_of(result, @referee.game, action)
   }
 
-  if @referee.held is not none { return notices + reply }
-  at = reply.size - @prompt().size
+  at = reply.size - @warning().size - @prompt().size
   reply[..at] + notices + reply[at..]
+}
+
+// Returns the warnings and the question that wait for an answer, if any do.
+fn Session.warning(self) -> List<Text> {
+  claim if @referee.held is some(action) { warns_of(result, @referee.game, action) }
+
+  if @referee.held is some(action) { narration.warning(action, @referee.risks) } else { [] }
 }
 
 // A warning ends with its own question.

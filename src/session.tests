@@ -40,9 +40,19 @@ test "a square whose only ways out are traps isn't called safe" {
 test "only a yes straight after a warning makes the move" {
   var session = after_first_drop()
   _ = session.answer("c1 e1")
-  expect session.answer(each("no", "", "map", "yess", "undo", "c1 a1"))[0] == "Canceled."
+  expect session.answer(each("no", "map", "undo", "c1", "hint", "help", "save x"))[0] == "Canceled."
   expect session.answer("yes")[0] == "There's no question to answer."
   expect session.referee.game.squares_of(1) == [at("c1")]
+}
+
+test "any action, blank line or mistake leaves a question waiting, and asks it again" {
+  var session = after_first_drop()
+  warning = session.answer(each("c1 e1", "c1 e1, done"))
+  before = session
+  line = each("c1 a1", "c1 d3", "c1 e1", "done", "c1 b1, done", "Rose: done", "", "yess", "map 9")
+  expect session.answer(line) == ["That line wasn't played. Answer yes or no first."] + warning
+  expect session == before
+  expect session.answer("yes")[0] == "Slate swims c1 to e1."
 }
 
 test "questions and mistakes leave the game as it was" {
@@ -167,9 +177,14 @@ fn Table.ask(edit self, line: Str, squares: [Int], yes_in_three: Int) -> List<Te
   expect reply.filter(each => each.starts_with("Warning")).sorted() == expected.sorted()
   if expected.is_empty() { return reply }
   expect reply.size == expected.size + 1 and reply[expected.size].ends_with("anyway? (yes or no)")
+  if @rng.below(2) == 0 {
+    expect @session.answer([line, "done", "", "yes no"][@rng.below(4)])
+      == ["That line wasn't played. Answer yes or no first."] + reply
+  }
+
   @expect_same_game()
   if @rng.below(3) < yes_in_three { return @session.answer(["yes", "y", " YES "][@rng.below(3)]) }
-  expect @session.answer(["no", "", "yes no", "tree"][@rng.below(4)])[0] == "Canceled."
+  expect @session.answer(["no", "tree"][@rng.below(2)])[0] == "Canceled."
   expect @session.answer("yes")[0] == "There's no question to answer."
   none
 }
