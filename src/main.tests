@@ -1180,3 +1180,94 @@ test "a question outlasts the lines that it refuses, but not a command" with sce
         """)
   })
 }
+
+test "two dolphins with one way out between them are warned of" with scenarios {
+  with_tool(() => {
+    expect replies("--seed 15 human human", [
+      "done", "done", "done", "d6 d9, g6 e8, done", "no", "d6 d9", "g6 e8", "done", "undo", "done",
+    ])
+      .ends_with("""
+        Rose, 3 moves left. Type FROM TO, done or help:
+        Warning: your own dolphins would be in the way, so these couldn't all get out in your next turn: d9 e8.
+        Play that line anyway? (yes or no)
+        Canceled.
+        Rose, 3 moves left. Type FROM TO, done or help:
+        Rose swims d6 to d9.
+        Rose, 2 moves left. Type FROM TO, done or help:
+        Rose swims g6 to e8.
+        Rose, 1 move left. Type FROM TO, done or help:
+        Warning: your own dolphins would be in the way, so these couldn't all get out in your next turn: d9 e8.
+        End your turn anyway? (yes or no)
+        Canceled.
+        Your last move is taken back.
+        Rose, 2 moves left. Type FROM TO, done or help:
+
+        The water falls to 6.
+        Pool c8 is cut off (Rose 1). Rose takes 8 fish.
+
+        === Round 3 of 8. The water is at 6. ===
+        Rose to move, then Slate. Dolphins: b6 d9 g6 j5 l6.
+        Move now or be stranded: d9.
+        Rose, 3 moves left. Type FROM TO, done or help:
+        """)
+  })
+}
+
+test "moving a dolphin aside makes room, but takes one of the three moves" with scenarios {
+  with_tool(() => {
+    write_file(
+      "g.txt",
+      """
+        map 892
+        players human computer
+        Rose: g6 f3, j5 j9, l7 k9, done
+        Slate: f5 g4, n6 n2, k6 k8, done
+        Slate: h6 e7, g4 f5, n2 n5, done
+        Rose: d6 e8, f3 d5, j9 m10, done
+        Rose: d5 b4, e8 d5, k9 i10, done
+        Slate: e7 c5, k8 j11, n5 n9, done
+        Slate: c5 a3, j11 k8, n9 l9, done
+        """,
+    )
+    expect replies("--resume g.txt", [
+      "b4 a2, m10 k10, done",
+      "no",
+      "b4 b2, m10 k10, i10 j8",
+      "undo",
+      "undo",
+      "undo",
+      "b4 a2, m10 k10, i10 j8, done",
+      "yes",
+    ]) == """
+      Warning: the next drop would strand a dolphin on i10.
+      Play that line anyway? (yes or no)
+      Canceled.
+      Rose, 3 moves left. Type FROM TO, done or help:
+      Rose swims b4 to b2.
+      Rose swims m10 to k10.
+      Rose swims i10 to j8.
+      Rose, 0 moves left. Type done or undo:
+      Your last move is taken back.
+      Rose, 1 move left. Type FROM TO, done or help:
+      Your last move is taken back.
+      Rose, 2 moves left. Type FROM TO, done or help:
+      Your last move is taken back.
+      Rose, 3 moves left. Type FROM TO, done or help:
+      Warning: your own dolphins would be in the way, so these couldn't all get out in your next turn: a2 j8 k10.
+      Play that line anyway? (yes or no)
+      Rose swims b4 to a2.
+      Rose swims m10 to k10.
+      Rose swims i10 to j8.
+
+      The water falls to 4.
+      Pool a2 is cut off (Rose 1, Slate 1). Rose and Slate take 2 fish each, and 1 gets away.
+      Pool k8 is cut off (Rose 2, Slate 2). Rose and Slate take 2 fish each.
+
+      === Round 5 of 8. The water is at 4. ===
+      Rose to move, then Slate. Dolphins: a2 b5 d5 j8 k10.
+      Move now or be stranded: j8 k10.
+      In danger, with no safe move: a2.
+      Rose, 3 moves left. Type FROM TO, done or help:
+      """
+  })
+}
