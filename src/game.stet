@@ -449,6 +449,35 @@ pub fn Game.due_to_leave(self) -> List<Square> {
   @squares_of(@current_pod()).filter(square => now.has(square) and not next.has(square))
 }
 
+// The dolphins of the pod to move that aren't in danger.
+pub spec fn safe_dolphins(game: Game) -> [Dolphin] {
+  game.dolphins.filter(each => each.pod == pod_to_move(game) and is_safe(game, each.square))
+}
+
+pub spec fn is_safe(game: Game, square: Square) -> Bool {
+  danger_on(game.forest, game.level, square) is none
+}
+
+// It's a round later, and the same pod is about to move.
+pub spec fn is_next_turn(later: Game, game: Game) -> Bool {
+  identical(later.forest, game.forest)
+    and later.level == game.level - 1
+    and pod_to_move(later) == pod_to_move(game)
+    and later.moves.is_empty()
+}
+
+// Allowed moves could leave every dolphin on a safe square, but for the others, which stay put.
+pub spec fn can_all_get_out(game: Game, others: [Square]) -> Bool {
+  decreases 3 - game.moves.size
+
+  (every each in game.dolphins { others.has(each.square) or is_safe(game, each.square) })
+    or any move: Move {
+      is_legal(game, move)
+        and not others.has(move.from)
+        and can_all_get_out(after_move(game, move), others)
+    }
+}
+
 // Returns the squares from which a lone dolphin could last, by working back from the last round.
 fn refuges(forest: Forest, level: Level) -> List<Square> {
   claim every square in 0..square_count { result.has(square) == can_last(forest, level, square) }

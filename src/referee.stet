@@ -1,12 +1,14 @@
 // Stands between the players and the game. It holds back a dangerous action until the player agrees
 // to it, lets a player take back the moves of the turn, and keeps the turns that have been played.
+import ./forest { can_swim }
 import ./game {
   Danger, Drop, Game, Move, Refusal, after_move, after_moves, are_legal, legal_moves_stand,
-  continues, danger_on, has_ended_turn, has_swum, has_way_to_river, is_legal, is_same_turn,
-  moves_per_turn, pod_to_move, squares_due_to_leave,
+  can_all_get_out, continues, danger_on, is_next_turn, is_safe, safe_dolphins, has_ended_turn,
+  has_swum, has_way_to_river, is_legal, is_same_turn, moves_per_turn, pod_to_move,
+  squares_due_to_leave,
 }
 import ./grid { Square }
-import ./majority { Pod }
+import ./majority { Dolphin, Pod }
 
 // A line is one action, so it's refused, held back or carried out as a whole.
 pub type Action = swim(Move) | end_turn | line(TurnLine)
@@ -281,6 +283,36 @@ spec fn is_ending_risk(game: Game, risk: Risk) -> Bool {
 spec fn has_stayed(game: Game, square: Square) -> Bool {
   (any each in game.dolphins { each.pod == pod_to_move(game) and each.square == square })
     and every move in game.moves { move.to != square }
+}
+
+// If a turn ends with no warning about the next, and no rival gets in the way, then the next can
+// leave every dolphin that's safe now on a safe square.
+pub proof fn unwarned_dolphins_can_get_out(game: Game, later: Game) {
+  require every risk: Risk {
+    if is_ending_risk(game, risk) { risk is :in_danger(_, _) }
+  }
+
+  require game.level > 1 and is_next_turn(later, game)
+
+  // The pod has the dolphins that outlasted the drop.
+  require every each: Dolphin {
+    if each.pod == pod_to_move(game) {
+      later.dolphins.has(each)
+        == (game.dolphins.has(each) and not would_be_stranded(game, each.square))
+    }
+  }
+
+  // No rival is on a safe square that one of them could swim to.
+  require every rival in later.dolphins {
+    if rival.pod != pod_to_move(game) and is_safe(later, rival.square) {
+      every own in safe_dolphins(game) {
+        not can_swim(later.forest.ground, later.level, [own.square], rival.square, 4)
+      }
+    }
+  }
+
+  spec others = later.dolphins.filter(each => not safe_dolphins(game).has(each))
+  claim can_all_get_out(later, others.map(each => each.square))
 }
 
 pub spec fn are_risks_of(found: [Risk], game: Game, action: Action) -> Bool {
