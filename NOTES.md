@@ -31,6 +31,8 @@ None.
 16. A turn played from one line leaves the same game and record as its actions typed one at a time.
 17. While a question waits, nothing is played but what it asks about, and only on a yes typed straight
     after its warnings.
+18. If I end my turn unwarned, and no rival gets in the way, my next turn can leave all my dolphins
+    that are safe now on safe squares.
 
 ## Other rules that a player would notice
 - A dolphin that a drop strands still counts toward its pod's size in that drop's awards.
@@ -49,6 +51,8 @@ None.
   then on the same squares. One that's in danger already isn't counted, since by then no move could
   save it. Only `done` warns of them, after any other warnings and under the same question, and never
   in the last round.
+- The warning that your own dolphins would be in the way lists all that you have to get out, even
+  those that could. Hints and the computer take no account of it.
 - A command that cancels a question is then carried out, so `undo` also takes back your last move. A
   square by itself is such a command, and so is a `save` that fails.
 - A turn on one line is warned of only if all of it is allowed. Its `done` is judged with the

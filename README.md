@@ -24,7 +24,7 @@ off, and then get out while you can. People and the computer can play in any mix
   **Tied pods get equal shares, rounded down, and the rest get away.**
 - Then there's one turn to slip out over the mud. A dolphin that's on mud, or in a pool that's
   already cut off, is **stranded** when the water falls again, and leaves the game.
-  Other dolphins may fill the squares that you need. You aren't warned of that.
+  Rival dolphins may fill the squares that you need. You aren't warned of that.
 - A fish scores 1, and a stranded dolphin costs 3. The highest score wins when the water reaches 0.
 
 ## Playing
@@ -66,7 +66,10 @@ pod to move: first the ones that could swim to a safe square right now, and then
     In danger, with no safe move: d9.
 
 You're also warned at `done` if more than three dolphins that aren't in danger now would be in your
-next turn, since you couldn't get them all out. Answer `no`, and you can still `undo`.
+next turn, since you couldn't get them all out. With one to three, you're warned if your own dolphins
+would be in the way: even with no rivals on the map, no moves in that turn could leave all your
+dolphins that are safe now on safe squares. Moving one aside takes one of the three moves. Answer
+`no`, and you can still `undo`.
 
 The computer reads each coming contest off the tree of splits. It searches combinations of moves,
 and weighs the fish, its rivals' replies, and the cost of getting out.
@@ -178,8 +181,10 @@ These hold on any map, for people and the computer alike.
 
 A dolphin is *in danger* if the next drop would strand it, or a later one would however it swam.
 - An allowed move is held back exactly when it would leave that dolphin in danger.
-- `done` is held back exactly when a dolphin that you haven't moved is in danger, or you have too
-  many to get out: more than three that aren't in danger now, but would be in the next round.
+- `done` is held back exactly when a dolphin that you haven't moved is in danger, or your next turn
+  couldn't get out those that aren't in danger now, but would be then. That's when there are more
+  than three, or there are one to three and your own are in the way: with only your safe dolphins on
+  the map, no allowed moves could leave them all on safe squares.
 - An allowed line is held back, whole, exactly when one of its actions would be, one at a time.
 - Any other allowed action is carried out at once.
 - While a question waits, no line but `yes` or `y` makes a move or ends a turn. Another action, or a
@@ -188,6 +193,9 @@ A dolphin is *in danger* if the next drop would strand it, or a later one would 
   warnings and the question. The yes does just what you were warned of.
 - If you end your turn and aren't warned of too many, at most three of your dolphins can be under
   "Move now" in the next round, whatever the rivals do.
+- If you end your turn with neither warning about the next, then allowed moves in that turn can leave
+  all your dolphins that are safe now on safe squares, so long as no rival is then on a safe square
+  within one move of them.
 - Each dolphin in danger of the pod to move is on just one of the board's two lines about them. It's
   under "Move now" exactly when an allowed move would take it to a safe square.
 - In your turn, your pod does only what you type, and no line is read in the computer's turn.
@@ -217,9 +225,9 @@ A dolphin is *in danger* if the next drop would strand it, or a later one would 
   being too far in, are only tested. The lines on dolphins in danger, and the one that names a sole
   winner, are proved right, but that they're printed is only tested. So is writing out a list of
   squares in order, and the reason that's given for refusing a move.
-- Danger is judged for one dolphin alone, and the warning of too many only counts them. Other
-  dolphins, even your own, may fill the squares that one needs, so you can lose a dolphin though you
-  only ever moved to safe squares.
+- Danger is judged for one dolphin alone, and rivals may fill the squares that one needs. Your own
+  are judged together only one turn ahead. So you can lose a dolphin though you only ever moved to
+  safe squares. That moving a dolphin that's already in danger could never make room is only tested.
 - Writing and reading a record are only tested: that it holds the whole game, with the turn in
   progress, that a faulty one is refused whole, and that a resumed game goes on as if it had never
   stopped.
@@ -235,10 +243,10 @@ that was accepted can be played again.
 ## What's only tested
 Whole games of random typing are compared with a plain model of the rules, with people and the
 computer in every mix of seats. They include undo and turns that are passed over, and some aim to
-leave too many dolphins to get out, so every kind of warning comes up. They also check what's
-printed: the moves, where a dolphin can swim, the warnings, each board's dolphins in danger, the
-strandings, the scores and the winners. When a hint or the computer says that a move is for the
-fish, gets out in time or has no way back, they check that it's so.
+leave too many dolphins to get out. With random positions in a crowded creek, every kind of warning
+comes up. They also check what's printed: the moves, where a dolphin can swim, the warnings, each
+board's dolphins in danger, the strandings, the scores and the winners. When a hint or the computer
+says that a move is for the fish, gets out in time or has no way back, they check that it's so.
 
 Games of random turns on one line are compared with the model too, refusals and all. Each line that's
 played has to print, warn of and leave just what its actions do in a second game, one at a time.

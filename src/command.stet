@@ -107,7 +107,7 @@ pub const rules: Text = """
 
   Then you have one turn to slip out over the mud. A dolphin that's on mud, or in
   a pool that's already cut off, is stranded when the water falls again.
-  Other dolphins may fill the squares that you need. You aren't warned of that.
+  Rival dolphins may fill the squares that you need. You aren't warned of that.
 
   Each fish scores 1, and each stranded dolphin costs {stranding_cost}. The highest score wins
   when the water reaches 0.

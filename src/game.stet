@@ -478,6 +478,63 @@ pub spec fn can_all_get_out(game: Game, others: [Square]) -> Bool {
     }
 }
 
+// The next turn of the pod to move, with only its safe dolphins on the map. Those in danger are
+// left out, since they'd be stranded by then, or on squares that the rest have no use for.
+pub spec fn next_turn_alone(game: Game) -> Game {
+  Game {
+    ..game,
+    dolphins: safe_dolphins(game),
+    level: max(game.level - 1, 0),
+    turns_taken: (game.turns_taken + game.pod_count - 1) % game.pod_count,
+    moves: [],
+  }
+}
+
+// Says whether the pod to move could keep all its safe dolphins safe in its next turn, if it had no
+// rivals.
+pub fn Game.has_room_to_leave(self) -> Bool {
+  proved require @level > 1
+  claim result == can_all_get_out(next_turn_alone(self), [])
+
+  (now, next) = (refuges(@forest, @level), refuges(@forest, @level - 1))
+  alone = Game {
+    ..self,
+    dolphins: @dolphins.filter(each => each.pod == @current_pod() and now.has(each.square)),
+    level: @level - 1,
+    turns_taken: (@turns_taken + @pod_count - 1) % @pod_count,
+    moves: [],
+  }
+
+  can_gather(alone, next)
+}
+
+// Searches the rest of the turn for moves that leave every dolphin on one of the safe squares.
+fn can_gather(game: Game, safe: [Square]) -> Bool {
+  proved require every square in 0..square_count { safe.has(square) == is_safe(game, square) }
+  claim result == can_all_get_out(game, [])
+
+  proof each_needs_a_move(game)
+  outside = game.dolphins.count(each => not safe.has(each.square))
+  if outside == 0 { return true }
+  if outside > moves_per_turn - game.moves.size { return false }
+  proof only_safe_moves_help(game)
+  moves = game.dolphins.flat_map(each => {
+    game.destinations(each.square).map(to => Move { from: each.square, to })
+  })
+
+  prove every move: Move { moves.has(move) == is_legal(game, move) }
+  for at, move in moves {
+    invariant every tried in moves[..at] { not can_all_get_out(after_move(game, tried), []) }
+
+    if not safe.has(move.to) { continue }
+    var next = copy game
+    next.swim(move) catch _ { panic("the game listed this destination") }
+    if can_gather(next, safe) { return true }
+  }
+
+  false
+}
+
 // Returns the squares from which a lone dolphin could last, by working back from the last round.
 fn refuges(forest: Forest, level: Level) -> List<Square> {
   claim every square in 0..square_count { result.has(square) == can_last(forest, level, square) }

@@ -121,7 +121,7 @@ test "the rules say that a way out can be blocked" with scenarios {
   with_tool(() => {
     expect run_command("--seed 3 human computer", input: "rules\n").stdout.contains("""
       a pool that's already cut off, is stranded when the water falls again.
-      Other dolphins may fill the squares that you need. You aren't warned of that.
+      Rival dolphins may fill the squares that you need. You aren't warned of that.
 
       Each fish scores 1
       """)

@@ -68,6 +68,42 @@ pub fn Model.to_get_out(self) -> List<Int> {
   @own().filter(square => not @is_dangerous(square) and later.is_dangerous(square))
 }
 
+// Imagines the pod's next turn with no rivals. Some moves would leave all its dolphins that are
+// safe now on safe squares.
+pub fn Model.has_room(self) -> Bool {
+  later = Model { ..self, level: @level - 1 }
+  var pod = List<Swimmer>()
+  for square in @own().filter(square => not @is_cut_off(square)) {
+    pod.push(Swimmer {
+      square,
+      is_wanted: not @is_dangerous(square),
+      is_in_danger: later.is_dangerous(square),
+      reach: @spread(square, @level, 4).keys().map(to => (to, later.is_dangerous(to))),
+    })
+  }
+
+  can_save_all(pod.sorted_by(each => not each.is_in_danger), 3)
+}
+
+// Each square that it can reach is marked if it's dangerous. Once it has moved, there are none.
+data Swimmer { square: Int, is_wanted: Bool, is_in_danger: Bool, reach: List<(Int, Bool)> }
+
+fn can_save_all(pod: [Swimmer], moves: Int) -> Bool {
+  left = pod.count(each => each.is_wanted and each.is_in_danger)
+  if left == 0 { return true }
+  if left > moves { return false }
+  for at, swimmer in pod {
+    for (to, is_in_danger) in swimmer.reach {
+      if pod.any(each => each.square == to) { continue }
+      var moved = copy pod
+      moved[at] = Swimmer { square: to, is_wanted: swimmer.is_wanted, is_in_danger, reach: [] }
+      if can_save_all(moved, moves - 1) { return true }
+    }
+  }
+
+  false
+}
+
 // A pod with dolphins keeps its turn while anyone's score still hangs on a move.
 pub fn Model.is_passed_over(self) -> Bool {
   if not @arrivals.is_empty() { return false }

@@ -69,6 +69,12 @@ fn risk_line(risk: Risk) -> Text {
         + "and only 3 can: {square_list(squares)}."
   }
 
+  claim if risk is :in_the_way(squares) {
+    result
+      == "Warning: your own dolphins would be in the way, "
+        + "so these couldn't all get out in your next turn: {square_list(squares)}."
+  }
+
   match risk {
     :in_danger(square, :stranded) =>
       "Warning: the next drop would strand a dolphin on {grid.name(square)}."
@@ -76,6 +82,8 @@ fn risk_line(risk: Risk) -> Text {
       "Warning: the next drop would leave a dolphin on {grid.name(square)} too far in to get out."
     :too_many(squares) => "Warning: {squares.size} dolphins would have to move in your next turn, "
       + "and only {moves_per_turn} can: {square_list(squares)}."
+    :in_the_way(squares) => "Warning: your own dolphins would be in the way, "
+      + "so these couldn't all get out in your next turn: {square_list(squares)}."
   }
 }
 

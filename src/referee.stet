@@ -3,9 +3,9 @@
 import ./forest { can_swim }
 import ./game {
   Danger, Drop, Game, Move, Refusal, after_move, after_moves, are_legal, legal_moves_stand,
-  can_all_get_out, continues, danger_on, is_next_turn, is_safe, safe_dolphins, has_ended_turn,
-  has_swum, has_way_to_river, is_legal, is_same_turn, moves_per_turn, pod_to_move,
-  squares_due_to_leave,
+  can_all_get_out, continues, danger_on, is_next_turn, safe_later_is_safe_now, same_moves_get_out,
+  next_turn_alone, is_safe, safe_dolphins, has_ended_turn, has_swum, has_way_to_river, is_legal,
+  is_same_turn, moves_per_turn, pod_to_move, squares_due_to_leave,
 }
 import ./grid { Square }
 import ./majority { Dolphin, Pod }
@@ -21,7 +21,8 @@ pub data TurnLine { pod: Pod?, moves: List<Move>, is_ended: Bool }
 
 pub type Risk =
   | in_danger(Square, Danger)
-  | too_many(List<Square>)  // more dolphins to get out in the next turn than there are moves
+  | too_many(List<Square>)    // more dolphins to get out in the next turn than there are moves
+  | in_the_way(List<Square>)  // few enough, but their own pod would leave them no room
 
 pub type LineRefusal = out_of_turn | too_many_moves | refused_move(Move, Refusal)
 
@@ -276,6 +277,9 @@ spec fn is_ending_risk(game: Game, risk: Risk) -> Bool {
     :in_danger(square, danger) =>
       has_stayed(game, square) and danger_on(game.forest, game.level, square) == danger
     :too_many(squares) => squares == squares_due_to_leave(game) and squares.size > 3
+    :in_the_way(squares) => squares == squares_due_to_leave(game)
+      and 1 <= squares.size <= 3
+      and not can_all_get_out(next_turn_alone(game), [])
   }
 }
 
@@ -313,6 +317,15 @@ pub proof fn unwarned_dolphins_can_get_out(game: Game, later: Game) {
 
   spec others = later.dolphins.filter(each => not safe_dolphins(game).has(each))
   claim can_all_get_out(later, others.map(each => each.square))
+
+  spec alone = next_turn_alone(game)
+  spec squares = others.map(each => each.square)
+  safe_later_is_safe_now(game, later)
+  prove is_next_turn(alone, game)
+  prove not is_ending_risk(game, :too_many(squares_due_to_leave(game)))
+  prove not is_ending_risk(game, :in_the_way(squares_due_to_leave(game)))
+  prove can_all_get_out(alone, [])
+  same_moves_get_out(alone, later, squares)
 }
 
 pub spec fn are_risks_of(found: [Risk], game: Game, action: Action) -> Bool {
@@ -335,7 +348,12 @@ fn ending_risks(game: Game) -> List<Risk> {
   var found =
     squares.filter_map(square => game.danger(square).map(danger => Risk.in_danger(square, danger)))
   leaving = game.due_to_leave()
-  if leaving.size > moves_per_turn { found.push(:too_many(leaving)) }
+  if leaving.size > moves_per_turn {
+    found.push(:too_many(leaving))
+  } else if not leaving.is_empty() and not game.has_room_to_leave() {
+    found.push(:in_the_way(leaving))
+  }
+
   found
 }
 

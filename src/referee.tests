@@ -77,6 +77,27 @@ test "every round but the last warns of too many to get out" {
   }
 }
 
+// Rose is about to end the first round. Ground of height 8 will be mud in her next turn.
+fn ending_in_creek(creek: Str, rose: Str, slate: Str = "") -> Reply {
+  dolphins = rose.words().map(name => Dolphin { pod: 0, square: at(name) })
+    + slate.words().map(name => Dolphin { pod: 1, square: at(name) })
+  var referee = Referee(Game(drawn([creek]), [0; grid.square_count], 2, dolphins))
+  referee.handle(:act(:end_turn))
+}
+
+test "each dolphin that moves aside takes one of the three moves" {
+  creek = "0000000008888"
+  expect ending_in_creek(creek, "m1 i1 h1 g1 f1") is :turn_ended(_)
+  expect ending_in_creek(creek, "m1 l1 i1") is :turn_ended(_)
+  expect ending_in_creek(creek, "m1 l1 i1 h1")
+    == :warned(:end_turn, [:in_the_way([at("m1"), at("l1")])])
+}
+
+test "a rival on the only way out isn't warned of" {
+  expect ending_in_creek("08888", "e1", slate: "a1") is :turn_ended(_)
+  expect ending_in_creek("08888", "e1 a1") == :warned(:end_turn, [:in_the_way([at("e1")])])
+}
+
 test "moves can be taken back until the turn ends" {
   var referee = after_first_drop("c1 c2")
   _ = referee.handle(:act(:swim(move("c1", "b1"))))

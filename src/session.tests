@@ -147,7 +147,7 @@ type Table {
 }
 
 // Checks that the reply warns of just those of the squares that the model finds dangerous, and then
-// of too many to get out, and answers it. Returns the lines that follow once the action goes ahead,
+// of those to get out, and answers it. Returns the lines that follow once the action goes ahead,
 // or none if it's canceled.
 fn Table.ask(edit self, line: Str, squares: [Int], yes_in_three: Int) -> List<Text>? {
   var expected = List<Text>()
@@ -170,6 +170,12 @@ fn Table.ask(edit self, line: Str, squares: [Int], yes_in_three: Int) -> List<Te
     @seen.add(if expected.is_empty() { "too many to get out" } else { "too many, and others" })
     warning = "Warning: {leaving.size} dolphins would have to move in your next turn, "
       + "and only 3 can: {names_of(leaving)}."
+    expect reply[expected.size] == warning
+    expected.push(warning)
+  } else if leaving.size > 0 and not @model.has_room() {
+    @seen.add(if expected.is_empty() { "in the way" } else { "in the way, and others" })
+    warning = "Warning: your own dolphins would be in the way, "
+      + "so these couldn't all get out in your next turn: {names_of(leaving)}."
     expect reply[expected.size] == warning
     expected.push(warning)
   }
@@ -474,6 +480,36 @@ test "games that leave many dolphins to get out match the model" {
   }
 
   expect seen.has("too many to get out") and seen.has("too many, and others")
+}
+
+// Five of Rose's dolphins in a narrow creek of random heights, where they often need the same
+// squares.
+fn crowded_creek(edit rng: Rng) -> Game {
+  var rows: List<Text> = ["0", "9"]
+  for _ in 0..9 {
+    rows[0].add("{rng.between(5, 8)}")
+    rows[1].add(if rng.below(4) == 0 { "{rng.between(5, 8)}" } else { "9" })
+  }
+
+  forest = drawn([rows[0], rows[1]])
+  var squares = grid.squares.filter(square => forest.reaches_river(8, square))
+  rng.shuffle(edit squares)
+  dolphins = List.filled_by(6, i => Dolphin { pod: i / 5, square: squares[i] })
+  Game(forest, [0; grid.square_count], 2, dolphins)
+}
+
+test "dolphins in a crowded creek are warned of as the model says" {
+  set_time_limit(120s)
+  var rng = random.new(0), seen = Set<Text>()
+  for _ in 0..200 {
+    game = crowded_creek(edit rng)
+    players: List<Player> = [:human, :human]
+    var both = Table { model: model_of(game), session: Session(game, players), players, rng }
+    _ = both.ask("done", both.model.unmoved(), 0)
+    seen.add_all(both.seen)
+  }
+
+  expect seen.has("in the way") and seen.has("in the way, and others")
 }
 
 test "the computer keeps to the model's rules, in every seat of every table" {

@@ -255,3 +255,16 @@ proof fn swim_back(
     steps,
   )
 }
+
+// A square that reaches the river at one level did at the level above, and a dolphin can stay on
+// it.
+pub proof fn can_stay(ground: Heights, level: Level, square: Square, river: Square) {
+  claim if water_connects(ground, level, square, river) {
+    water_connects(ground, level + 1, square, river)
+      and can_swim(ground, level, [square], square, 4)
+  }
+
+  if ground[square] <= level {
+    route_is_swim(Route { squares: [square] }, ground, level, [square], square, 4)
+  }
+}
