@@ -1271,3 +1271,41 @@ test "moving a dolphin aside makes room, but takes one of the three moves" with 
       """
   })
 }
+
+const last_chance = "Type save NAME to keep this game, or quit:\n"
+
+test "a game that ends with no file can still be saved" with scenarios {
+  with_tool(() => {
+    write_file("notes.txt", "mine\n")
+    typed = "done, ".repeat(7) + "map, save notes.txt, save ../up, save lost.txt, save other.txt"
+    expect story("--seed 3", typed).ends_with("""
+      === Only the river is left. ===
+      Rose    0  (0 fish, 0 stranded)
+      Slate  56  (56 fish, 0 stranded)
+      Slate wins.
+      Type save NAME to keep this game, or quit:
+      Type save NAME to keep this game, or quit:
+      notes.txt already exists.
+      Type save NAME to keep this game, or quit:
+      Can't save to ../up.
+      Type save NAME to keep this game, or quit:
+      Saved to lost.txt.
+      """)
+    expect files() == ["lost.txt", "notes.txt"] and read_file("notes.txt") == "mine\n"
+    expect story("--resume lost.txt --round 8").lines()[2..].join("\n") == """
+      Rose: human, Slate: computer.
+
+      Slate waits.
+
+      Rose waits.
+
+      The water falls to 0.
+
+      === Only the river is left. ===
+      Rose    0  (0 fish, 0 stranded)
+      Slate  56  (56 fish, 0 stranded)
+      Slate wins.
+      Type save NAME to keep this game, or quit:
+      """
+  })
+}
