@@ -1309,3 +1309,59 @@ test "a game that ends with no file can still be saved" with scenarios {
       """
   })
 }
+
+// Starts a game near its end, and returns the lines that finish it. That's by a person's turn, a
+// yes, the computer's turn, or turns that are passed over.
+fn any_ending() -> (Str, Str) {
+  write_file("full", full)
+  write_file("idle", header + "Rose: done\nSlate: done\nSlate: done\nRose: done\n".repeat(3))
+  each(
+    ("--resume full --round 8", "c3 e5, done\n"),
+    ("--resume full --round 8", "done\nyes\n"),
+    ("--resume full --round 8 computer human", "c2 d5, d3 c6, done\n"),
+    ("--resume idle --round 7 human human", "done\ndone\n"),
+  )
+}
+
+test "however a person's game ends, it's kept whole unless they give it up" with scenarios {
+  set_time_limit(120s)
+  with_tool(() => {
+    (arguments, typed) = any_ending()
+    kept = run_command("{arguments} --save kept", input: typed)
+    expect kept.exit_code == 0 and not kept.stdout.contains("save")
+
+    trouble = each("no file", "full disk", "changed file")
+    game = start_command(if trouble == "no file" { arguments } else { "{arguments} --save game" })
+    _ = prompted(game)
+    if trouble == "full disk" { main_host().edit_disk(disk => disk.free_bytes = 0) }
+    if trouble == "changed file" { write_file("game", "Buy bait.\n") }
+    asked = if trouble == "no file" { last_chance } else { "Can't save to game.\n{last_chance}" }
+    game.type_text(typed)
+    result = kept.stdout.lines().last() else panic("nothing was printed")
+    expect becomes_true(1m, () => game.stdout().ends_with("{result}\n{asked}"))
+
+    for line in ["", "done", "undo", "yes", "help", "save", "save a b"] {
+      expect prompted(game, line) == asked
+    }
+
+    expect prompted(game, "save full") == "full already exists.\n{asked}"
+    if trouble == "full disk" {
+      expect prompted(game, "save new") == "Can't save to new.\n{asked}"
+      expect prompted(game, "save game") == asked
+      main_host().edit_disk(disk => disk.free_bytes = 1_000_000)
+    }
+
+    before = game.stdout()
+    last = each("save new\n", "QUIT\nsave new\n", "")
+    game.type_text(last)
+    if last == "" { game.close_input() }
+    expect game.wait_for_exit(1m) == 0
+    if last == "save new\n" {
+      expect game.stdout() == "{before}Saved to new.\n" and read_file("new") == read_file("kept")
+    } else {
+      expect game.stdout() == before and read_file("new") is none
+    }
+
+    if trouble == "changed file" { expect read_file("game") == "Buy bait.\n" }
+  })
+}
