@@ -71,6 +71,8 @@ None.
   isn't understood.
 - A file that can't be brought up to date gets `Can't save to NAME.` just before each prompt or
   warning, and after the game's last line, for as long as it's behind. A deleted one is made again.
+- At the prompt to save a finished game, a file that's behind is tried again after each line, even
+  `quit`. If it catches up, the game is saved, so the program exits without saying so.
 - Resuming rewrites a hand-edited record in the usual form. The file that `save` replaces as the
   game's stays as it was, and is another file from then on.
 - A record reaches a round once the round before it has ended, even if nobody has moved since.

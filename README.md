@@ -120,6 +120,10 @@ has only those, `.`, `-` and `_`. The file is then brought up to date before eac
 when the game ends. Another file's name gets `NAME already exists.`, and a bad name or a failed write
 gets `Can't save to NAME.` Either way play goes on, and the game keeps the file it had.
 
+When a game with a human player ends, and it has no file or its file is behind, the result is
+followed by `Type save NAME to keep this game, or quit:`. Any other line, or a save that fails, gets
+that prompt again. The program exits once the game is saved, at `quit`, or at the end of the input.
+
 If something else changes the game's file while you play, such as an editor or a second game, that
 file is left alone. You're told `Can't save to NAME.` until you give the game a new one.
 
@@ -214,6 +218,8 @@ A dolphin is *in danger* if the next drop would strand it, or a later one would 
 - If the game has a file, then before each line is read, and at the end, either that file is up to
   date or the program knows that it couldn't save. That saves succeed, and that you're told
   `Can't save to NAME.` when one doesn't, are only tested.
+- Once you're asked to save a finished game, the program only ends normally when the game is saved,
+  at `quit`, or at the end of the input. When you're asked is only tested.
 - A replay reads no input and writes no file.
 
 ## Where the proofs stop

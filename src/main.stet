@@ -73,7 +73,12 @@ fn print_lines(lines: [Text]) {
   for line in lines { Console.print(line) }
 }
 
-fn play(edit session: Session, seed: u64, edit file: SaveFile?) {
+fn next_line(edit input: io.Reader) -> Text {
+  if input.read_line() is some(bytes) { bytes.utf8_lossy() } else { "quit" }
+}
+
+// Returns whether the game was left in a file that's up to date.
+fn play(edit session: Session, seed: u64, edit file: SaveFile?, edit input: io.Reader) -> Bool {
   proved require session.referee.held is none and has_full_pods(session.referee.game)
 
   // From the first line to the last, each pod has five dolphins, swimming or stranded.
@@ -108,25 +113,52 @@ fn play(edit session: Session, seed: u64, edit file: SaveFile?) {
     last save_file.keep(_, kept) returned _ and kept == Record.of(seed, session)
   }
 
-  var input = io.stdin(), reply = session.start(), notices = List<Text>()
+  claim if succeeds {
+    last save_file.keep(_, _) returned failure and result == (file is not none and failure is none)
+  }
+
+  var reply = session.start(), notices = List<Text>()
   loop {
     invariant if session.referee.held is some(action) {
       warns_of(reply, session.referee.game, action)
     }
 
     // Saving comes first, so that whatever the player has seen is in the file.
-    if save_file.keep(edit file, Record.of(seed, session)) is some(failure) {
-      notices.push_unique(failure)
-    }
-
+    failure = save_file.keep(edit file, Record.of(seed, session))
+    if failure is some(notice) { notices.push_unique(notice) }
     print_lines(session.with_notices(reply, notices))
     notices.clear()
-    if session.is_finished() { return }
-    line = if input.read_line() is some(bytes) { bytes.utf8_lossy() } else { "quit" }
+    if session.is_finished() { return file is not none and failure is none }
+    line = next_line(edit input)
     reply = session.answer(line)
     if command.parse(line) is some(:save(name)) {
       notices.push(save_file.save_as(edit file, name, Record.of(seed, session)))
     }
+  }
+}
+
+// Prompts until the finished game is in a file, or the player gives it up.
+fn offer_to_save(finished: Record, edit file: SaveFile?, edit input: io.Reader) {
+  claim if succeeds {
+    (last next_line(_) returned line and command.parse(line) == :quit)
+      or (file is not none and last save_file.keep(_, _) returned failure and failure is none)
+  }
+
+  // The file is given the whole game after each line, as it is during play.
+  claim before save_file.keep(_, kept) { kept == finished }
+  claim before io.Reader.read_line { save_file.keep.calls.size == io.Reader.read_line.calls.size }
+  claim if succeeds { save_file.keep.calls.size == io.Reader.read_line.calls.size }
+
+  loop {
+    Console.print("Type save NAME to keep this game, or quit:")
+    typed = command.parse(next_line(edit input))
+    var notices = List<Text>()
+    if typed is some(:save(name)) { notices.push(save_file.save_as(edit file, name, finished)) }
+    failure = save_file.keep(edit file, finished)
+    if typed == :quit { return }
+    if failure is some(notice) { notices.push_unique(notice) }
+    print_lines(notices)
+    if file is not none and failure is none { return }
   }
 }
 
@@ -184,8 +216,11 @@ fn run(options: Options) {
 
   if options.save is some(given) { file = SaveFile.create(given.text(), given.path(), start) }
   print_title(start.seed)
-  var session = start.resume(style())
-  play(edit session, start.seed, edit file)
+  var session = start.resume(style()), input = io.stdin()
+  is_saved = play(edit session, start.seed, edit file, edit input)
+  if not is_saved and session.referee.game.is_over() and session.players.has(:human) {
+    offer_to_save(Record.of(start.seed, session), edit file, edit input)
+  }
 }
 
 fn main() -> u8 {

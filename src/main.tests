@@ -9,11 +9,13 @@ import server/scenarios {
 
 fn with_tool(scene: fn()) { scenarios.run(main, autostart: false, scene) }
 
+const last_chance = "Type save NAME to keep this game, or quit:\n"
+
 test "a game where nobody moves is a draw" with scenarios {
   with_tool(() => {
     run = run_command("--seed 1 human human", input: "done\n".repeat(14))
     expect run.exit_code == 0 and run.stderr == ""
-    expect run.stdout.ends_with("Rose and Slate share the win.\n")
+    expect run.stdout.ends_with("Rose and Slate share the win.\n{last_chance}")
   })
 }
 
@@ -45,7 +47,9 @@ test "the computer beats a person who never moves" with scenarios {
     // A yes that follows no warning is harmless.
     run = run_command("--seed 1", input: "done\nyes\n".repeat(8))
     expect run.stdout.contains("Rose: human, Slate: computer.\n")
-    expect run.exit_code == 0 and run.stdout.ends_with("Slate wins.\n")
+
+    // The last yes comes after the game's end, and gets the prompt again.
+    expect run.exit_code == 0 and run.stdout.ends_with("Slate wins.\n{last_chance.repeat(2)}")
   })
 }
 
@@ -1272,8 +1276,6 @@ test "moving a dolphin aside makes room, but takes one of the three moves" with 
   })
 }
 
-const last_chance = "Type save NAME to keep this game, or quit:\n"
-
 test "a game that ends with no file can still be saved" with scenarios {
   with_tool(() => {
     write_file("notes.txt", "mine\n")
@@ -1363,5 +1365,29 @@ test "however a person's game ends, it's kept whole unless they give it up" with
     }
 
     if trouble == "changed file" { expect read_file("game") == "Buy bait.\n" }
+  })
+}
+
+test "a finished game is saved once its own file catches up" with scenarios {
+  with_tool(() => {
+    write_file("game", full.trim_suffix("Rose: c3 e5, done\n"))
+    game = start_command("--resume game")
+    _ = prompted(game)
+    main_host().edit_disk(disk => disk.free_bytes = 0)
+    expect prompted(game, "c3 e5, done").ends_with("wins.\nCan't save to game.\n{last_chance}")
+    main_host().edit_disk(disk => disk.free_bytes = 1_000_000)
+    before = game.stdout()
+    (line, reply) = each(("save game", "Saved to game.\n"), ("", ""), ("quit", ""))
+    game.type_text("{line}\n")
+    expect game.wait_for_exit(1m) == 0 and game.stdout() == before + reply
+    expect read_file("game") == full
+  })
+}
+
+test "a game between computers ends with no prompt, even if a person began it" with scenarios {
+  with_tool(() => {
+    write_file("full", full)
+    expect story("--resume full --round 8 computer computer", "save new").ends_with("\nSlate wins.")
+    expect files() == ["full"]
   })
 }

@@ -14,6 +14,7 @@ mkfifo typed
       "Hint: end your turn.") next=done ;;
       Hint:*) [ "$next" != hint ] || next=$(echo "$line" | sed -E 's/.* swims (\w+) to (\w+).*/\1 \2/') ;;
       *"(yes or no)") echo yes >&3 ;;
+      "Type save NAME"*) echo 'save kept' >&3 ;;
       *" left. Type "*) echo "$next" >&3; next=hint ;;
     esac
   done
@@ -22,6 +23,7 @@ grep -q '^Rose swims' game
 grep -q 'Rose takes [0-9]* fish' game
 grep -Eq '(wins|share the win)\.$' game
 grep -qx 'exit 0' game
+[ "$(grep -c 'done$' kept)" = 16 ]
 
 # The largest table, on the largest seed.
 timeout 60 "$PROGRAM" --seed 18446744073709551615 computer computer computer computer > watched
