@@ -1391,3 +1391,31 @@ test "a game between computers ends with no prompt, even if a person began it" w
     expect files() == ["full"]
   })
 }
+
+test "a no-break space is a space, in a record and in a typed line" with scenarios {
+  with_tool(() => {
+    write_file(
+      "mail.txt",
+      "map\u{a0}3\nplayers human\u{a0}human\n\u{a0}\nRose:\u{a0}b6 a9, done\u{a0}\n",
+    )
+    expect replies("--resume mail.txt", [
+      "c7\u{a0}a8",
+      "\u{a0}Slate\u{202f}:\u{a0}h7 f9,\u{a0}done\u{a0}",
+    ]) == """
+      Slate swims c7 to a8.
+      Slate, 2 moves left. Type FROM TO, done or help:
+      Slate swims h7 to f9.
+
+      The water falls to 7.
+      Pool a9 is cut off (Rose 1, Slate 1). Rose and Slate take 3 fish each, and 1 gets away.
+      Pool d9 is cut off (Slate 1). Slate takes 8 fish.
+
+      === Round 2 of 8. The water is at 7. ===
+      Slate to move, then Rose. Dolphins: a8 f6 f9 k7 n6.
+      Move now or be stranded: a8 f9.
+      Slate, 3 moves left. Type FROM TO, done or help:
+      """
+    expect read_file("mail.txt")
+      == "map 3\nplayers human human\nRose: b6 a9, done\nSlate: c7 a8, h7 f9, done\n"
+  })
+}
