@@ -77,7 +77,8 @@ and weighs the fish, its rivals' replies, and the cost of getting out.
 ## A turn on one line
 You can type or paste a turn as a record has it, with or without your pod's name. Commas separate
 the actions, which are moves and `done`, and `done` can only come last. Letter case and extra white
-space are ignored.
+space are ignored. In any line that you type, and within a record's lines, all that Unicode calls
+white space counts as a space, even a no-break one.
 
     b6 a9, d7 a8, done
     Rose: b6 a9, d7 a8
@@ -225,8 +226,9 @@ A dolphin is *in danger* if the next drop would strand it, or a later one would 
 ## Where the proofs stop
 - They don't say that the program never panics, that it always finishes, or that it doesn't stop
   before the last drop.
-- They take a command as it was understood. Only `yes` is proved down to its letters. Reading the
-  other commands, a turn on one line, and the names of squares and pods, are only tested.
+- They take a command as it was understood. Only `yes` is proved down to its letters, once Stet's
+  library has split the line into words. Reading the other commands, a turn on one line, white space,
+  and the names of squares and pods, are only tested.
 - Of what's printed, they cover the warnings, though their order, and the wording of the one about
   being too far in, are only tested. The lines on dolphins in danger, and the one that names a sole
   winner, are proved right, but that they're printed is only tested. So is writing out a list of

@@ -1,4 +1,5 @@
 // Reads what a player types.
+import unicode
 import ./forest { Level }
 import ./game { Move, moves_per_turn, stranding_cost, swim_range }
 import ./grid { Square }
@@ -17,7 +18,7 @@ pub type Command =
   | quit
 
 pub spec fn is_yes(line: Str) -> Bool {
-  line.lower_ascii().word_list() is [word] and (word == "yes" or word == "y")
+  unicode.words(line.lower_ascii()) is [word] and (word == "yes" or word == "y")
 }
 
 // A simple command comes first, so `b6 a9` is just a move, and `save a,b` names a file.
@@ -29,7 +30,7 @@ pub fn parse(line: Str) -> Command? {
 
 fn parse_simple(line: Str) -> Command? {
   lower = line.lower_ascii()
-  match lower.words().list() {
+  match unicode.words(lower) {
     ["done"] => :play(:act(:end_turn))
     ["undo"] => :play(:undo)
     ["yes"] | ["y"] => :play(:agree)
@@ -38,7 +39,7 @@ fn parse_simple(line: Str) -> Command? {
     ["map", level] => :map(try Level.of(try level.to_int()))
     ["tree"] => :tree
     ["hint"] => :hint
-    ["save", _] => :save(line.words().list()[1])  // A file's name keeps its case.
+    ["save", _] => :save(unicode.words(line)[1])  // A file's name keeps its case.
     ["help"] | ["?"] => :help
     ["rules"] => :rules
     ["quit"] => :quit
@@ -52,7 +53,7 @@ fn parse_simple(line: Str) -> Command? {
 pub fn parse_turn(line: Str) -> TurnLine? {
   var turn = TurnLine { pod: none, moves: [], is_ended: false }
   (name, after_name) = line.cut(':')
-  if after_name is not none { turn.pod = try view.pod_named(name.trim()) }
+  if after_name is not none { turn.pod = try view.pod_named(unicode.trim(name)) }
   for action in (after_name else line).split(',') {
     if turn.is_ended { return none }
     match parse_simple(action) {

@@ -1,4 +1,5 @@
 // A game written down as plain text: its map, its players, and a line for each turn.
+import unicode
 import ./command
 import ./forest { top_level }
 import ./game { Game, PodCount, Refusal, has_full_pods, moves_per_turn, swim_range }
@@ -96,12 +97,12 @@ pub fn parse(text: Str) -> Record {
 }
 
 fn parse_seed(line: Str) -> u64? {
-  ["map", digits] = line.words().list() else return none
+  ["map", digits] = unicode.words(line) else return none
   digits.to_u64()
 }
 
 fn parse_players(line: Str) -> List<Player>? {
-  words = line.words().list()
+  words = unicode.words(line)
   if words.first() != "players" { return none }
   var players = List<Player>()
   for word in words[1..] { players.push(try Player.from_name(word)) }

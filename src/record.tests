@@ -52,6 +52,29 @@ test "a record reads back, whatever its letter case, blank lines and white space
   expect parse(text).text() == into_round_two
 }
 
+// Unicode's White_Space characters, but for the line feed, which ends a line.
+const white_space = "\t\u{b}\u{c}\r \u{85}\u{a0}\u{1680}\u{2000}\u{2001}\u{2002}\u{2003}\u{2004}"
+  + "\u{2005}\u{2006}\u{2007}\u{2008}\u{2009}\u{200a}\u{2028}\u{2029}\u{202f}\u{205f}\u{3000}"
+
+// Puts this character wherever a space may go.
+fn spaced(text: Str, space: Char) -> Text {
+  wide = " {text} ".replace("\n", " \n \n ").replace(",", " ,").replace(":", " :")
+  wide.replace(" ", "{space}")
+}
+
+test "every kind of white space is a space, in a record and in each command" {
+  space = each(white_space.char_list())
+  expect parse(spaced(into_round_two, space)).text() == into_round_two
+  for line in [
+    "b6 a9", "b6", "done", "undo", "yes", "y", "no", "map", "map 3", "tree", "hint", "save Monday",
+    "help", "rules", "quit", "b6 a9, done", "Rose: b6 a9, d7 a8",
+  ] {
+    expect command.parse(line) is some(plain) and command.parse(spaced(line, space)) == plain
+  }
+
+  expect command.parse("save my{space}game") is none and command.parse("do{space}ne") is none
+}
+
 test "any allowed move stands as written, however unwise" {
   text = into_round_two.replace("Rose: a9 b7", "Rose: d7 d9, done\nRose: done\nSlate: a4 a3")
   expect parse(text).text() == text
