@@ -1419,3 +1419,11 @@ test "a no-break space is a space, in a record and in a typed line" with scenari
       == "map 3\nplayers human human\nRose: b6 a9, done\nSlate: c7 a8, h7 f9, done\n"
   })
 }
+
+test "it's an Amber dolphin that's stranded" with scenarios {
+  with_tool(() => {
+    told = story("--seed 1 computer computer computer computer")
+    expect told.contains("\nAn Amber dolphin is stranded on i9.\n")
+    expect told.contains("\nA Slate dolphin is stranded on g1.\n")
+  })
+}
