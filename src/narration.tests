@@ -1,4 +1,4 @@
-import ./drawings { at, drawn, finish_round, lagoon_game, move }
+import ./drawings { at, drawn, finish_round, lagoon, lagoon_fish, lagoon_game, move }
 import ./fishery { Fish }
 import ./majority { Dolphin }
 
@@ -12,6 +12,18 @@ test "an award names the pods that were there, and what each took" {
     == ["Pool e1 is cut off (Slate 2, Rose 1). Slate takes 7 fish."]
   expect first_drop(["e1", "a1", "e2"])
     == ["Pool e1 is cut off (Rose 1, Pearl 1). Rose and Pearl take 3 fish each, and 1 gets away."]
+}
+
+test "a and an suit the word that follows, whichever pod a drop feeds and strands" {
+  pod = each(0..max_pods)
+  var game = Game(lagoon(), lagoon_fish(), max_pods, [Dolphin { pod, square: at("e1") }])
+  told = drop(finish_round(edit game)) + drop(finish_round(edit game))
+  expect told.any(line => line.contains("{pod_name(pod)} dolphin is stranded"))
+  text = told.join(" ").lower_ascii()
+  words = text.words().list()
+  for i in 1..words.size {
+    if words[i - 1] is "a" | "an" { expect (words[i - 1] == "an") == "aeiou".has(words[i][0]) }
+  }
 }
 
 test "a turn begins by naming the dolphins that have to leave" {
