@@ -120,7 +120,9 @@ pub fn drop(event: Drop) -> List<Text> {
   var lines: List<Text> = ["", "The water falls to {event.level}."]
   for each in event.awards { lines.push(award(each)) }
   for dolphin in event.stranded {
-    lines.push("A {pod_name(dolphin.pod)} dolphin is stranded on {grid.name(dolphin.square)}.")
+    name = pod_name(dolphin.pod)
+    article = if "AEIOU".has(name[0]) { "An" } else { "A" }
+    lines.push("{article} {name} dolphin is stranded on {grid.name(dolphin.square)}.")
   }
 
   lines

@@ -345,7 +345,8 @@ fn Table.end_model_turn(edit self, edit events: Deque<Text>) {
   var lost = List<Text>()
   for square, pod in before.dolphins {
     if not @model.dolphins.has(square) {
-      lost.push("A {pod_names[pod]} dolphin is stranded on {grid.name(square)}.")
+      whose = ["A Rose", "A Slate", "A Pearl", "An Amber"][pod]
+      lost.push("{whose} dolphin is stranded on {grid.name(square)}.")
     }
   }
 
