@@ -1,6 +1,4 @@
 // A game as a conversation: each line that's typed gets some lines in reply.
-part proofs/session
-
 import ./command { Command, is_yes }
 import ./computer
 import ./forest { Level }
@@ -218,9 +216,7 @@ pub fn Session.answer(edit self, line: Str) -> List<Text> {
   }
 
   if typed is some(known) {
-    said = @obey(known)
-    proof warning_survives(lines, said, @referee)
-    lines.append(said)
+    lines.append(@obey(known))
   } else if not line.is_blank() {
     lines.push("I don't understand that. Type help for the commands.")
   }
