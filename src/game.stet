@@ -518,11 +518,14 @@ fn can_gather(game: Game, safe: [Square]) -> Bool {
   if outside == 0 { return true }
   if outside > moves_per_turn - game.moves.size { return false }
   proof only_safe_moves_help(game)
-  moves = game.dolphins.flat_map(each => {
+  var moves = game.dolphins.flat_map(each => {
     game.destinations(each.square).map(to => Move { from: each.square, to })
   })
 
   prove every move: Move { moves.has(move) == is_legal(game, move) }
+
+  // Those in danger are tried first, since it's seldom that another has to move aside.
+  moves.sort_by(move => safe.has(move.from))
   for at, move in moves {
     invariant every tried in moves[..at] { not can_all_get_out(after_move(game, tried), []) }
 
