@@ -2,10 +2,10 @@
 // to it, lets a player take back the moves of the turn, and keeps the turns that have been played.
 import ./forest { can_swim }
 import ./game {
-  Danger, Drop, Game, Move, Refusal, after_move, after_moves, are_legal, legal_moves_stand,
-  can_all_get_out, continues, danger_on, is_next_turn, safe_later_is_safe_now, same_moves_get_out,
-  next_turn_alone, is_safe, safe_dolphins, has_ended_turn, has_swum, has_way_to_river, is_legal,
-  is_same_turn, moves_per_turn, pod_to_move, squares_due_to_leave,
+  Danger, Drop, Game, Move, Refusal, after_move, after_moves, are_legal, can_all_get_out, continues,
+  danger_on, has_ended_turn, has_swum, has_way_to_river, is_legal, is_next_turn, is_safe,
+  is_same_turn, legal_moves_stand, moves_per_turn, next_turn_alone, pod_to_move, safe_dolphins,
+  safe_later_is_safe_now, same_moves_get_out, squares_due_to_leave,
 }
 import ./grid { Square }
 import ./majority { Dolphin, Pod }

@@ -1,4 +1,5 @@
-// Why the dolphins start on different squares, and five to a pod, and why allowed moves all stand.
+// Why the dolphins start on different squares, and five to a pod, why allowed moves all stand, and
+// why the search for a pod's way out is right.
 part of game
 
 proof fn dealt_in_turn(dolphins: [Dolphin], pod_count: PodCount) {
