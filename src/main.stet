@@ -79,7 +79,7 @@ fn next_line(edit input: io.Reader) -> Text {
 
 // Returns whether the game was left in a file that's up to date.
 fn play(edit session: Session, seed: u64, edit file: SaveFile?, edit input: io.Reader) -> Bool {
-  proved require session.referee.held is none and has_full_pods(session.referee.game)
+  proved require session.referee.question is none and has_full_pods(session.referee.game)
 
   // From the first line to the last, each pod has five dolphins, swimming or stranded.
   claim has_full_pods(session.referee.game)
@@ -90,8 +90,8 @@ fn play(edit session: Session, seed: u64, edit file: SaveFile?, edit input: io.R
 
   // While an action waits for a yes, its warning is the last thing that was printed.
   claim before Session.answer(now, _) {
-    if now.referee.held is some(action) {
-      last print_lines(lines) returned _ and warns_of(lines, now.referee.game, action)
+    if now.referee.question is some(asked) {
+      last print_lines(lines) returned _ and warns_of(lines, now.referee.game, asked.action)
     }
   }
 
@@ -119,8 +119,8 @@ fn play(edit session: Session, seed: u64, edit file: SaveFile?, edit input: io.R
 
   var reply = session.start(), notices = List<Text>()
   loop {
-    invariant if session.referee.held is some(action) {
-      warns_of(reply, session.referee.game, action)
+    invariant if session.referee.question is some(asked) {
+      warns_of(reply, session.referee.game, asked.action)
     }
 
     // Saving comes first, so that whatever the player has seen is in the file.

@@ -7,7 +7,7 @@ import ./game {
 }
 import ./grid { Square }
 import ./majority { Pod, max_pods }
-import ./referee { Action, LineRefusal, Risk }
+import ./referee { Action, LineRefusal, Question, Risk }
 import ./view { pod_name, pool_name }
 
 pub fn refusal(reason: Refusal) -> Text {
@@ -43,17 +43,17 @@ pub spec fn ends_with_question(lines: [Text], action: Action) -> Bool {
   }
 }
 
-pub fn warning(action: Action, risks: [Risk]) -> List<Text> {
-  claim every risk in risks { names_risk(result, risk) }
-  claim ends_with_question(result, action)
+pub fn warning(asked: Question) -> List<Text> {
+  claim every risk in asked.risks { names_risk(result, risk) }
+  claim ends_with_question(result, asked.action)
 
-  question = match action {
+  question = match asked.action {
     :swim(_) => "Swim there anyway? (yes or no)"
     :end_turn => "End your turn anyway? (yes or no)"
     :line(_) => "Play that line anyway? (yes or no)"
   }
 
-  risks.map(risk => risk_line(risk)) + [question]
+  asked.risks.map(risk => risk_line(risk)) + [question]
 }
 
 pub const answer_first: Text = "That line wasn't played. Answer yes or no first."

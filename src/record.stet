@@ -37,7 +37,7 @@ pub fn Record.taken_over(take self, take players: List<Player>) -> Record? {
 
 // Returns a session that stands at the record's end, and has yet to start.
 pub fn Record.resume(self, style: Style = :plain) -> Session {
-  claim result.referee.held is none and has_full_pods(result.referee.game)
+  claim result.referee.question is none and has_full_pods(result.referee.game)
   claim result.players == @players
 
   var session = Session(Game.from_seed(@seed, @players.size), @players, style)

@@ -191,7 +191,7 @@ test "a game that's resumed before every line goes on as one that never stopped"
     expect resumed.start()[1..] == steady.answer("map")
     line = any_line(steady.referee.game, edit rng)
     expect resumed.answer(line) == steady.answer(line)
-    if steady.referee.held is not none {
+    if steady.referee.question is not none {
       expect Record.of(seed, resumed).text() == text
       reply = if rng.below(2) == 0 { "yes" } else { "no" }
       expect resumed.answer(reply) == steady.answer(reply)

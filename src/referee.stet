@@ -24,12 +24,15 @@ pub type Risk =
   | too_many(List<Square>)    // more dolphins to get out in the next turn than there are moves
   | in_the_way(List<Square>)  // few enough, but their own pod would leave them no room
 
+// An action that's held back until the player says yes or no, and why.
+pub data Question { action: Action, risks: List<Risk> }
+
 pub type LineRefusal = out_of_turn | too_many_moves | refused_move(Move, Refusal)
 
 pub type Reply =
   | refused(Refusal)
   | line_refused(LineRefusal)
-  | warned(Action, List<Risk>)
+  | warned(Question)
   | swam(Move)
   | turn_ended(Drop?)
   | line_played(Turn, Drop?)  // with just the line's own moves
@@ -40,13 +43,15 @@ pub type Reply =
 
 pub type Referee {
   pub readonly game: Game,
-  pub readonly held: Action? = none,    // what the last reply warned about
-  pub readonly risks: List<Risk> = [],  // and why
-  earlier: List<Game> = [],             // the game before each move of this turn
+  pub readonly question: Question? = none,  // what the last reply asked
+  earlier: List<Game> = [],                 // the game before each move of this turn
   pub readonly ended: List<Turn> = [],
 }
-  claim if @held is some(action) { is_allowed(@game, action) and is_risky(@game, action) }
-  claim if @held is some(action) { are_risks_of(@risks, @game, action) }
+  claim if @question is some(asked) {
+    is_allowed(@game, asked.action)
+      and is_risky(@game, asked.action)
+      and are_risks_of(asked.risks, @game, asked.action)
+  }
 
   // Each game that's kept for undo is from this turn, and is one move behind the next.
   claim @earlier.size == @game.moves.size
@@ -58,7 +63,7 @@ pub type Referee {
 
 pub fn Referee.new(take game: Game) -> Referee {
   proved require game.moves.is_empty()
-  claim identical(result.game, game) and result.held is none
+  claim identical(result.game, game) and result.question is none
 
   Referee { game }
 }
@@ -110,7 +115,7 @@ spec fn says_done(reply: Reply, action: Action) -> Bool {
 }
 
 // The reply that each request gets.
-pub spec fn is_reply_to(reply: Reply, request: Request, game: Game, held: Action?) -> Bool {
+pub spec fn is_reply_to(reply: Reply, request: Request, game: Game, waiting: Question?) -> Bool {
   match request {
     :act(action) => if not is_allowed(game, action) {
       if action is :line(line) and game.level > 0 {
@@ -119,12 +124,16 @@ pub spec fn is_reply_to(reply: Reply, request: Request, game: Game, held: Action
         reply is :refused(_)
       }
     } else if is_risky(game, action) {
-      reply is :warned(about, found) and about == action and are_risks_of(found, game, action)
+      reply is :warned(asked) and asked.action == action and are_risks_of(asked.risks, game, action)
     } else {
       says_done(reply, action)
     }
-    :agree => if held is some(action) { says_done(reply, action) } else { reply is :nothing_asked }
-    :decline => if held is none { reply is :nothing_asked } else { reply is :declined }
+    :agree => if waiting is some(asked) {
+      says_done(reply, asked.action)
+    } else {
+      reply is :nothing_asked
+    }
+    :decline => if waiting is none { reply is :nothing_asked } else { reply is :declined }
     :undo => if game.moves.is_empty() { reply is :nothing_to_undo } else { reply is :undone }
   }
 }
@@ -136,12 +145,8 @@ pub spec fn is_as_reported(after: Game, before: Game, reply: Reply) -> Bool {
     :turn_ended(drop) => has_ended_turn(after, before, drop)
     :line_played(turn, drop) => has_played(after, before, turn, drop)
     :undone => is_one_move_on(before, after)
-    :refused(_)
-      | :line_refused(_)
-      | :warned(_, _)
-      | :declined
-      | :nothing_asked
-      | :nothing_to_undo => identical(after, before)
+    :refused(_) | :line_refused(_) | :warned(_) | :declined | :nothing_asked | :nothing_to_undo =>
+      identical(after, before)
   }
 }
 
@@ -197,7 +202,7 @@ spec fn would_leave_one_to_strand(game: Game) -> Bool {
 }
 
 pub fn Referee.handle(edit self, request: Request) -> Reply {
-  claim is_reply_to(result, request, old @game, old @held)
+  claim is_reply_to(result, request, old @game, old @question)
   claim is_as_reported(@game, old @game, result)
 
   // A move by itself does just what it does in a line.
@@ -212,27 +217,29 @@ pub fn Referee.handle(edit self, request: Request) -> Reply {
   // Asking for something that would strand a dolphin never does it, but gets a warning or a
   // refusal.
   claim if request is :act(action) and would_strand_a_dolphin(old @game, action) {
-    identical(@game, old @game) and (result is :warned(_, _) | :refused(_) | :line_refused(_))
+    identical(@game, old @game) and (result is :warned(_) | :refused(_) | :line_refused(_))
   }
 
   // Agreeing does only what the reply just before it warned about.
-  claim @held == if result is :warned(action, _) { some(action) } else { none }
-  claim if request is :agree and old @held is none { identical(@game, old @game) }
-  claim if request is :agree and result is :swam(move) { old @held == :swim(move) }
-  claim if request is :agree and result is :turn_ended(_) { old @held == :end_turn }
-  claim if request is :agree and result is :line_played(_, _) { old @held is some(:line(_)) }
+  claim @question == if result is :warned(asked) { some(asked) } else { none }
+  claim if request is :agree and old @question is none { identical(@game, old @game) }
+  claim if request is :agree and result is :swam(move) { (old @question)?.action == :swim(move) }
+  claim if request is :agree and result is :turn_ended(_) { (old @question)?.action == :end_turn }
+  claim if request is :agree and result is :line_played(_, _) {
+    (old @question)?.action is some(:line(_))
+  }
+
   claim if result is not :swam(_) | :turn_ended(_) | :line_played(_, _) | :undone {
     identical(@game, old @game)
   }
 
   claim if request is :decline { identical(@game, old @game) }
 
-  held = @held.take()
-  @risks.clear()
+  waiting = @question.take()
   match request {
     :act(action) => @consider(action)
-    :agree => if held is some(action) { @perform(action) } else { :nothing_asked }
-    :decline => if held is none { :nothing_asked } else { :declined }
+    :agree => if waiting is some(asked) { @perform(asked.action) } else { :nothing_asked }
+    :decline => if waiting is none { :nothing_asked } else { :declined }
     :undo => {
       @game = @earlier.pop() else return :nothing_to_undo
       :undone
@@ -241,7 +248,7 @@ pub fn Referee.handle(edit self, request: Request) -> Reply {
 }
 
 fn Referee.consider(edit self, action: Action) -> Reply {
-  proved require @held is none
+  proved require @question is none
 
   if action is :swim(move) and @game.refusal(move) is some(refusal) { return :refused(refusal) }
   if @game.is_over() { return :refused(:game_over) }
@@ -253,8 +260,9 @@ fn Referee.consider(edit self, action: Action) -> Reply {
 
   if found.is_empty() { return @perform(action) }
   prove is_risk(@game, action, found[0])
-  (@held, @risks) = (action, found)
-  :warned(action, found)
+  asked = Question { action, risks: found }
+  @question = asked
+  :warned(asked)
 }
 
 pub spec fn is_risk(game: Game, action: Action, risk: Risk) -> Bool {
@@ -385,10 +393,10 @@ fn try_out(game: Game, line: TurnLine) -> List<Risk> {
 }
 
 fn Referee.perform(edit self, action: Action) -> Reply {
-  proved require @held is none and is_allowed(@game, action)
+  proved require @question is none and is_allowed(@game, action)
   claim says_done(result, action) and is_as_reported(@game, old @game, result)
   claim is_kept_as_reported(@ended, old @ended, old @game, result)
-  claim @held is none
+  claim @question is none
 
   match action {
     :swim(move) => {
@@ -410,7 +418,7 @@ fn Referee.perform(edit self, action: Action) -> Reply {
 }
 
 fn Referee.swim(edit self, move: Move) {
-  proved require @held is none and is_legal(@game, move)
+  proved require @question is none and is_legal(@game, move)
 
   before = @game
   @game.swim(move) catch _ { panic("the move is legal") }
@@ -418,7 +426,7 @@ fn Referee.swim(edit self, move: Move) {
 }
 
 fn Referee.end_turn(edit self) -> Drop? {
-  proved require @held is none and @game.level > 0
+  proved require @question is none and @game.level > 0
 
   @earlier.clear()
   @ended.push(Turn { pod: @game.current_pod(), moves: @game.moves, is_ended: true })

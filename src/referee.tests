@@ -9,10 +9,14 @@ fn after_first_drop(slate: Str) -> Referee {
   Referee(game)
 }
 
+fn warned(take action: Action, take risks: List<Risk>) -> Reply {
+  :warned(Question { action, risks })
+}
+
 test "a move that the next drop would strand waits for a yes" {
   var referee = after_first_drop("c1")
   risky = move("c1", "e1")
-  warning = Reply.warned(:swim(risky), [:in_danger(at("e1"), :stranded)])
+  warning = warned(:swim(risky), [:in_danger(at("e1"), :stranded)])
   expect referee.handle(:act(:swim(risky))) == warning
   expect referee.handle(:decline) == :declined
   expect referee.handle(:agree) == :nothing_asked
@@ -32,14 +36,14 @@ test "a safe move and a forbidden one get no warning" {
 test "a move into a trap gets a warning" {
   var referee = Referee(lagoon_game(["e1", "a1"]))
   expect referee.handle(:act(:swim(move("e1", "h1"))))
-    == :warned(:swim(move("e1", "h1")), [:in_danger(at("h1"), :trapped)])
+    == warned(:swim(move("e1", "h1")), [:in_danger(at("h1"), :trapped)])
 }
 
 test "ending a turn warns of each dolphin that's left behind" {
   var referee = after_first_drop("d1 e1 e2 c3")
   _ = referee.handle(:act(:swim(move("e2", "c2"))))
   left = ["d1", "e1"].map(name => Risk.in_danger(at(name), :stranded))
-  expect referee.handle(:act(:end_turn)) == :warned(:end_turn, left)
+  expect referee.handle(:act(:end_turn)) == warned(:end_turn, left)
   expect referee.handle(:agree) == :turn_ended(none)
 }
 
@@ -47,14 +51,14 @@ test "a fourth dolphin to get out holds back the turn, and not the move" {
   var referee = Referee(lagoon_game(["d1 e1 e2 c2", "a1"]))
   expect referee.handle(:act(:swim(move("c2", "d2")))) == :swam(move("c2", "d2"))
   leaving = ["d1", "e1", "e2", "d2"].map(name => at(name))
-  expect referee.handle(:act(:end_turn)) == :warned(:end_turn, [:too_many(leaving)])
+  expect referee.handle(:act(:end_turn)) == warned(:end_turn, [:too_many(leaving)])
   expect referee.handle(:undo) == :undone
   expect referee.handle(:act(:end_turn)) == :turn_ended(none)
 }
 
 test "neither a rival's dolphin nor a trapped one counts as one to get out" {
   var referee = Referee(lagoon_game(["d1 e1 e2 h1", "d2 f1"]))
-  expect referee.handle(:act(:end_turn)) == :warned(:end_turn, [:in_danger(at("h1"), :trapped)])
+  expect referee.handle(:act(:end_turn)) == warned(:end_turn, [:in_danger(at("h1"), :trapped)])
 }
 
 // Four of Rose's dolphins wait on ground of this height, until her turn with the water just over
@@ -73,7 +77,8 @@ test "every round but the last warns of too many to get out" {
   if height == 1 {
     expect reply is :turn_ended(some(last)) and last.stranded.is_empty()
   } else {
-    expect reply is :warned(:end_turn, [:too_many(squares)]) and squares.size == 4
+    expect reply is :warned(Question { action: :end_turn, risks: [:too_many(squares)] })
+      and squares.size == 4
   }
 }
 
@@ -90,12 +95,12 @@ test "each dolphin that moves aside takes one of the three moves" {
   expect ending_in_creek(creek, "m1 i1 h1 g1 f1") is :turn_ended(_)
   expect ending_in_creek(creek, "m1 l1 i1") is :turn_ended(_)
   expect ending_in_creek(creek, "m1 l1 i1 h1")
-    == :warned(:end_turn, [:in_the_way([at("m1"), at("l1")])])
+    == warned(:end_turn, [:in_the_way([at("m1"), at("l1")])])
 }
 
 test "a rival on the only way out isn't warned of" {
   expect ending_in_creek("08888", "e1", slate: "a1") is :turn_ended(_)
-  expect ending_in_creek("08888", "e1 a1") == :warned(:end_turn, [:in_the_way([at("e1")])])
+  expect ending_in_creek("08888", "e1 a1") == warned(:end_turn, [:in_the_way([at("e1")])])
 }
 
 test "moves can be taken back until the turn ends" {
@@ -160,7 +165,7 @@ test "a line waits whole for a yes, with the risks of its moves and then of its 
   var referee = after_first_drop("c1 c2 d1 e2")
   before = referee
   line = typed("d1 b1, c1 e1, done")
-  warning = Reply.warned(line, ["e1", "e2"].map(name => Risk.in_danger(at(name), :stranded)))
+  warning = warned(line, ["e1", "e2"].map(name => Risk.in_danger(at(name), :stranded)))
   expect referee.handle(:act(line)) == warning
   expect referee.handle(:decline) == :declined
   expect referee == before
@@ -174,7 +179,7 @@ test "a line's end is judged where its moves leave the dolphins" {
   var referee = Referee(lagoon_game(["d1 e1 e2 c2", "a1"]))
   line = typed("c2 d2, done")
   leaving = ["d1", "e1", "e2", "d2"].map(name => at(name))
-  expect referee.handle(:act(line)) == :warned(line, [:too_many(leaving)])
+  expect referee.handle(:act(line)) == warned(line, [:too_many(leaving)])
   expect referee.handle(:act(typed("c2 d2"))) is :line_played(_, none)
   expect referee.handle(:act(typed("d1 c1, done"))) is :line_played(_, none)
 }

@@ -55,7 +55,7 @@ pub spec fn warns_of(lines: [Text], game: Game, action: Action) -> Bool {
 pub fn Session.new(take game: Game, take players: List<Player>, style: Style = :plain) -> Session {
   require players.size == game.pod_count
   proved require game.moves.is_empty()
-  claim identical(result.referee.game, game) and result.referee.held is none
+  claim identical(result.referee.game, game) and result.referee.question is none
   claim result.players == players
 
   Session { referee: Referee(game), players, style }
@@ -68,8 +68,8 @@ pub type Foul = game_over | out_of_turn | refused(Move, Refusal)
 
 // Plays a recorded turn, whoever has the pod, with no warnings.
 pub fn Session.follow(edit self, turn: Turn) -> Drop? {
-  proved require @referee.held is none
-  claim @referee.held is none
+  proved require @referee.question is none
+  claim @referee.question is none
 
   // It succeeds only in the pod's own turn, and only if none of its actions was refused.
   claim if succeeds {
@@ -99,7 +99,7 @@ pub fn Session.follow(edit self, turn: Turn) -> Drop? {
   if @referee.game.is_over() { fail Foul.game_over }
   if turn.pod != @referee.game.current_pod() { fail Foul.out_of_turn }
   for at, move in turn.moves {
-    invariant @referee.held is none and @players == old @players
+    invariant @referee.question is none and @players == old @players
     invariant is_same_turn(@referee.game, old @referee.game)
     invariant @referee.game.moves == old @referee.game.moves + turn.moves[..at]
 
@@ -110,8 +110,8 @@ pub fn Session.follow(edit self, turn: Turn) -> Drop? {
 }
 
 pub fn Session.start(edit self) -> List<Text> {
-  proved require @referee.held is none
-  claim @referee.held is none and @awaits_a_person()
+  proved require @referee.question is none
+  claim @referee.question is none and @awaits_a_person()
   claim before Referee.handle(asked, request) {
     if is_persons_turn(old @players, asked.game) { is_passing_over(asked.game, request) }
   }
@@ -121,7 +121,7 @@ pub fn Session.start(edit self) -> List<Text> {
 
 // Plays recorded turns, and returns what someone watching would see.
 pub fn Session.replay(edit self, turns: [Turn]) -> List<Text> {
-  proved require @referee.held is none
+  proved require @referee.question is none
 
   var lines: List<Text> = [@seats()]
   for turn in turns {
@@ -160,7 +160,7 @@ pub fn Session.answer(edit self, line: Str) -> List<Text> {
   }
 
   // While a question waits, only a yes plays anything. At most, another line takes a move back.
-  claim if old @referee.held is not none and not is_yes(line) {
+  claim if old @referee.question is not none and not is_yes(line) {
     is_same_turn(@referee.game, old @referee.game)
       and @referee.game.moves.is_prefix_of(old @referee.game.moves)
       and @referee.ended == old @referee.ended
@@ -168,16 +168,16 @@ pub fn Session.answer(edit self, line: Str) -> List<Text> {
 
   // A line that neither answers the question nor is another command leaves it waiting.
   spec is_put_off =
-    old @referee.held is not none and command.parse(line) is none | some(:play(:act(_)))
+    old @referee.question is not none and command.parse(line) is none | some(:play(:act(_)))
   claim if is_put_off {
     identical(self, old self) and result.first() == narration.answer_first
   }
 
   // Otherwise an action waits for a yes only if this line asked for it. Either way, this reply
   // warns of it.
-  claim if @referee.held is some(action) {
-    (is_put_off or command.parse(line) == :play(:act(action)))
-      and warns_of(result, @referee.game, action)
+  claim if @referee.question is some(asked) {
+    (is_put_off or command.parse(line) == :play(:act(asked.action)))
+      and warns_of(result, @referee.game, asked.action)
   }
 
   // What's typed gets to the referee.
@@ -190,7 +190,7 @@ pub fn Session.answer(edit self, line: Str) -> List<Text> {
       and command.parse(line) is some(:play(:act(action)))
       and is_allowed(old @referee.game, action)
       and is_risky(old @referee.game, action) {
-    identical(@referee.game, old @referee.game) and @referee.held == action
+    identical(@referee.game, old @referee.game) and @referee.question?.action == action
   }
 
   // A line that's refused, or isn't understood, changes nothing in the game or in its record.
@@ -205,13 +205,13 @@ pub fn Session.answer(edit self, line: Str) -> List<Text> {
   typed = command.parse(line)
 
   // Lines that were pasted together go on arriving after one of them is warned of.
-  if @referee.held is not none and typed is none | some(:play(:act(_))) {
+  if @referee.question is not none and typed is none | some(:play(:act(_))) {
     return [narration.answer_first] + @warning()
   }
 
   // Any other command counts as no, so that a later yes can't be a surprise.
   var lines = List<Text>()
-  if @referee.held is not none and typed is not some(:play(:agree | :decline)) {
+  if @referee.question is not none and typed is not some(:play(:agree | :decline)) {
     lines = @report(@referee.handle(:decline))
   }
 
@@ -227,8 +227,8 @@ pub fn Session.answer(edit self, line: Str) -> List<Text> {
 fn Session.obey(edit self, typed: Command) -> List<Text> {
   claim if (old self).awaits_a_person() { @awaits_a_person() }
   claim if typed is not :play(_) { identical(@referee, old @referee) }
-  claim if typed is :play(request) and @referee.held is some(action) {
-    request == :act(action) and warns_of(result, @referee.game, action)
+  claim if typed is :play(request) and @referee.question is some(asked) {
+    request == :act(asked.action) and warns_of(result, @referee.game, asked.action)
   }
 
   match typed {
@@ -249,23 +249,23 @@ fn Session.obey(edit self, typed: Command) -> List<Text> {
 }
 
 fn Session.report(edit self, reply: Reply) -> List<Text> {
-  proved require @referee.held == if reply is :warned(action, _) { some(action) } else { none }
-  claim @referee.held == old @referee.held
+  proved require @referee.question == if reply is :warned(asked) { some(asked) } else { none }
+  claim @referee.question == old @referee.question
   claim if reply is :turn_ended(_) | :line_played(Turn { is_ended: true, .. }, _) {
     @awaits_a_person()
   } else {
     identical(self, old self)
   }
 
-  claim if reply is :warned(action, risks) {
-    narration.ends_with_question(result, action)
-      and every risk in risks { narration.names_risk(result, risk) }
+  claim if reply is :warned(asked) {
+    narration.ends_with_question(result, asked.action)
+      and every risk in asked.risks { narration.names_risk(result, risk) }
   }
 
   match reply {
     :refused(reason) => [narration.refusal(reason)]
     :line_refused(reason) => narration.line_refusal(@referee.game.current_pod(), reason)
-    :warned(action, risks) => narration.warning(action, risks)
+    :warned(asked) => narration.warning(asked)
     :swam(move) => ["{narration.swim(@referee.game.current_pod(), move)}."]
     :turn_ended(drop) => @after_turn(drop)
     :line_played(turn, drop) => {
@@ -280,22 +280,22 @@ fn Session.report(edit self, reply: Reply) -> List<Text> {
 }
 
 fn Session.after_turn(edit self, drop: Drop?) -> List<Text> {
-  proved require @referee.held is none
+  proved require @referee.question is none
 
   if drop is some(event) { narration.drop(event) + @begin_turn() } else { @begin_turn() }
 }
 
 // Plays on until a person has something to decide, or the game is over.
 fn Session.begin_turn(edit self) -> List<Text> {
-  proved require @referee.held is none
-  claim @referee.held is none and @awaits_a_person()
+  proved require @referee.question is none
+  claim @referee.question is none and @awaits_a_person()
   claim before Referee.handle(asked, request) {
     if is_persons_turn(old @players, asked.game) { is_passing_over(asked.game, request) }
   }
 
   var lines = List<Text>()
   while not @referee.game.is_over() {
-    invariant @referee.held is none and @players == old @players
+    invariant @referee.question is none and @players == old @players
     invariant continues(@referee.game, old @referee.game)
 
     if @players[@referee.game.current_pod()] is :human and has_choice(@referee.game) {
@@ -328,15 +328,15 @@ fn has_choice(game: Game) -> Bool {
 }
 
 fn Session.play_turn(edit self, moves: [Move]) -> List<Text> {
-  proved require @referee.held is none
-  claim @referee.held is none
+  proved require @referee.question is none
+  claim @referee.question is none
 
   var lines: List<Text> = [""]
   lines.append(narration.planned_swims(@referee.game, moves))
   if moves.is_empty() { lines.push(narration.wait(@referee.game.current_pod())) }
 
   for move in moves {
-    invariant @referee.held is none and @players == old @players
+    invariant @referee.question is none and @players == old @players
     invariant continues(@referee.game, old @referee.game)
     invariant is_same_turn(@referee.game, old @referee.game)
 
@@ -353,7 +353,7 @@ fn Session.insist(edit self, action: Action) -> Reply {
   claim is_as_reported(@referee.game, old @referee.game, result)
 
   reply = @referee.handle(:act(action))
-  if reply is :warned(_, _) { @referee.handle(:agree) } else { reply }
+  if reply is :warned(_) { @referee.handle(:agree) } else { reply }
 }
 
 fn Session.board(self) -> List<Text> {
@@ -380,8 +380,8 @@ fn Session.reach(self, square: Square) -> List<Text> {
 
 // Adds lines to the latest reply, and leaves its warning or its prompt at the end.
 pub fn Session.with_notices(self, reply: [Text], notices: [Text]) -> List<Text> {
-  claim if @referee.held is some(action) and warns_of(reply, @referee.game, action) {
-    warns_of(result, @referee.game, action)
+  claim if @referee.question is some(asked) and warns_of(reply, @referee.game, asked.action) {
+    warns_of(result, @referee.game, asked.action)
   }
 
   at = reply.size - @warning().size - @prompt().size
@@ -390,15 +390,15 @@ pub fn Session.with_notices(self, reply: [Text], notices: [Text]) -> List<Text> 
 
 // Returns the warnings and the question that wait for an answer, if any do.
 fn Session.warning(self) -> List<Text> {
-  claim if @referee.held is some(action) { warns_of(result, @referee.game, action) }
+  claim if @referee.question is some(asked) { warns_of(result, @referee.game, asked.action) }
 
-  if @referee.held is some(action) { narration.warning(action, @referee.risks) } else { [] }
+  if @referee.question is some(asked) { narration.warning(asked) } else { [] }
 }
 
 // A warning ends with its own question.
 fn Session.prompt(self) -> List<Text> {
-  claim if @referee.held is not none { result.is_empty() }
+  claim if @referee.question is not none { result.is_empty() }
 
-  if @is_finished() or @referee.held is not none { return [] }
+  if @is_finished() or @referee.question is not none { return [] }
   [narration.prompt(@referee.game)]
 }

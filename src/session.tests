@@ -575,7 +575,7 @@ fn Table.refusal_of(edit self, pod: Int, moves: [Move]) -> Text? {
 // Says yes to any warning. Returns the reply, and the warnings that came before it.
 fn Session.answer_and_agree(edit self, line: Str) -> (List<Text>, List<Text>) {
   reply = @answer(line)
-  if @referee.held is none { return (reply, []) }
+  if @referee.question is none { return (reply, []) }
   (@answer("yes"), copy reply[..reply.size - 1])
 }
 
