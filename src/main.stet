@@ -10,7 +10,7 @@ import ./majority { max_pods }
 import ./record { Record, Round }
 import ./referee { Referee }
 import ./save_file { SaveFile }
-import ./session { Player, Session, warns_of }
+import ./session { Answer, Player, Session, warns_of }
 import ./view { Style }
 
 // Dolphins in the Falling Flood: a majority game in a flooded forest.
@@ -117,23 +117,19 @@ fn play(edit session: Session, seed: u64, edit file: SaveFile?, edit input: io.R
     last save_file.keep(_, _) returned failure and result == (file is not none and failure is none)
   }
 
-  var reply = session.start(), notices = List<Text>()
+  var answer = Answer { lines: session.start() }
   loop {
-    invariant if session.referee.question is some(asked) {
-      warns_of(reply, session.referee.game, asked.action)
-    }
-
     // Saving comes first, so that whatever the player has seen is in the file.
-    failure = save_file.keep(edit file, Record.of(seed, session))
-    if failure is some(notice) { notices.push_unique(notice) }
-    print_lines(session.with_notices(reply, notices))
-    notices.clear()
-    if session.is_finished() { return file is not none and failure is none }
-    line = next_line(edit input)
-    reply = session.answer(line)
-    if command.parse(line) is some(:save(name)) {
+    var notices = List<Text>()
+    if answer.save_as is some(name) {
       notices.push(save_file.save_as(edit file, name, Record.of(seed, session)))
     }
+
+    failure = save_file.keep(edit file, Record.of(seed, session))
+    if failure is some(notice) { notices.push_unique(notice) }
+    print_lines(answer.lines + notices + session.prompt())
+    if session.is_finished() { return file is not none and failure is none }
+    answer = session.answer(next_line(edit input))
   }
 }
 

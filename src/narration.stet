@@ -56,6 +56,7 @@ pub fn warning(asked: Question) -> List<Text> {
   asked.risks.map(risk => risk_line(risk)) + [question]
 }
 
+pub const not_understood: Text = "I don't understand that. Type help for the commands."
 pub const answer_first: Text = "That line wasn't played. Answer yes or no first."
 
 fn risk_line(risk: Risk) -> Text {

@@ -188,13 +188,14 @@ test "a game that's resumed before every line goes on as one that never stopped"
   var text = Record.of(seed, steady).text()
   while not steady.is_finished() {
     var resumed = parse(text).resume()
-    expect resumed.start()[1..] == steady.answer("map")
+    expect resumed.start()[1..] == steady.answer("map").lines
+    expect resumed.prompt() == steady.prompt()
     line = any_line(steady.referee.game, edit rng)
-    expect resumed.answer(line) == steady.answer(line)
+    expect resumed.answer(line) == steady.answer(line) and resumed.prompt() == steady.prompt()
     if steady.referee.question is not none {
       expect Record.of(seed, resumed).text() == text
       reply = if rng.below(2) == 0 { "yes" } else { "no" }
-      expect resumed.answer(reply) == steady.answer(reply)
+      expect resumed.answer(reply) == steady.answer(reply) and resumed.prompt() == steady.prompt()
     }
 
     text = Record.of(seed, resumed).text()

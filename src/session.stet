@@ -1,4 +1,4 @@
-// A game as a conversation: each line that's typed gets some lines in reply.
+// A game as a conversation: each line that's typed gets an answer, and then a prompt for the next.
 import ./command { Command, is_yes }
 import ./computer
 import ./forest { Level }
@@ -22,6 +22,9 @@ pub type Session {
   claim every method {
     continues(@referee.game, old @referee.game) and @players == old @players
   }
+
+// A session has no file, so it passes on the name that a `save` asks for.
+pub data Answer { lines: List<Text>, save_as: Text? = none }
 
 spec fn is_persons_turn(players: [Player], game: Game) -> Bool {
   players.get(pod_to_move(game)) == :human
@@ -116,7 +119,7 @@ pub fn Session.start(edit self) -> List<Text> {
     if is_persons_turn(old @players, asked.game) { is_passing_over(asked.game, request) }
   }
 
-  [@seats()] + @begin_turn() + @prompt()
+  [@seats()] + @begin_turn()
 }
 
 // Plays recorded turns, and returns what someone watching would see.
@@ -142,7 +145,7 @@ fn Session.seats(self) -> Text {
   "{seats.join(", ")}."
 }
 
-pub fn Session.answer(edit self, line: Str) -> List<Text> {
+pub fn Session.answer(edit self, line: Str) -> Answer {
   // In a person's turn, the referee is only asked to do what this line says, in the game as it
   // stood when they typed it.
   claim before Referee.handle(asked, request) {
@@ -170,14 +173,12 @@ pub fn Session.answer(edit self, line: Str) -> List<Text> {
   spec is_put_off =
     old @referee.question is not none and command.parse(line) is none | some(:play(:act(_)))
   claim if is_put_off {
-    identical(self, old self) and result.first() == narration.answer_first
+    identical(self, old self) and result.lines == [narration.answer_first]
   }
 
-  // Otherwise an action waits for a yes only if this line asked for it. Either way, this reply
-  // warns of it.
+  // Otherwise an action waits for a yes only if this line asked for it.
   claim if @referee.question is some(asked) {
-    (is_put_off or command.parse(line) == :play(:act(asked.action)))
-      and warns_of(result, @referee.game, asked.action)
+    is_put_off or command.parse(line) == :play(:act(asked.action))
   }
 
   // What's typed gets to the referee.
@@ -206,39 +207,34 @@ pub fn Session.answer(edit self, line: Str) -> List<Text> {
 
   // Lines that were pasted together go on arriving after one of them is warned of.
   if @referee.question is not none and typed is none | some(:play(:act(_))) {
-    return [narration.answer_first] + @warning()
+    return Answer { lines: [narration.answer_first] }
   }
+
+  known = typed
+    else return Answer { lines: if line.is_blank() { [] } else { [narration.not_understood] } }
 
   // Any other command counts as no, so that a later yes can't be a surprise.
-  var lines = List<Text>()
-  if @referee.question is not none and typed is not some(:play(:agree | :decline)) {
-    lines = @report(@referee.handle(:decline))
-  }
-
-  if typed is some(known) {
-    lines.append(@obey(known))
-  } else if not line.is_blank() {
-    lines.push("I don't understand that. Type help for the commands.")
-  }
-
-  lines + @prompt()
+  is_canceling = @referee.question is not none and known is not :play(:agree | :decline)
+  canceled = if is_canceling { @report(@referee.handle(:decline)) } else { List<Text>() }
+  answer = @obey(known)
+  Answer { ..answer, lines: canceled + answer.lines }
 }
 
-fn Session.obey(edit self, typed: Command) -> List<Text> {
+fn Session.obey(edit self, typed: Command) -> Answer {
   claim if (old self).awaits_a_person() { @awaits_a_person() }
   claim if typed is not :play(_) { identical(@referee, old @referee) }
   claim if typed is :play(request) and @referee.question is some(asked) {
-    request == :act(asked.action) and warns_of(result, @referee.game, asked.action)
+    request == :act(asked.action)
   }
 
-  match typed {
+  lines: List<Text> = match typed {
     :play(request) => @report(@referee.handle(request))
     :reach(square) => @reach(square)
     :map(none) => @board()
     :map(some(level)) => @look_ahead(level)
     :tree => view.tree(@referee.game)
     :hint => narration.hint(@referee.game)
-    :save(_) => []  // Main has the file, and adds its answer as a notice.
+    :save(name) => return Answer { lines: [], save_as: name }
     :help => [command.help]
     :rules => [command.rules]
     :quit => {
@@ -246,6 +242,8 @@ fn Session.obey(edit self, typed: Command) -> List<Text> {
       [narration.unfinished]
     }
   }
+
+  Answer { lines }
 }
 
 fn Session.report(edit self, reply: Reply) -> List<Text> {
@@ -257,15 +255,10 @@ fn Session.report(edit self, reply: Reply) -> List<Text> {
     identical(self, old self)
   }
 
-  claim if reply is :warned(asked) {
-    narration.ends_with_question(result, asked.action)
-      and every risk in asked.risks { narration.names_risk(result, risk) }
-  }
-
   match reply {
     :refused(reason) => [narration.refusal(reason)]
     :line_refused(reason) => narration.line_refusal(@referee.game.current_pod(), reason)
-    :warned(asked) => narration.warning(asked)
+    :warned(_) => []  // Its warnings are the next prompt.
     :swam(move) => ["{narration.swim(@referee.game.current_pod(), move)}."]
     :turn_ended(drop) => @after_turn(drop)
     :line_played(turn, drop) => {
@@ -378,27 +371,10 @@ fn Session.reach(self, square: Square) -> List<Text> {
   narration.destinations(@referee.game, square)
 }
 
-// Adds lines to the latest reply, and leaves its warning or its prompt at the end.
-pub fn Session.with_notices(self, reply: [Text], notices: [Text]) -> List<Text> {
-  claim if @referee.question is some(asked) and warns_of(reply, @referee.game, asked.action) {
-    warns_of(result, @referee.game, asked.action)
-  }
-
-  at = reply.size - @warning().size - @prompt().size
-  reply[..at] + notices + reply[at..]
-}
-
-// Returns the warnings and the question that wait for an answer, if any do.
-fn Session.warning(self) -> List<Text> {
+// Asks for the next line, unless the game is finished. A waiting question comes with its warnings.
+pub fn Session.prompt(self) -> List<Text> {
   claim if @referee.question is some(asked) { warns_of(result, @referee.game, asked.action) }
 
-  if @referee.question is some(asked) { narration.warning(asked) } else { [] }
-}
-
-// A warning ends with its own question.
-fn Session.prompt(self) -> List<Text> {
-  claim if @referee.question is not none { result.is_empty() }
-
-  if @is_finished() or @referee.question is not none { return [] }
-  [narration.prompt(@referee.game)]
+  if @referee.question is some(asked) { return narration.warning(asked) }
+  if @is_finished() { [] } else { [narration.prompt(@referee.game)] }
 }

@@ -5,12 +5,15 @@ import ./majority { Dolphin }
 import ./model { Model }
 import ./record
 
-fn Session.say(edit self, line: Str) -> Text { @answer(line).join("\n") }
+// Types a line, and returns all that's printed before the next is read.
+fn Session.enter(edit self, line: Str) -> List<Text> { @answer(line).lines + @prompt() }
+
+fn Session.say(edit self, line: Str) -> Text { @enter(line).join("\n") }
 
 // It's Slate's turn, and the lagoon has just been cut off with nobody in it.
 fn after_first_drop() -> Session {
   var session = Session(lagoon_game(["a1", "c1"]), [:human, :human])
-  for _ in 0..2 { _ = session.answer("done") }
+  for _ in 0..2 { _ = session.enter("done") }
   session
 }
 
@@ -20,8 +23,8 @@ test "a raid is warned of, agreed to, paid and punished" {
     == "Warning: the next drop would strand a dolphin on e1.\nSwim there anyway? (yes or no)"
   expect session.say("yes")
     == "Slate swims c1 to e1.\nSlate, 2 moves left. Type FROM TO, done or help:"
-  _ = session.answer("done")
-  expect session.answer("done").first_items(4) == [
+  _ = session.enter("done")
+  expect session.enter("done").first_items(4) == [
     "",
     "The water falls to 6.",
     "Pool e1 is cut off (Slate 1). Slate takes 7 fish.",
@@ -31,28 +34,28 @@ test "a raid is warned of, agreed to, paid and punished" {
 
 test "a square whose only ways out are traps isn't called safe" {
   var session = Session(Game.from_seed(581, 2), [:human, :human])
-  for line in ["d7 c9", "done", "done", "done"] { _ = session.answer(line) }
-  expect session.answer("c9")[1] == "Dangerous: b8 c5 d8 e9 e10."
-  expect session.answer("c9 e10")[0]
+  for line in ["d7 c9", "done", "done", "done"] { _ = session.enter(line) }
+  expect session.enter("c9")[1] == "Dangerous: b8 c5 d8 e9 e10."
+  expect session.enter("c9 e10")[0]
     == "Warning: the next drop would leave a dolphin on e10 too far in to get out."
 }
 
 test "only a yes straight after a warning makes the move" {
   var session = after_first_drop()
-  _ = session.answer("c1 e1")
-  expect session.answer(each("no", "map", "undo", "c1", "hint", "help", "save x"))[0] == "Canceled."
-  expect session.answer("yes")[0] == "There's no question to answer."
+  _ = session.enter("c1 e1")
+  expect session.enter(each("no", "map", "undo", "c1", "hint", "help", "save x"))[0] == "Canceled."
+  expect session.enter("yes")[0] == "There's no question to answer."
   expect session.referee.game.squares_of(1) == [at("c1")]
 }
 
 test "any action, blank line or mistake leaves a question waiting, and asks it again" {
   var session = after_first_drop()
-  warning = session.answer(each("c1 e1", "c1 e1, done"))
+  warning = session.enter(each("c1 e1", "c1 e1, done"))
   before = session
   line = each("c1 a1", "c1 d3", "c1 e1", "done", "c1 b1, done", "Rose: done", "", "yess", "map 9")
-  expect session.answer(line) == ["That line wasn't played. Answer yes or no first."] + warning
+  expect session.enter(line) == ["That line wasn't played. Answer yes or no first."] + warning
   expect session == before
-  expect session.answer("yes")[0] == "Slate swims c1 to e1."
+  expect session.enter("yes")[0] == "Slate swims c1 to e1."
 }
 
 test "questions and mistakes leave the game as it was" {
@@ -68,20 +71,29 @@ test "questions and mistakes leave the game as it was" {
     ("splash", "I don't understand that. Type help for the commands."),
   )
   before = session.say("map")
-  expect session.answer(line)[0] == reply
+  expect session.enter(line)[0] == reply
   expect session.say("map") == before
+}
+
+test "only save names a file, even when it cancels a question" {
+  var session = after_first_drop()
+  expect session.answer(each("map", "save", "c1 b1")).save_as is none
+  expect session.answer("save Game") == Answer { lines: [], save_as: "Game" }
+  _ = session.answer("undo")
+  _ = session.answer("c1 e1")
+  expect session.answer("save Game") == Answer { lines: ["Canceled."], save_as: "Game" }
 }
 
 test "no line upsets the session" (lines: List<Text>) {
   var session = after_first_drop()
   for line in lines {
-    if not session.is_finished() { expect not session.answer(line).is_empty() }
+    if not session.is_finished() { expect not session.enter(line).is_empty() }
   }
 }
 
 test "the computer moves between a person's turns, and says why" {
   var session = Session(lagoon_game(["a1", "c1"]), [:human, :computer])
-  expect session.answer("done").first_items(7) == [
+  expect session.enter("done").first_items(7) == [
     "",
     "Slate swims c1 to e1, for the fish in pool e1.",
     "",
@@ -90,18 +102,18 @@ test "the computer moves between a person's turns, and says why" {
     "",
     "Slate swims e1 to c1, getting out in time.",
   ]
-  expect session.answer("undo")[0] == "You haven't moved in this turn."
+  expect session.enter("undo")[0] == "You haven't moved in this turn."
 }
 
 test "the last round asks only while there's a dolphin to save" {
   var game = lagoon_game(["a1", "c3"])
   while game.level > 2 { _ = game.end_turn() }
   var session = Session(game, [:human, :human])
-  _ = session.answer("done")
-  reply = session.answer("done")
+  _ = session.enter("done")
+  reply = session.enter("done")
   expect reply.has("Move now or be stranded: c3.")
-  _ = session.answer("c3 b3")
-  expect session.answer("done").first_items(2) == ["", "Rose waits."]
+  _ = session.enter("c3 b3")
+  expect session.enter("done").first_items(2) == ["", "Rose waits."]
   expect session.is_finished()
 }
 
@@ -112,15 +124,15 @@ test "a pod that's safe still gets its last turn, and can win by blocking a riva
   var game = Game(drawn(["02111", "0"]), fish, 2, dolphins)
   while game.level > 2 { _ = game.end_turn() }
   var session = Session(game, [:human, :human])
-  _ = session.answer("done")
-  expect session.answer("done").last() == "Slate, 3 moves left. Type FROM TO, done or help:"
-  for line in ["a2 a1", "done", "done"] { _ = session.answer(line) }
-  expect session.answer("yes").last() == "Slate wins."
+  _ = session.enter("done")
+  expect session.enter("done").last() == "Slate, 3 moves left. Type FROM TO, done or help:"
+  for line in ["a2 a1", "done", "done"] { _ = session.enter(line) }
+  expect session.enter("yes").last() == "Slate wins."
 }
 
 test "a pod with no dolphins left is passed over" {
   var session = Session(lagoon_game(["", "a1"]), [:human, :human])
-  lines = session.start()
+  lines = session.start() + session.prompt()
   expect lines.has("Rose waits.")
   expect lines.last() == "Slate, 3 moves left. Type FROM TO, done or help:"
 }
@@ -164,7 +176,7 @@ fn Table.ask(edit self, line: Str, squares: [Int], yes_in_three: Int) -> List<Te
     }
   }
 
-  reply = @session.answer(line)
+  reply = @session.enter(line)
   leaving = if line == "done" { @model.to_get_out() } else { List<Int>() }
   if leaving.size > 3 {
     @seen.add(if expected.is_empty() { "too many to get out" } else { "too many, and others" })
@@ -184,14 +196,14 @@ fn Table.ask(edit self, line: Str, squares: [Int], yes_in_three: Int) -> List<Te
   if expected.is_empty() { return reply }
   expect reply.size == expected.size + 1 and reply[expected.size].ends_with("anyway? (yes or no)")
   if @rng.below(2) == 0 {
-    expect @session.answer([line, "done", "", "yes no"][@rng.below(4)])
+    expect @session.enter([line, "done", "", "yes no"][@rng.below(4)])
       == ["That line wasn't played. Answer yes or no first."] + reply
   }
 
   @expect_same_game()
-  if @rng.below(3) < yes_in_three { return @session.answer(["yes", "y", " YES "][@rng.below(3)]) }
-  expect @session.answer(["no", "tree"][@rng.below(2)])[0] == "Canceled."
-  expect @session.answer("yes")[0] == "There's no question to answer."
+  if @rng.below(3) < yes_in_three { return @session.enter(["yes", "y", " YES "][@rng.below(3)]) }
+  expect @session.enter(["no", "tree"][@rng.below(2)])[0] == "Canceled."
+  expect @session.enter("yes")[0] == "There's no question to answer."
   none
 }
 
@@ -231,7 +243,7 @@ fn Table.type_move(edit self, from: Int, to: Int) {
 }
 
 fn Table.undo(edit self) {
-  reply = @session.answer("undo")[0]
+  reply = @session.enter("undo")[0]
   if @history.pop() is some(earlier) {
     @seen.add(if @history.is_empty() { "undo" } else { "undo of a later move" })
     expect reply == "Your last move is taken back."
@@ -244,7 +256,7 @@ fn Table.undo(edit self) {
 fn Table.list_destinations(edit self) {
   from = @rng.choice(@model.unmoved()) else return
   if @model.arrivals.size == 3 { return }
-  [safe, dangerous, _] = @session.answer(grid.name(from)) else panic("two lists and a prompt")
+  [safe, dangerous, _] = @session.enter(grid.name(from)) else panic("two lists and a prompt")
   for to in 0..grid.square_count {
     lists = [safe, dangerous].map(line => line.trim_suffix(".").words().has(grid.name(to)))
     if @model.allows(from, to) {
@@ -287,7 +299,7 @@ fn Table.expect_board(edit self, edit events: Deque<Text>) {
 }
 
 fn Table.ask_for_map(edit self) {
-  var events = events_in(@session.answer("map"))
+  var events = events_in(@session.enter("map"))
   @expect_board(edit events)
   expect events.is_empty()
 }
@@ -317,7 +329,7 @@ fn follow_plan(edit model: Model, lines: [Text]) {
 
 fn Table.ask_for_hint(edit self) {
   var trial = copy @model
-  hints = @session.answer("hint").filter(line => line.contains(" swims "))
+  hints = @session.enter("hint").filter(line => line.contains(" swims "))
   follow_plan(edit trial, hints.map(line => copy line.trim_prefix("Hint: ")))
 }
 
@@ -429,7 +441,7 @@ fn Table.start(seed: i128, players: [Player]) -> Table {
     rng: random.new(seed),
   }
 
-  opening = both.session.start()
+  opening = both.session.start() + both.session.prompt()
   both.follow(events_in(opening), opening)
   both.expect_same_game()
   both
@@ -574,9 +586,9 @@ fn Table.refusal_of(edit self, pod: Int, moves: [Move]) -> Text? {
 
 // Says yes to any warning. Returns the reply, and the warnings that came before it.
 fn Session.answer_and_agree(edit self, line: Str) -> (List<Text>, List<Text>) {
-  reply = @answer(line)
+  reply = @enter(line)
   if @referee.question is none { return (reply, []) }
-  (@answer("yes"), copy reply[..reply.size - 1])
+  (@enter("yes"), copy reply[..reply.size - 1])
 }
 
 // Types the actions on one line, and compares that with a second session that gets one at a time.
@@ -590,17 +602,17 @@ fn Table.expect_same_as_one_at_a_time(edit self, line: Str, actions: [Text]) -> 
     warnings.append(warned)
   }
 
-  var reply = @session.answer(line)
+  var reply = @session.enter(line)
   if not warnings.is_empty() {
     @seen.add(if warnings.size == 1 { "a warning" } else { "several warnings" })
     expect reply == warnings + ["Play that line anyway? (yes or no)"]
     expect @session.referee.game == before.referee.game
     if @rng.below(2) == 0 {
-      expect @session.answer("no")[0] == "Canceled." and @session == before
+      expect @session.enter("no")[0] == "Canceled." and @session == before
       return none
     }
 
-    reply = @session.answer("yes")
+    reply = @session.enter("yes")
   }
 
   expect reply == said and @session == twin
@@ -617,7 +629,7 @@ fn Table.type_a_line(edit self) {
   line = (if has_name { "{pod_names[pod]}: " } else { "" }) + actions.join(", ")
   if @refusal_of(pod, moves) is some(why) {
     before = @session
-    expect @session.answer(line) == [why, "Nothing on that line was played."] + before.prompt()
+    expect @session.enter(line) == [why, "Nothing on that line was played."] + before.prompt()
     expect @session == before
     return
   }
