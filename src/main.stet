@@ -104,31 +104,24 @@ fn play(edit session: Session, seed: u64, edit file: SaveFile?, edit input: io.R
   }
 
   // Each line is read after the file has been given the game as it then stands.
-  claim before io.Reader.read_line { save_file.keep.calls.size == Session.answer.calls.size + 1 }
+  claim before io.Reader.read_line { save_file.save.calls.size == Session.answer.calls.size + 1 }
   claim before Session.answer(now, _) {
-    last save_file.keep(_, kept) returned _ and kept == Record.of(seed, now)
+    last save_file.save(_, kept, _) returned _ and kept == Record.of(seed, now)
   }
 
+  // So is the game as it's left, and the result says how that went.
   claim if succeeds {
-    last save_file.keep(_, kept) returned _ and kept == Record.of(seed, session)
-  }
-
-  claim if succeeds {
-    last save_file.keep(_, _) returned failure and result == (file is not none and failure is none)
+    last save_file.save(_, kept, _) returned outcome
+      and kept == Record.of(seed, session)
+      and result == outcome.is_saved
   }
 
   var answer = Answer { lines: session.start() }
   loop {
     // Saving comes first, so that whatever the player has seen is in the file.
-    var notices = List<Text>()
-    if answer.save_as is some(name) {
-      notices.push(save_file.save_as(edit file, name, Record.of(seed, session)))
-    }
-
-    failure = save_file.keep(edit file, Record.of(seed, session))
-    if failure is some(notice) { notices.push_unique(notice) }
-    print_lines(answer.lines + notices + session.prompt())
-    if session.is_finished() { return file is not none and failure is none }
+    outcome = save_file.save(edit file, Record.of(seed, session), answer.save_as)
+    print_lines(answer.lines + outcome.notices + session.prompt())
+    if session.is_finished() { return outcome.is_saved }
     answer = session.answer(next_line(edit input))
   }
 }
@@ -137,24 +130,22 @@ fn play(edit session: Session, seed: u64, edit file: SaveFile?, edit input: io.R
 fn offer_to_save(finished: Record, edit file: SaveFile?, edit input: io.Reader) {
   claim if succeeds {
     (last next_line(_) returned line and command.parse(line) == :quit)
-      or (file is not none and last save_file.keep(_, _) returned failure and failure is none)
+      or (file is not none and last save_file.save(_, _, _) returned outcome and outcome.is_saved)
   }
 
   // The file is given the whole game after each line, as it is during play.
-  claim before save_file.keep(_, kept) { kept == finished }
-  claim before io.Reader.read_line { save_file.keep.calls.size == io.Reader.read_line.calls.size }
-  claim if succeeds { save_file.keep.calls.size == io.Reader.read_line.calls.size }
+  claim before save_file.save(_, kept, _) { kept == finished }
+  claim before io.Reader.read_line { save_file.save.calls.size == io.Reader.read_line.calls.size }
+  claim if succeeds { save_file.save.calls.size == io.Reader.read_line.calls.size }
 
   loop {
     Console.print("Type save NAME to keep this game, or quit:")
     typed = command.parse(next_line(edit input))
-    var notices = List<Text>()
-    if typed is some(:save(name)) { notices.push(save_file.save_as(edit file, name, finished)) }
-    failure = save_file.keep(edit file, finished)
+    new_name = if typed is some(:save(name)) { some(name) } else { none }
+    outcome = save_file.save(edit file, finished, new_name)
     if typed == :quit { return }
-    if failure is some(notice) { notices.push_unique(notice) }
-    print_lines(notices)
-    if file is not none and failure is none { return }
+    print_lines(outcome.notices)
+    if outcome.is_saved { return }
   }
 }
 

@@ -68,8 +68,25 @@ fn SaveFile.update(edit self, record: Record) {
   @own_contents = [wanted]
 }
 
+// What the player is to be told, and whether the game is now in a file that's up to date.
+pub data Outcome { notices: List<Text>, is_saved: Bool }
+
+// Carries out a `save NAME`, if one was typed, and then brings the game's file up to date.
+pub fn save(edit file: SaveFile?, record: Record, new_name: Text?) -> Outcome {
+  claim keep.calls.size == 1
+  claim last keep(_, kept) returned failure
+    and kept == record
+    and result.is_saved == (file is not none and failure is none)
+
+  var notices = List<Text>()
+  if new_name is some(name) { notices.push(save_as(edit file, name, record)) }
+  failure = keep(edit file, record)
+  if failure is some(notice) { notices.push_unique(notice) }
+  Outcome { notices, is_saved: file is not none and failure is none }
+}
+
 // Brings the game's file up to date, if it has one. Returns what to say if that fails.
-pub fn keep(edit file: SaveFile?, record: Record) -> Text? {
+fn keep(edit file: SaveFile?, record: Record) -> Text? {
   claim if old file is not none and result is none {
     any SaveFile.update(_, saved) returned _ { saved == record }
   }
@@ -80,7 +97,7 @@ pub fn keep(edit file: SaveFile?, record: Record) -> Text? {
 }
 
 // Gives the game a file in the current folder, and returns the answer.
-pub fn save_as(edit file: SaveFile?, name: Str, record: Record) -> Text {
+fn save_as(edit file: SaveFile?, name: Str, record: Record) -> Text {
   if not is_good_name(name) { return cant_save(name) }
   switch_to(edit file, name, record) catch e {
     return if e.reason is :exists | :changed { "{name} already exists." } else { cant_save(name) }
