@@ -1,5 +1,6 @@
 // The rules: whose turn it is, where dolphins may swim, and what happens when the water falls.
-part proofs/game
+// Advice about which dolphins are in danger is in danger.stet.
+part danger, proofs/danger, proofs/game
 
 import ./fishery { Award, Fish, Fishery, is_settled }
 import ./forest { Distances, Forest, Level, can_swim, swims_both_ways, top_level }
@@ -403,150 +404,4 @@ pub fn Game.would_strand(self, square: Square) -> Bool {
   claim result == not has_way_to_river(@forest, @level - 1, square)
 
   not @forest.reaches_river(@level, square)
-}
-
-// A trapped dolphin outlasts the next drop, but is then too far from open water to get out in time.
-pub type Danger = stranded | trapped
-
-// With one move between each drop and the next, a lone dolphin here could last to the game's end.
-spec fn can_last(forest: Forest, level: Level, square: Square) -> Bool {
-  if not has_way_to_river(forest, level - 1, square) { return false }
-  if level <= 1 { return true }
-  any to in 0..square_count {
-    can_swim(forest.ground, level - 1, [square], to, 4) and can_last(forest, level - 1, to)
-  }
-}
-
-pub spec fn danger_on(forest: Forest, level: Level, square: Square) -> Danger? {
-  if not has_way_to_river(forest, level - 1, square) { return :stranded }
-  if can_last(forest, level, square) { none } else { :trapped }
-}
-
-pub fn Game.danger(self, square: Square) -> Danger? {
-  claim result == danger_on(@forest, @level, square)
-
-  if @would_strand(square) { return :stranded }
-  if refuges(@forest, @level).has(square) { none } else { :trapped }
-}
-
-// A dolphin here isn't in danger now, but will be in the next round, if there is one.
-pub spec fn is_due_to_leave(game: Game, square: Square) -> Bool {
-  game.level > 1
-    and danger_on(game.forest, game.level, square) is none
-    and danger_on(game.forest, game.level - 1, square) is not none
-}
-
-pub spec fn squares_due_to_leave(game: Game) -> [Square] {
-  own_squares(game).filter(square => is_due_to_leave(game, square))
-}
-
-// Returns the squares of the dolphins that the pod to move would have to get out in its next turn.
-pub fn Game.due_to_leave(self) -> List<Square> {
-  claim result == squares_due_to_leave(self)
-
-  if @level <= 1 { return [] }
-  (now, next) = (refuges(@forest, @level), refuges(@forest, @level - 1))
-  @squares_of(@current_pod()).filter(square => now.has(square) and not next.has(square))
-}
-
-// The dolphins of the pod to move that aren't in danger.
-pub spec fn safe_dolphins(game: Game) -> [Dolphin] {
-  game.dolphins.filter(each => each.pod == pod_to_move(game) and is_safe(game, each.square))
-}
-
-pub spec fn is_safe(game: Game, square: Square) -> Bool {
-  danger_on(game.forest, game.level, square) is none
-}
-
-// It's a round later, and the same pod is about to move.
-pub spec fn is_next_turn(later: Game, game: Game) -> Bool {
-  identical(later.forest, game.forest)
-    and later.level == game.level - 1
-    and pod_to_move(later) == pod_to_move(game)
-    and later.moves.is_empty()
-}
-
-// Allowed moves could leave every dolphin on a safe square, but for the others, which stay put.
-pub spec fn can_all_get_out(game: Game, others: [Square]) -> Bool {
-  decreases 3 - game.moves.size
-
-  (every each in game.dolphins { others.has(each.square) or is_safe(game, each.square) })
-    or any move: Move {
-      is_legal(game, move)
-        and not others.has(move.from)
-        and can_all_get_out(after_move(game, move), others)
-    }
-}
-
-// The next turn of the pod to move, with only its safe dolphins on the map. Those in danger are
-// left out, since they'd be stranded by then, or on squares that the rest have no use for.
-pub spec fn next_turn_alone(game: Game) -> Game {
-  Game {
-    ..game,
-    dolphins: safe_dolphins(game),
-    level: max(game.level - 1, 0),
-    turns_taken: (game.turns_taken + game.pod_count - 1) % game.pod_count,
-    moves: [],
-  }
-}
-
-// Says whether the pod to move could keep all its safe dolphins safe in its next turn, if it had no
-// rivals.
-pub fn Game.has_room_to_leave(self) -> Bool {
-  proved require @level > 1
-  claim result == can_all_get_out(next_turn_alone(self), [])
-
-  (now, next) = (refuges(@forest, @level), refuges(@forest, @level - 1))
-  alone = Game {
-    ..self,
-    dolphins: @dolphins.filter(each => each.pod == @current_pod() and now.has(each.square)),
-    level: @level - 1,
-    turns_taken: (@turns_taken + @pod_count - 1) % @pod_count,
-    moves: [],
-  }
-
-  can_gather(alone, next)
-}
-
-// Searches the rest of the turn for moves that leave every dolphin on one of the safe squares.
-fn can_gather(game: Game, safe: [Square]) -> Bool {
-  proved require every square in 0..square_count { safe.has(square) == is_safe(game, square) }
-  claim result == can_all_get_out(game, [])
-
-  proof each_needs_a_move(game)
-  outside = game.dolphins.count(each => not safe.has(each.square))
-  if outside == 0 { return true }
-  if outside > moves_per_turn - game.moves.size { return false }
-  proof only_safe_moves_help(game)
-  var moves = game.dolphins.flat_map(each => {
-    game.destinations(each.square).map(to => Move { from: each.square, to })
-  })
-
-  prove every move: Move { moves.has(move) == is_legal(game, move) }
-
-  // Those in danger are tried first, since it's seldom that another has to move aside.
-  moves.sort_by(move => safe.has(move.from))
-  for at, move in moves {
-    invariant every tried in moves[..at] { not can_all_get_out(after_move(game, tried), []) }
-
-    if not safe.has(move.to) { continue }
-    var next = copy game
-    next.swim(move) catch _ { panic("the game listed this destination") }
-    if can_gather(next, safe) { return true }
-  }
-
-  false
-}
-
-// Returns the squares from which a lone dolphin could last, by working back from the last round.
-fn refuges(forest: Forest, level: Level) -> List<Square> {
-  claim every square in 0..square_count { result.has(square) == can_last(forest, level, square) }
-
-  proof grid.lists_each_square()
-  open = grid.squares.filter(square => forest.reaches_river(level, square))
-  if level <= 1 { return open }
-  later = refuges(forest, level - 1)
-  distances = forest.distances(level - 1, later)
-  proof swims_both_ways(forest.ground, level - 1, later, swim_range)
-  open.filter(square => is_in_range(distances[square]))
 }

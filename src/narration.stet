@@ -2,12 +2,12 @@
 import ./computer { Purpose }
 import ./fishery { Award }
 import ./game {
-  Drop, Game, Move, Refusal, danger_on, has_way_to_river, is_due_to_leave, is_leader, is_legal,
-  moves_per_turn, own_squares, pod_to_move, score_of, squares_due_to_leave, swim_range,
+  Drop, Game, Move, Refusal, Risk, can_be_saved, in_danger, is_leader, moves_per_turn, own_squares,
+  score_of, swim_range,
 }
 import ./grid { Square }
 import ./majority { Pod, max_pods }
-import ./referee { Action, LineRefusal, Question, Risk }
+import ./referee { Action, LineRefusal, Question }
 import ./view { pod_name, pool_name }
 
 pub fn refusal(reason: Refusal) -> Text {
@@ -172,37 +172,6 @@ pub fn result(game: Game) -> Text {
   }
 }
 
-// The squares of the dolphins in danger, of the pod to move.
-spec fn in_danger(game: Game) -> [Square] {
-  own_squares(game).filter(square => danger_on(game.forest, game.level, square) is not none)
-}
-
-spec fn can_be_saved(game: Game, from: Square) -> Bool {
-  any to in 0..grid.square_count {
-    is_legal(game, Move { from, to }) and danger_on(game.forest, game.level, to) is none
-  }
-}
-
-// A dolphin that's left here outlasts the drop, and is then in danger, with a move to save it.
-spec fn will_be_told_to_move(later: Game, square: Square) -> Bool {
-  has_way_to_river(later.forest, later.level, square)
-    and danger_on(later.forest, later.level, square) is not none
-    and can_be_saved(later, square)
-}
-
-// Whatever the rivals do, a pod that wasn't warned is never told to move more dolphins than it can.
-pub proof fn too_many_is_no_surprise(game: Game, later: Game) {
-  require identical(later.forest, game.forest) and later.level == game.level - 1
-  require squares_due_to_leave(game).size <= 3
-  claim game.dolphins.count(each => {
-    each.pod == pod_to_move(game) and will_be_told_to_move(later, each.square)
-  }) <= 3
-
-  prove every square in 0..grid.square_count {
-    if will_be_told_to_move(later, square) { is_due_to_leave(game, square) }
-  }
-}
-
 // Says who is to move, who follows before the drop, and which dolphins in danger can be saved.
 pub fn turn(game: Game) -> List<Text> {
   spec savable = in_danger(game).filter(square => can_be_saved(game, square))
@@ -225,8 +194,8 @@ pub fn turn(game: Game) -> List<Text> {
     "{pod_name(pod)} to move, then {then}. Dolphins: {square_list(squares)}.",
   ]
   at_risk = squares.filter(square => game.danger(square) is not none)
-  urgent = at_risk.filter(square => has_safe_move(game, square))
-  stuck = at_risk.filter(square => not has_safe_move(game, square))
+  urgent = at_risk.filter(square => game.has_safe_move(square))
+  stuck = at_risk.filter(square => not game.has_safe_move(square))
   prove urgent == savable
   prove stuck == others
   if not urgent.is_empty() {
@@ -238,12 +207,6 @@ pub fn turn(game: Game) -> List<Text> {
   }
 
   lines
-}
-
-fn has_safe_move(game: Game, from: Square) -> Bool {
-  claim result == can_be_saved(game, from)
-
-  game.destinations(from).any(to => game.danger(to) is none)
 }
 
 pub fn prompt(game: Game) -> Text {

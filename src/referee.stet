@@ -1,14 +1,11 @@
 // Stands between the players and the game. It holds back a dangerous action until the player agrees
 // to it, lets a player take back the moves of the turn, and keeps the turns that have been played.
-import ./forest { can_swim }
 import ./game {
-  Danger, Drop, Game, Move, Refusal, after_move, after_moves, are_legal, can_all_get_out, continues,
-  danger_on, has_ended_turn, has_swum, has_way_to_river, is_legal, is_next_turn, is_safe,
-  is_same_turn, legal_moves_stand, moves_per_turn, next_turn_alone, pod_to_move, safe_dolphins,
-  safe_later_is_safe_now, same_moves_get_out, squares_due_to_leave,
+  Drop, Game, Move, Refusal, Risk, after_move, after_moves, are_legal, continues, has_ended_turn,
+  has_swum, is_ending_risk, is_legal, is_move_risk, is_same_turn, legal_moves_stand, moves_per_turn,
+  pod_to_move, would_be_stranded, would_leave_one_to_strand,
 }
-import ./grid { Square }
-import ./majority { Dolphin, Pod }
+import ./majority { Pod }
 
 // A line is one action, so it's refused, held back or carried out as a whole.
 pub type Action = swim(Move) | end_turn | line(TurnLine)
@@ -18,11 +15,6 @@ pub data Turn { pod: Pod, moves: List<Move>, is_ended: Bool }
 
 // A turn, or a part of one, as it's written on a line. The pod's name may be left out.
 pub data TurnLine { pod: Pod?, moves: List<Move>, is_ended: Bool }
-
-pub type Risk =
-  | in_danger(Square, Danger)
-  | too_many(List<Square>)    // more dolphins to get out in the next turn than there are moves
-  | in_the_way(List<Square>)  // few enough, but their own pod would leave them no room
 
 // An action that's held back until the player says yes or no, and why.
 pub data Question { action: Action, risks: List<Risk> }
@@ -179,10 +171,6 @@ spec fn adds_turn(after: [Turn], before: [Turn], pod: Int, moves: [Move]) -> Boo
     and turn.is_ended
 }
 
-spec fn would_be_stranded(game: Game, square: Square) -> Bool {
-  not has_way_to_river(game.forest, game.level - 1, square)
-}
-
 // A dolphin that moved in this turn was covered by the warning for its move.
 spec fn would_strand_a_dolphin(game: Game, action: Action) -> Bool {
   match action {
@@ -190,14 +178,6 @@ spec fn would_strand_a_dolphin(game: Game, action: Action) -> Bool {
     :end_turn => would_leave_one_to_strand(game)
     :line(line) => (any move in line.moves { would_be_stranded(game, move.to) })
       or (line.is_ended and would_leave_one_to_strand(after_moves(game, line.moves)))
-  }
-}
-
-spec fn would_leave_one_to_strand(game: Game) -> Bool {
-  any dolphin in game.dolphins {
-    dolphin.pod == pod_to_move(game)
-      and would_be_stranded(game, dolphin.square)
-      and every move in game.moves { move.to != dolphin.square }
   }
 }
 
@@ -253,8 +233,8 @@ fn Referee.consider(edit self, action: Action) -> Reply {
   if action is :swim(move) and @game.refusal(move) is some(refusal) { return :refused(refusal) }
   if @game.is_over() { return :refused(:game_over) }
   found = match action {
-    :swim(move) => move_risks(@game, move)
-    :end_turn => ending_risks(@game)
+    :swim(move) => @game.move_risks(move)
+    :end_turn => @game.ending_risks()
     :line(line) => try_out(@game, line) catch refusal { return :line_refused(refusal) }
   }
 
@@ -274,95 +254,8 @@ pub spec fn is_risk(game: Game, action: Action, risk: Risk) -> Bool {
   }
 }
 
-spec fn is_move_risk(game: Game, move: Move, risk: Risk) -> Bool {
-  risk is :in_danger(square, danger)
-    and square == move.to
-    and danger_on(game.forest, game.level, square) == danger
-}
-
-spec fn is_ending_risk(game: Game, risk: Risk) -> Bool {
-  match risk {
-    :in_danger(square, danger) =>
-      has_stayed(game, square) and danger_on(game.forest, game.level, square) == danger
-    :too_many(squares) => squares == squares_due_to_leave(game) and squares.size > 3
-    :in_the_way(squares) => squares == squares_due_to_leave(game)
-      and 1 <= squares.size <= 3
-      and not can_all_get_out(next_turn_alone(game), [])
-  }
-}
-
-// The pod to move has a dolphin on this square that it could have moved.
-spec fn has_stayed(game: Game, square: Square) -> Bool {
-  (any each in game.dolphins { each.pod == pod_to_move(game) and each.square == square })
-    and every move in game.moves { move.to != square }
-}
-
-// If a turn ends with no warning about the next, and no rival gets in the way, then the next can
-// leave every dolphin that's safe now on a safe square.
-pub proof fn unwarned_dolphins_can_get_out(game: Game, later: Game) {
-  require every risk: Risk {
-    if is_ending_risk(game, risk) { risk is :in_danger(_, _) }
-  }
-
-  require game.level > 1 and is_next_turn(later, game)
-
-  // The pod has the dolphins that outlasted the drop.
-  require every each: Dolphin {
-    if each.pod == pod_to_move(game) {
-      later.dolphins.has(each)
-        == (game.dolphins.has(each) and not would_be_stranded(game, each.square))
-    }
-  }
-
-  // No rival is on a safe square that one of them could swim to.
-  require every rival in later.dolphins {
-    if rival.pod != pod_to_move(game) and is_safe(later, rival.square) {
-      every own in safe_dolphins(game) {
-        not can_swim(later.forest.ground, later.level, [own.square], rival.square, 4)
-      }
-    }
-  }
-
-  spec others = later.dolphins.filter(each => not safe_dolphins(game).has(each))
-  claim can_all_get_out(later, others.map(each => each.square))
-
-  spec alone = next_turn_alone(game)
-  spec squares = others.map(each => each.square)
-  safe_later_is_safe_now(game, later)
-  prove is_next_turn(alone, game)
-  prove not is_ending_risk(game, :too_many(squares_due_to_leave(game)))
-  prove not is_ending_risk(game, :in_the_way(squares_due_to_leave(game)))
-  prove can_all_get_out(alone, [])
-  same_moves_get_out(alone, later, squares)
-}
-
 pub spec fn are_risks_of(found: [Risk], game: Game, action: Action) -> Bool {
   every risk: Risk { found.has(risk) == is_risk(game, action, risk) }
-}
-
-fn move_risks(game: Game, move: Move) -> List<Risk> {
-  claim are_risks_of(result, game, :swim(move))
-  claim if would_strand_a_dolphin(game, :swim(move)) { result.size > 0 }
-
-  if game.danger(move.to) is some(danger) { [:in_danger(move.to, danger)] } else { [] }
-}
-
-fn ending_risks(game: Game) -> List<Risk> {
-  claim are_risks_of(result, game, :end_turn)
-  claim if would_strand_a_dolphin(game, :end_turn) { result.size > 0 }
-
-  squares = game.squares_of(game.current_pod()).filter(square => not game.has_moved(square))
-  prove every square in 0..grid.square_count { squares.has(square) == has_stayed(game, square) }
-  var found =
-    squares.filter_map(square => game.danger(square).map(danger => Risk.in_danger(square, danger)))
-  leaving = game.due_to_leave()
-  if leaving.size > moves_per_turn {
-    found.push(:too_many(leaving))
-  } else if not leaving.is_empty() and not game.has_room_to_leave() {
-    found.push(:in_the_way(leaving))
-  }
-
-  found
 }
 
 // Makes the line's moves on a copy of the game, and returns the risks of its actions, in order.
@@ -385,10 +278,10 @@ fn try_out(game: Game, line: TurnLine) -> List<Risk> {
     }
 
     trial.swim(move) catch reason { fail LineRefusal.refused_move(move, reason) }
-    found.append(move_risks(game, move))
+    found.append(game.move_risks(move))
   }
 
-  if line.is_ended { found.append(ending_risks(trial)) }
+  if line.is_ended { found.append(trial.ending_risks()) }
   found
 }
 

@@ -1,6 +1,7 @@
 import ./command
 import ./drawings { at, drawn, finish_round, lagoon_game, move }
 import ./majority { Dolphin }
+import ./grid
 
 // It's Slate's turn, and the lagoon has just been cut off.
 fn after_first_drop(slate: Str) -> Referee {

@@ -2,11 +2,13 @@
 import ./command { Command, is_yes }
 import ./computer
 import ./forest { Level }
-import ./game { Drop, Game, Move, Refusal, continues, has_way_to_river, is_same_turn, pod_to_move }
+import ./game {
+  Drop, Game, Move, Refusal, Risk, continues, has_way_to_river, is_same_turn, pod_to_move,
+}
 import ./grid { Square }
 import ./narration
 import ./referee {
-  Action, Referee, Reply, Request, Risk, Turn, is_allowed, is_as_reported, is_risk, is_risky,
+  Action, Referee, Reply, Request, Turn, is_allowed, is_as_reported, is_risk, is_risky,
 }
 import ./view { Style }
 
