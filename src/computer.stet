@@ -69,7 +69,7 @@ pub fn purpose(game: Game, planned: [Move], move: Move) -> Purpose? {
     return :contest(contest.pool)
   }
 
-  if game.danger(move.from) is not none and game.danger(move.to) is none { return :escape }
+  if not game.is_safe(move.from) and game.is_safe(move.to) { return :escape }
   nearer = contests.filter(each => {
     each.drops_away > 1 and each.value_later([move.to]) > each.value_later([move.from])
   })

@@ -43,10 +43,10 @@ fn play_short_sighted(edit game: Game) {
   pod = game.current_pod()
   pools =
     splits.coming_cutoffs(game.forest, game.level).filter(pool => pool.level == game.level - 1)
-  for from in game.squares_of(pod).sorted_by(square => game.danger(square) is none) {
-    is_safe = game.danger(from) is none
+  for from in game.squares_of(pod).sorted_by(square => game.is_safe(square)) {
+    is_safe = game.is_safe(from)
     if is_safe and pools.any(pool => pool.squares.has(from)) { continue }
-    targets = game.destinations(from).filter(to => game.danger(to) is none)
+    targets = game.destinations(from).filter(to => game.is_safe(to))
     best = targets.max_by(to => (prize_at(game, pools, to), -game.forest.ground[to])) else continue
     if not is_safe or prize_at(game, pools, best) > 0 { game.swim(Move { from, to: best }) }
   }

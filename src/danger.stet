@@ -3,7 +3,8 @@
 // the next turn on an imagined Game, which only that module can build.
 part of game
 
-// A trapped dolphin outlasts the next drop, but is then too far from open water to get out in time.
+// A dolphin is either safe or in one of these dangers. A trapped one outlasts the next drop, but is
+// then too far from open water to get out in time.
 pub type Danger = stranded | trapped
 
 // With one move between each drop and the next, a lone dolphin here could last to the game's end.
@@ -15,49 +16,112 @@ spec fn can_last(forest: Forest, level: Level, square: Square) -> Bool {
   }
 }
 
-pub spec fn danger_on(forest: Forest, level: Level, square: Square) -> Danger? {
+spec fn danger_on(forest: Forest, level: Level, square: Square) -> Danger? {
   if not has_way_to_river(forest, level - 1, square) { return :stranded }
   if can_last(forest, level, square) { none } else { :trapped }
+}
+
+spec fn is_safe(game: Game, square: Square) -> Bool {
+  danger_on(game.forest, game.level, square) is none
 }
 
 pub fn Game.danger(self, square: Square) -> Danger? {
   claim result == danger_on(@forest, @level, square)
 
   if @would_strand(square) { return :stranded }
-  if refuges(@forest, @level).has(square) { none } else { :trapped }
+  if safe_squares(@forest, @level).has(square) { none } else { :trapped }
 }
 
-// A dolphin here isn't in danger now, but will be in the next round, if there is one.
-pub spec fn is_due_to_leave(game: Game, square: Square) -> Bool {
+pub fn Game.is_safe(self, square: Square) -> Bool {
+  claim result == is_safe(self, square)
+
+  @danger(square) is none
+}
+
+// Returns the squares from which a lone dolphin could last, by working back from the last round.
+fn safe_squares(forest: Forest, level: Level) -> List<Square> {
+  claim every square in 0..square_count { result.has(square) == can_last(forest, level, square) }
+
+  proof grid.lists_each_square()
+  open = grid.squares.filter(square => forest.reaches_river(level, square))
+  if level <= 1 { return open }
+  later = safe_squares(forest, level - 1)
+  distances = forest.distances(level - 1, later)
+  proof swims_both_ways(forest.ground, level - 1, later, swim_range)
+  open.filter(square => is_in_range(distances[square]))
+}
+
+spec fn can_be_saved(game: Game, from: Square) -> Bool {
+  any to in 0..square_count { is_legal(game, Move { from, to }) and is_safe(game, to) }
+}
+
+// A dolphin in danger of the pod to move is savable if a move would take it to a safe square now,
+// and is otherwise stuck.
+pub spec fn savable_squares(game: Game) -> [Square] {
+  squares_in_danger(game).filter(square => can_be_saved(game, square))
+}
+
+pub spec fn stuck_squares(game: Game) -> [Square] {
+  squares_in_danger(game).filter(square => not can_be_saved(game, square))
+}
+
+spec fn squares_in_danger(game: Game) -> [Square] {
+  own_squares(game).filter(square => not is_safe(game, square))
+}
+
+pub data InDanger { savable: List<Square>, stuck: List<Square> }
+
+pub fn Game.in_danger(self) -> InDanger {
+  claim result.savable == savable_squares(self) and result.stuck == stuck_squares(self)
+
+  own = @squares_of(@current_pod())
+  prove own == own_squares(self)
+  squares = own.filter(square => not @is_safe(square))
+  InDanger {
+    savable: squares.filter(square => @can_be_saved(square)),
+    stuck: squares.filter(square => not @can_be_saved(square)),
+  }
+}
+
+fn Game.can_be_saved(self, from: Square) -> Bool {
+  claim result == can_be_saved(self, from)
+
+  @destinations(from).any(to => @is_safe(to))
+}
+
+// A dolphin here is safe now, but will be in danger in the next round, if there is one. The
+// computer goes by a narrower rule, which is `must_leave` in outlook.stet.
+spec fn is_due_to_leave(game: Game, square: Square) -> Bool {
   game.level > 1
-    and danger_on(game.forest, game.level, square) is none
+    and is_safe(game, square)
     and danger_on(game.forest, game.level - 1, square) is not none
 }
 
-pub spec fn squares_due_to_leave(game: Game) -> [Square] {
+spec fn squares_due_to_leave(game: Game) -> [Square] {
   own_squares(game).filter(square => is_due_to_leave(game, square))
 }
 
 // Returns the squares of the dolphins that the pod to move would have to get out in its next turn.
-fn Game.due_to_leave(self) -> List<Square> {
+fn Game.squares_due_to_leave(self) -> List<Square> {
   claim result == squares_due_to_leave(self)
 
   if @level <= 1 { return [] }
-  (now, next) = (refuges(@forest, @level), refuges(@forest, @level - 1))
-  @squares_of(@current_pod()).filter(square => now.has(square) and not next.has(square))
+  (now, next) = (safe_squares(@forest, @level), safe_squares(@forest, @level - 1))
+  own = @squares_of(@current_pod())
+  prove own == own_squares(self)
+  prove every square in own {
+    (now.has(square) and not next.has(square)) == is_due_to_leave(self, square)
+  }
+
+  own.filter(square => now.has(square) and not next.has(square))
 }
 
-// The dolphins of the pod to move that aren't in danger.
-pub spec fn safe_dolphins(game: Game) -> [Dolphin] {
+spec fn safe_dolphins(game: Game) -> [Dolphin] {
   game.dolphins.filter(each => each.pod == pod_to_move(game) and is_safe(game, each.square))
 }
 
-pub spec fn is_safe(game: Game, square: Square) -> Bool {
-  danger_on(game.forest, game.level, square) is none
-}
-
 // It's a round later, and the same pod is about to move.
-pub spec fn is_next_turn(later: Game, game: Game) -> Bool {
+spec fn is_next_turn(later: Game, game: Game) -> Bool {
   identical(later.forest, game.forest)
     and later.level == game.level - 1
     and pod_to_move(later) == pod_to_move(game)
@@ -65,7 +129,7 @@ pub spec fn is_next_turn(later: Game, game: Game) -> Bool {
 }
 
 // Allowed moves could leave every dolphin on a safe square, but for the others, which stay put.
-pub spec fn can_all_get_out(game: Game, others: [Square]) -> Bool {
+spec fn can_all_get_out(game: Game, others: [Square]) -> Bool {
   decreases 3 - game.moves.size
 
   (every each in game.dolphins { others.has(each.square) or is_safe(game, each.square) })
@@ -78,7 +142,9 @@ pub spec fn can_all_get_out(game: Game, others: [Square]) -> Bool {
 
 // The next turn of the pod to move, with only its safe dolphins on the map. Those in danger are
 // left out, since they'd be stranded by then, or on squares that the rest have no use for.
-pub spec fn next_turn_alone(game: Game) -> Game {
+// Each round is started by the next pod, so a pod's turn comes one place earlier than in the round
+// before, or last if it was first. That's why turns_taken steps back by one.
+spec fn next_turn_alone(game: Game) -> Game {
   Game {
     ..game,
     dolphins: safe_dolphins(game),
@@ -89,12 +155,12 @@ pub spec fn next_turn_alone(game: Game) -> Game {
 }
 
 // Says whether the pod to move could keep all its safe dolphins safe in its next turn, if it had no
-// rivals.
-fn Game.has_room_to_leave(self) -> Bool {
+// rivals. It imagines the game that next_turn_alone describes.
+fn Game.can_all_get_out_next_turn(self) -> Bool {
   proved require @level > 1
   claim result == can_all_get_out(next_turn_alone(self), [])
 
-  (now, next) = (refuges(@forest, @level), refuges(@forest, @level - 1))
+  (now, next) = (safe_squares(@forest, @level), safe_squares(@forest, @level - 1))
   alone = Game {
     ..self,
     dolphins: @dolphins.filter(each => each.pod == @current_pod() and now.has(each.square)),
@@ -103,69 +169,40 @@ fn Game.has_room_to_leave(self) -> Bool {
     moves: [],
   }
 
-  can_gather(alone, next)
+  alone.can_all_get_out(next)
 }
 
 // Searches the rest of the turn for moves that leave every dolphin on one of the safe squares.
-fn can_gather(game: Game, safe: [Square]) -> Bool {
-  proved require every square in 0..square_count { safe.has(square) == is_safe(game, square) }
-  claim result == can_all_get_out(game, [])
+fn Game.can_all_get_out(self, safe: [Square]) -> Bool {
+  proved require every square in 0..square_count { safe.has(square) == is_safe(self, square) }
+  claim result == can_all_get_out(self, [])
 
-  proof each_needs_a_move(game)
-  outside = game.dolphins.count(each => not safe.has(each.square))
-  if outside == 0 { return true }
-  if outside > moves_per_turn - game.moves.size { return false }
-  proof only_safe_moves_help(game)
-  var moves = game.dolphins.flat_map(each => {
-    game.destinations(each.square).map(to => Move { from: each.square, to })
+  proof each_needs_a_move(self)
+  in_danger = @dolphins.count(each => not safe.has(each.square))
+  if in_danger == 0 { return true }
+  if in_danger > moves_per_turn - @moves.size { return false }
+  proof only_safe_moves_help(self)
+  var moves = @dolphins.flat_map(each => {
+    @destinations(each.square).map(to => Move { from: each.square, to })
   })
 
-  prove every move: Move { moves.has(move) == is_legal(game, move) }
+  prove every move: Move { moves.has(move) == is_legal(self, move) }
 
   // Those in danger are tried first, since it's seldom that another has to move aside.
   moves.sort_by(move => safe.has(move.from))
   for at, move in moves {
-    invariant every tried in moves[..at] { not can_all_get_out(after_move(game, tried), []) }
+    invariant every tried in moves[..at] { not can_all_get_out(after_move(self, tried), []) }
 
     if not safe.has(move.to) { continue }
-    var next = copy game
+    var next = copy self
     next.swim(move) catch _ { panic("the game listed this destination") }
-    if can_gather(next, safe) { return true }
+    if next.can_all_get_out(safe) { return true }
   }
 
   false
 }
 
-// Returns the squares from which a lone dolphin could last, by working back from the last round.
-fn refuges(forest: Forest, level: Level) -> List<Square> {
-  claim every square in 0..square_count { result.has(square) == can_last(forest, level, square) }
-
-  proof grid.lists_each_square()
-  open = grid.squares.filter(square => forest.reaches_river(level, square))
-  if level <= 1 { return open }
-  later = refuges(forest, level - 1)
-  distances = forest.distances(level - 1, later)
-  proof swims_both_ways(forest.ground, level - 1, later, swim_range)
-  open.filter(square => is_in_range(distances[square]))
-}
-
-// The squares of the dolphins in danger, of the pod to move.
-pub spec fn in_danger(game: Game) -> [Square] {
-  own_squares(game).filter(square => danger_on(game.forest, game.level, square) is not none)
-}
-
-pub spec fn can_be_saved(game: Game, from: Square) -> Bool {
-  any to in 0..square_count {
-    is_legal(game, Move { from, to }) and danger_on(game.forest, game.level, to) is none
-  }
-}
-
-pub fn Game.has_safe_move(self, from: Square) -> Bool {
-  claim result == can_be_saved(self, from)
-
-  @destinations(from).any(to => @danger(to) is none)
-}
-
+// What a player is warned of.
 pub type Risk =
   | in_danger(Square, Danger)
   | too_many(List<Square>)    // more dolphins to get out in the next turn than there are moves
@@ -221,10 +258,10 @@ pub fn Game.ending_risks(self) -> List<Risk> {
   prove every square in 0..square_count { squares.has(square) == has_stayed(self, square) }
   var found =
     squares.filter_map(square => @danger(square).map(danger => Risk.in_danger(square, danger)))
-  leaving = @due_to_leave()
+  leaving = @squares_due_to_leave()
   if leaving.size > moves_per_turn {
     found.push(:too_many(leaving))
-  } else if not leaving.is_empty() and not @has_room_to_leave() {
+  } else if not leaving.is_empty() and not @can_all_get_out_next_turn() {
     found.push(:in_the_way(leaving))
   }
 
@@ -234,7 +271,7 @@ pub fn Game.ending_risks(self) -> List<Risk> {
 // A dolphin that's left here outlasts the drop, and is then in danger, with a move to save it.
 spec fn will_be_told_to_move(later: Game, square: Square) -> Bool {
   has_way_to_river(later.forest, later.level, square)
-    and danger_on(later.forest, later.level, square) is not none
+    and not is_safe(later, square)
     and can_be_saved(later, square)
 }
 

@@ -54,7 +54,7 @@ test "a dolphin has one turn to leave a pool that's cut off, over the mud" {
 
 test "a dolphin that stays on mud is stranded" {
   var game = lagoon_game(["d1", "a1"])
-  expect game.danger(at("d1")) is none
+  expect game.is_safe(at("d1"))
   _ = finish_round(edit game)
   expect game.danger(at("d1")) == :stranded
   expect finish_round(edit game).stranded == [Dolphin { pod: 0, square: at("d1") }]
@@ -62,7 +62,7 @@ test "a dolphin that stays on mud is stranded" {
 
 test "the far end of the lagoon is a trap" {
   game = lagoon_game(["a1", "a2"])
-  expect game.danger(at("g1")) is none
+  expect game.is_safe(at("g1"))
   expect game.danger(at("h1")) == :trapped
 }
 
@@ -75,8 +75,8 @@ test "a lone dolphin is safe exactly when it outlasts the drop, and can then get
       _ = finish_round(edit lone)
       if lone.current_pod() != 0 { _ = lone.end_turn() }
       survives = not lone.dolphins.is_empty()
-        and (lone.destinations(square) + [square]).any(to => lone.danger(to) is none)
-      expect survives == (game.danger(square) is none)
+        and (lone.destinations(square) + [square]).any(to => lone.is_safe(to))
+      expect survives == (game.is_safe(square))
     }
 
     _ = finish_round(edit game)

@@ -2,8 +2,8 @@
 import ./computer { Purpose }
 import ./fishery { Award }
 import ./game {
-  Drop, Game, Move, Refusal, Risk, can_be_saved, in_danger, is_leader, moves_per_turn, own_squares,
-  score_of, swim_range,
+  Drop, Game, InDanger, Move, Refusal, Risk, is_leader, moves_per_turn, savable_squares, score_of,
+  stuck_squares, swim_range,
 }
 import ./grid { Square }
 import ./majority { Pod, max_pods }
@@ -107,7 +107,7 @@ fn planned_swim(game: Game, move: Move, purpose: Purpose?) -> Text {
     none => ""
   }
 
-  cost = if game.danger(move.to) is none { "" } else { ", with no way back" }
+  cost = if game.is_safe(move.to) { "" } else { ", with no way back" }
   "{swim(game.current_pod(), move)}{reason}{cost}."
 }
 
@@ -174,32 +174,24 @@ pub fn result(game: Game) -> Text {
 
 // Says who is to move, who follows before the drop, and which dolphins in danger can be saved.
 pub fn turn(game: Game) -> List<Text> {
-  spec savable = in_danger(game).filter(square => can_be_saved(game, square))
-  spec others = in_danger(game).filter(square => not can_be_saved(game, square))
-  claim result.size == 1 + min(savable.size, 1) + min(others.size, 1)
-  claim if savable.size > 0 {
-    result[1] == "Move now or be stranded: {square_list(savable)}."
+  claim result.size == 1 + min(savable_squares(game).size, 1) + min(stuck_squares(game).size, 1)
+  claim if savable_squares(game).size > 0 {
+    result[1] == "Move now or be stranded: {square_list(savable_squares(game))}."
   }
 
-  claim if others.size > 0 {
-    result.last() == "In danger, with no safe move: {square_list(others)}."
+  claim if stuck_squares(game).size > 0 {
+    result.last() == "In danger, with no safe move: {square_list(stuck_squares(game))}."
   }
 
   pod = game.current_pod()
   later = game.turn_order()[game.turns_taken + 1..]
   then = if later.is_empty() { "the water falls" } else { pod_list(later) }
-  squares = game.squares_of(pod)
-  prove squares == own_squares(game)
   var lines: List<Text> = [
-    "{pod_name(pod)} to move, then {then}. Dolphins: {square_list(squares)}.",
+    "{pod_name(pod)} to move, then {then}. Dolphins: {square_list(game.squares_of(pod))}.",
   ]
-  at_risk = squares.filter(square => game.danger(square) is not none)
-  urgent = at_risk.filter(square => game.has_safe_move(square))
-  stuck = at_risk.filter(square => not game.has_safe_move(square))
-  prove urgent == savable
-  prove stuck == others
-  if not urgent.is_empty() {
-    lines.push("Move now or be stranded: {square_list(urgent)}.")
+  InDanger { savable, stuck } = game.in_danger()
+  if not savable.is_empty() {
+    lines.push("Move now or be stranded: {square_list(savable)}.")
   }
 
   if not stuck.is_empty() {
@@ -218,9 +210,9 @@ pub fn prompt(game: Game) -> Text {
 // Lists where a dolphin may swim, with the dangerous squares apart.
 pub fn destinations(game: Game, from: Square) -> List<Text> {
   squares = game.destinations(from)
-  safe = squares.filter(square => game.danger(square) is none)
-  risky = squares.filter(square => game.danger(square) is not none)
-  ["Safe: {square_list(safe)}.", "Dangerous: {square_list(risky)}."]
+  safe = squares.filter(square => game.is_safe(square))
+  dangerous = squares.filter(square => not game.is_safe(square))
+  ["Safe: {square_list(safe)}.", "Dangerous: {square_list(dangerous)}."]
 }
 
 fn square_list(squares: [Square]) -> Text {

@@ -27,6 +27,9 @@ pub data Contest {
   rival_presence: F64,
 }
 
+// A dolphin must leave if it's safe now, but would be stranded where it is by the drop after next.
+// That's narrower than the warnings' `is_due_to_leave`, which also counts one that would only be
+// trapped by then. Using that here would change the computer's moves.
 type Safety = safe | must_leave | lost
 
 pub type Outlook {
@@ -52,7 +55,7 @@ pub fn Outlook.new(game: Game) -> Outlook {
 }
 
 fn safety_of(game: Game, square: Square) -> Safety {
-  if game.danger(square) is not none { return :lost }
+  if not game.is_safe(square) { return :lost }
   if game.level > 1 and not game.forest.reaches_river(game.level - 1, square) {
     :must_leave
   } else {

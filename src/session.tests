@@ -222,7 +222,7 @@ fn Table.dare(edit self) {
     is_placed = later.is_dangerous(from) and not @model.is_dangerous(from)
     if is_placed or @rng.below(6) == 0 { continue }
     game = @session.referee.game
-    var squares = game.destinations(from).filter(to => game.danger(to) is none)
+    var squares = game.destinations(from).filter(to => game.is_safe(to))
     @rng.shuffle(edit squares)
     if squares.first_where(to => later.is_dangerous(to)) is some(to) { @type_move(from, to) }
   }
