@@ -3,7 +3,8 @@ import unicode
 import ./forest { Level }
 import ./game { Move, moves_per_turn, stranding_cost, swim_range }
 import ./grid { Square }
-import ./referee { Request, TurnLine }
+import ./majority { Pod }
+import ./referee { Request, Turn }
 import ./view
 
 pub type Command =
@@ -21,14 +22,16 @@ pub spec fn is_yes(line: Str) -> Bool {
   unicode.words(line.lower_ascii()) is [word] and (word == "yes" or word == "y")
 }
 
-// A simple command comes first, so `b6 a9` is just a move, and `save a,b` names a file.
-pub fn parse(line: Str) -> Command? {
+// Reads a line that's typed in this pod's turn. A simple command comes first, so `b6 a9` is just a
+// move, and `save a,b` names a file.
+pub fn parse(line: Str, pod: Pod) -> Command? {
   claim (result is some(:play(:agree))) == is_yes(line)
 
-  parse_simple(line) else :play(:act(:line(try parse_turn(line))))
+  parse_simple(line) else :play(:act(:line(try parse_turn(line, pod))))
 }
 
-fn parse_simple(line: Str) -> Command? {
+// Reads any command but a turn on one line.
+pub fn parse_simple(line: Str) -> Command? {
   lower = line.lower_ascii()
   match unicode.words(lower) {
     ["done"] => :play(:act(:end_turn))
@@ -49,11 +52,11 @@ fn parse_simple(line: Str) -> Command? {
   }
 }
 
-// Reads a line such as `Rose: b6 a9, done`, with or without the name.
-pub fn parse_turn(line: Str) -> TurnLine? {
-  var turn = TurnLine { pod: none, moves: [], is_ended: false }
+// Reads a line such as `Rose: b6 a9, done`. The name may be left out only if there's a default.
+pub fn parse_turn(line: Str, default_pod: Pod? = none) -> Turn? {
   (name, after_name) = line.cut(':')
-  if after_name is not none { turn.pod = try view.pod_named(unicode.trim(name)) }
+  pod = if after_name is none { default_pod } else { view.pod_named(unicode.trim(name)) }
+  var turn = Turn { pod: try pod, moves: [], is_ended: false }
   for action in (after_name else line).split(',') {
     if turn.is_ended { return none }
     match parse_simple(action) {
@@ -114,23 +117,23 @@ pub const rules: Text = """
   when the water reaches 0.
   """
 
-expect parse("  A1   n11 ") == :play(:act(:swim(Move { from: 0, to: grid.square_count - 1 })))
-expect parse("b1") == :reach(1)
-expect parse("map 3") == :map(3)
-expect parse(" SAVE  Monday.txt ") == :save("Monday.txt")
-expect parse("save rose:done") == :save("rose:done")
-expect parse("rose:done") == :play(:act(:line(TurnLine { pod: 0, moves: [], is_ended: true })))
-expect parse("n") == :play(:decline)
+expect parse("  A1   n11 ", 1) == :play(:act(:swim(Move { from: 0, to: grid.square_count - 1 })))
+expect parse("b1", 1) == :reach(1)
+expect parse("map 3", 1) == :map(3)
+expect parse(" SAVE  Monday.txt ", 1) == :save("Monday.txt")
+expect parse("save rose:done", 1) == :save("rose:done")
+expect parse("rose:done", 1) == :play(:act(:line(Turn { pod: 0, moves: [], is_ended: true })))
+expect parse("n", 1) == :play(:decline)
 
 expect parse_turn(" SLATE :A1  b1 ,Done")
-  == TurnLine { pod: 1, moves: [Move { from: 0, to: 1 }], is_ended: true }
+  == Turn { pod: 1, moves: [Move { from: 0, to: 1 }], is_ended: true }
 
-expect parse_turn("a1 b1")
-  == TurnLine { pod: none, moves: [Move { from: 0, to: 1 }], is_ended: false }
+expect parse_turn("a1 b1") is none
+expect parse_turn("a1 b1", 2) == Turn { pod: 2, moves: [Move { from: 0, to: 1 }], is_ended: false }
 
 test "anything else isn't a command" {
-  expect parse(each("", "a1 z9", "a1 b1 c1", "map 9", "map -1", "map x", "yes please")) is none
-  expect parse(each("save", "save my game")) is none
-  expect parse(each(",", ":", ": done", "Rose done", "Rose: Rose: done", "Rose: yes")) is none
-  expect parse(each("a1 b1,, done", "done, done", "a1 b1, Rose: done", "a1, done")) is none
+  expect parse(each("", "a1 z9", "a1 b1 c1", "map 9", "map -1", "map x", "yes please"), 1) is none
+  expect parse(each("save", "save my game"), 1) is none
+  expect parse(each(",", ":", ": done", "Rose done", "Rose: Rose: done", "Rose: yes"), 1) is none
+  expect parse(each("a1 b1,, done", "done, done", "a1 b1, Rose: done", "a1, done"), 1) is none
 }

@@ -129,7 +129,7 @@ fn play(edit session: Session, seed: u64, edit file: SaveFile?, edit input: io.R
 // Prompts until the finished game is in a file, or the player gives it up.
 fn offer_to_save(finished: Record, edit file: SaveFile?, edit input: io.Reader) {
   claim if succeeds {
-    (last next_line(_) returned line and command.parse(line) == :quit)
+    (last next_line(_) returned line and command.parse_simple(line) == :quit)
       or (file is not none and last save_file.save(_, _, _) returned outcome and outcome.is_saved)
   }
 
@@ -140,7 +140,7 @@ fn offer_to_save(finished: Record, edit file: SaveFile?, edit input: io.Reader) 
 
   loop {
     Console.print("Type save NAME to keep this game, or quit:")
-    typed = command.parse(next_line(edit input))
+    typed = command.parse_simple(next_line(edit input))
     new_name = if typed is some(:save(name)) { some(name) } else { none }
     outcome = save_file.save(edit file, finished, new_name)
     if typed == :quit { return }

@@ -86,7 +86,7 @@ pub fn parse(text: Str) -> Record {
 
   var session = Session(Game.from_seed(seed, players.size), players)
   while lines.pop_front() is some((line_number, line)) {
-    turn = parse_turn(line) else fail Fault { line_number, problem: :malformed }
+    turn = command.parse_turn(line) else fail Fault { line_number, problem: :malformed }
     _ = session.follow(turn) catch foul { fail Fault { line_number, problem: :foul(foul) } }
     if not turn.is_ended and not lines.is_empty() {
       fail Fault { line_number, problem: :unfinished }
@@ -107,12 +107,6 @@ fn parse_players(line: Str) -> List<Player>? {
   var players = List<Player>()
   for word in words[1..] { players.push(try Player.from_name(word)) }
   if PodCount.of(players.size) is none { none } else { players }
-}
-
-// A turn is written as it's typed, but always with its pod's name.
-fn parse_turn(line: Str) -> Turn? {
-  written = try command.parse_turn(line)
-  Turn { pod: try written.pod, moves: written.moves, is_ended: written.is_ended }
 }
 
 pub fn Fault.message(self) -> Text {

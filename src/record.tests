@@ -69,10 +69,10 @@ test "every kind of white space is a space, in a record and in each command" {
     "b6 a9", "b6", "done", "undo", "yes", "y", "no", "map", "map 3", "tree", "hint", "save Monday",
     "help", "rules", "quit", "b6 a9, done", "Rose: b6 a9, d7 a8",
   ] {
-    expect command.parse(line) is some(plain) and command.parse(spaced(line, space)) == plain
+    expect command.parse(line, 0) is some(plain) and command.parse(spaced(line, space), 0) == plain
   }
 
-  expect command.parse("save my{space}game") is none and command.parse("do{space}ne") is none
+  expect command.parse("save my{space}game", 0) is none and command.parse("do{space}ne", 0) is none
 }
 
 test "any allowed move stands as written, however unwise" {

@@ -8,13 +8,11 @@ import ./game {
 import ./majority { Pod }
 
 // A line is one action, so it's refused, held back or carried out as a whole.
-pub type Action = swim(Move) | end_turn | line(TurnLine)
+pub type Action = swim(Move) | end_turn | line(Turn)
 pub type Request = act(Action) | agree | decline | undo
 
+// A pod's turn, or a part of one, as it's typed on a line or kept in a record.
 pub data Turn { pod: Pod, moves: List<Move>, is_ended: Bool }
-
-// A turn, or a part of one, as it's written on a line. The pod's name may be left out.
-pub data TurnLine { pod: Pod?, moves: List<Move>, is_ended: Bool }
 
 // An action that's held back until the player says yes or no, and why.
 pub data Question { action: Action, risks: List<Risk> }
@@ -74,22 +72,18 @@ pub spec fn is_allowed(game: Game, action: Action) -> Bool {
   match action {
     :swim(move) => is_legal(game, move)
     :end_turn => game.level > 0
-    :line(line) => game.level > 0 and not names_a_rival(game, line) and are_legal(game, line.moves)
+    :line(turn) => game.level > 0 and turn.pod == pod_to_move(game) and are_legal(game, turn.moves)
   }
 }
 
-spec fn names_a_rival(game: Game, line: TurnLine) -> Bool {
-  line.pod is some(pod) and pod != pod_to_move(game)
-}
-
 // This is the first of the line's faults.
-spec fn is_refusal_of(refusal: LineRefusal, game: Game, line: TurnLine) -> Bool {
-  if names_a_rival(game, line) { return refusal is :out_of_turn }
-  if game.moves.size + line.moves.size > 3 { return refusal is :too_many_moves }
-  refusal is :refused_move(move, _) and any at in 0..line.moves.size {
-    line.moves[at] == move
-      and are_legal(game, line.moves[..at])
-      and not is_legal(after_moves(game, line.moves[..at]), move)
+spec fn is_refusal_of(refusal: LineRefusal, game: Game, turn: Turn) -> Bool {
+  if turn.pod != pod_to_move(game) { return refusal is :out_of_turn }
+  if game.moves.size + turn.moves.size > 3 { return refusal is :too_many_moves }
+  refusal is :refused_move(move, _) and any at in 0..turn.moves.size {
+    turn.moves[at] == move
+      and are_legal(game, turn.moves[..at])
+      and not is_legal(after_moves(game, turn.moves[..at]), move)
   }
 }
 
@@ -101,8 +95,7 @@ spec fn says_done(reply: Reply, action: Action) -> Bool {
   match action {
     :swim(move) => reply == :swam(move)
     :end_turn => reply is :turn_ended(_)
-    :line(line) =>
-      reply is :line_played(turn, _) and turn.moves == line.moves and turn.is_ended == line.is_ended
+    :line(turn) => reply is :line_played(played, _) and played == turn
   }
 }
 
@@ -110,8 +103,8 @@ spec fn says_done(reply: Reply, action: Action) -> Bool {
 pub spec fn is_reply_to(reply: Reply, request: Request, game: Game, waiting: Question?) -> Bool {
   match request {
     :act(action) => if not is_allowed(game, action) {
-      if action is :line(line) and game.level > 0 {
-        reply is :line_refused(refusal) and is_refusal_of(refusal, game, line)
+      if action is :line(turn) and game.level > 0 {
+        reply is :line_refused(refusal) and is_refusal_of(refusal, game, turn)
       } else {
         reply is :refused(_)
       }
@@ -176,8 +169,8 @@ spec fn would_strand_a_dolphin(game: Game, action: Action) -> Bool {
   match action {
     :swim(move) => would_be_stranded(game, move.to)
     :end_turn => would_leave_one_to_strand(game)
-    :line(line) => (any move in line.moves { would_be_stranded(game, move.to) })
-      or (line.is_ended and would_leave_one_to_strand(after_moves(game, line.moves)))
+    :line(turn) => (any move in turn.moves { would_be_stranded(game, move.to) })
+      or (turn.is_ended and would_leave_one_to_strand(after_moves(game, turn.moves)))
   }
 }
 
@@ -235,7 +228,7 @@ fn Referee.consider(edit self, action: Action) -> Reply {
   found = match action {
     :swim(move) => @game.move_risks(move)
     :end_turn => @game.ending_risks()
-    :line(line) => try_out(@game, line) catch refusal { return :line_refused(refusal) }
+    :line(turn) => try_out(@game, turn) catch refusal { return :line_refused(refusal) }
   }
 
   if found.is_empty() { return @perform(action) }
@@ -249,8 +242,8 @@ pub spec fn is_risk(game: Game, action: Action, risk: Risk) -> Bool {
   match action {
     :swim(move) => is_move_risk(game, move, risk)
     :end_turn => is_ending_risk(game, risk)
-    :line(line) => (any move in line.moves { is_move_risk(game, move, risk) })
-      or (line.is_ended and is_ending_risk(after_moves(game, line.moves), risk))
+    :line(turn) => (any move in turn.moves { is_move_risk(game, move, risk) })
+      or (turn.is_ended and is_ending_risk(after_moves(game, turn.moves), risk))
   }
 }
 
@@ -259,29 +252,29 @@ pub spec fn are_risks_of(found: [Risk], game: Game, action: Action) -> Bool {
 }
 
 // Makes the line's moves on a copy of the game, and returns the risks of its actions, in order.
-fn try_out(game: Game, line: TurnLine) -> List<Risk> {
+fn try_out(game: Game, turn: Turn) -> List<Risk> {
   proved require game.level > 0
-  claim succeeds == is_allowed(game, :line(line))
-  claim if fails LineRefusal(refusal) { is_refusal_of(refusal, game, line) }
-  claim if succeeds { are_risks_of(result, game, :line(line)) }
-  claim if succeeds and would_strand_a_dolphin(game, :line(line)) { result.size > 0 }
+  claim succeeds == is_allowed(game, :line(turn))
+  claim if fails LineRefusal(refusal) { is_refusal_of(refusal, game, turn) }
+  claim if succeeds { are_risks_of(result, game, :line(turn)) }
+  claim if succeeds and would_strand_a_dolphin(game, :line(turn)) { result.size > 0 }
 
-  proof legal_moves_stand(game, line.moves)
-  if line.pod is some(pod) and pod != game.current_pod() { fail LineRefusal.out_of_turn }
-  if line.moves.size > moves_per_turn - game.moves.size { fail LineRefusal.too_many_moves }
+  proof legal_moves_stand(game, turn.moves)
+  if turn.pod != game.current_pod() { fail LineRefusal.out_of_turn }
+  if turn.moves.size > moves_per_turn - game.moves.size { fail LineRefusal.too_many_moves }
   var trial = copy game, found = List<Risk>()
-  for at, move in line.moves {
-    invariant identical(trial, after_moves(game, line.moves[..at]))
-    invariant are_legal(game, line.moves[..at])
+  for at, move in turn.moves {
+    invariant identical(trial, after_moves(game, turn.moves[..at]))
+    invariant are_legal(game, turn.moves[..at])
     invariant every risk: Risk {
-      found.has(risk) == any made in line.moves[..at] { is_move_risk(game, made, risk) }
+      found.has(risk) == any made in turn.moves[..at] { is_move_risk(game, made, risk) }
     }
 
     trial.swim(move) catch reason { fail LineRefusal.refused_move(move, reason) }
     found.append(game.move_risks(move))
   }
 
-  if line.is_ended { found.append(trial.ending_risks()) }
+  if turn.is_ended { found.append(trial.ending_risks()) }
   found
 }
 
@@ -297,15 +290,14 @@ fn Referee.perform(edit self, action: Action) -> Reply {
       :swam(move)
     }
     :end_turn => :turn_ended(@end_turn())
-    :line(line) => {
-      turn = Turn { pod: @game.current_pod(), moves: line.moves, is_ended: line.is_ended }
-      for at, move in line.moves {
-        invariant identical(@game, after_moves(old @game, line.moves[..at]))
+    :line(turn) => {
+      for at, move in turn.moves {
+        invariant identical(@game, after_moves(old @game, turn.moves[..at]))
 
         @swim(move)
       }
 
-      :line_played(turn, if line.is_ended { @end_turn() } else { none })
+      :line_played(turn, if turn.is_ended { @end_turn() } else { none })
     }
   }
 }

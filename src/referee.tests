@@ -130,21 +130,29 @@ test "undo can't put back the fish that a drop has awarded" {
 test "nothing is accepted once the game is over" {
   var referee = Referee(lagoon_game(["a1", "a2"]))
   while not referee.game.is_over() { _ = referee.handle(:act(:end_turn)) }
-  action = each(Action.end_turn, Action.swim(move("a1", "b1")), typed("done"), typed("a1 b1"))
+  action = each(
+    Action.end_turn,
+    Action.swim(move("a1", "b1")),
+    referee.line("done"),
+    referee.line("a1 b1"),
+  )
   expect referee.handle(:act(action)) == :refused(:game_over)
   expect referee.handle(:undo) == :nothing_to_undo
 }
 
-fn typed(line: Str) -> Action { :line(command.parse_turn(line) else panic("not a turn")) }
+// A line as it's typed in the turn of the pod to move.
+fn Referee.line(self, typed: Str) -> Action {
+  :line(command.parse_turn(typed, @game.current_pod()) else panic("not a turn"))
+}
 
 test "a line's moves are made in order, and taken back one at a time" {
   var referee = after_first_drop("c1 c2")
   moves: List<Move> = [move("c1", "b1"), move("c2", "c1")]
-  expect referee.handle(:act(typed("Slate: c1 b1, c2 c1")))
+  expect referee.handle(:act(referee.line("Slate: c1 b1, c2 c1")))
     == :line_played(Turn { pod: 1, moves, is_ended: false }, none)
   expect referee.handle(:undo) == :undone
   expect referee.game.squares_of(1) == [at("b1"), at("c2")]
-  expect referee.handle(:act(typed("c2 c1, done"))) is :line_played(_, none)
+  expect referee.handle(:act(referee.line("c2 c1, done"))) is :line_played(_, none)
   expect referee.turns() == [Turn { pod: 1, moves, is_ended: true }]
 }
 
@@ -158,14 +166,14 @@ test "a line is refused for its first fault, and none of it is played or warned 
     ("c1 d3, a1 a2", LineRefusal.refused_move(move("c1", "d3"), :dry_land)),
     ("c1 e1, c2 e1, done", LineRefusal.refused_move(move("c2", "e1"), :occupied)),
   )
-  expect referee.handle(:act(typed(line))) == :line_refused(why)
+  expect referee.handle(:act(referee.line(line))) == :line_refused(why)
   expect referee == before
 }
 
 test "a line waits whole for a yes, with the risks of its moves and then of its end" {
   var referee = after_first_drop("c1 c2 d1 e2")
   before = referee
-  line = typed("d1 b1, c1 e1, done")
+  line = referee.line("d1 b1, c1 e1, done")
   warning = warned(line, ["e1", "e2"].map(name => Risk.in_danger(at(name), :stranded)))
   expect referee.handle(:act(line)) == warning
   expect referee.handle(:decline) == :declined
@@ -178,9 +186,9 @@ test "a line waits whole for a yes, with the risks of its moves and then of its 
 
 test "a line's end is judged where its moves leave the dolphins" {
   var referee = Referee(lagoon_game(["d1 e1 e2 c2", "a1"]))
-  line = typed("c2 d2, done")
+  line = referee.line("c2 d2, done")
   leaving = ["d1", "e1", "e2", "d2"].map(name => at(name))
   expect referee.handle(:act(line)) == warned(line, [:too_many(leaving)])
-  expect referee.handle(:act(typed("c2 d2"))) is :line_played(_, none)
-  expect referee.handle(:act(typed("d1 c1, done"))) is :line_played(_, none)
+  expect referee.handle(:act(referee.line("c2 d2"))) is :line_played(_, none)
+  expect referee.handle(:act(referee.line("d1 c1, done"))) is :line_played(_, none)
 }

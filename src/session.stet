@@ -148,12 +148,14 @@ fn Session.seats(self) -> Text {
 }
 
 pub fn Session.answer(edit self, line: Str) -> Answer {
+  spec said = command.parse(line, pod_to_move(old @referee.game))
+
   // In a person's turn, the referee is only asked to do what this line says, in the game as it
   // stood when they typed it.
   claim before Referee.handle(asked, request) {
     if is_persons_turn(old @players, asked.game) and request is not :decline {
       is_passing_over(asked.game, request)
-        or (command.parse(line) == :play(request) and identical(asked.game, old @referee.game))
+        or (said == :play(request) and identical(asked.game, old @referee.game))
     }
   }
 
@@ -172,40 +174,36 @@ pub fn Session.answer(edit self, line: Str) -> Answer {
   }
 
   // A line that neither answers the question nor is another command leaves it waiting.
-  spec is_put_off =
-    old @referee.question is not none and command.parse(line) is none | some(:play(:act(_)))
+  spec is_put_off = old @referee.question is not none and said is none | some(:play(:act(_)))
   claim if is_put_off {
     identical(self, old self) and result.lines == [narration.answer_first]
   }
 
   // Otherwise an action waits for a yes only if this line asked for it.
-  claim if @referee.question is some(asked) {
-    is_put_off or command.parse(line) == :play(:act(asked.action))
-  }
+  claim if @referee.question is some(asked) { is_put_off or said == :play(:act(asked.action)) }
 
   // What's typed gets to the referee.
-  claim if not is_put_off and command.parse(line) is some(:play(request)) {
+  claim if not is_put_off and said is some(:play(request)) {
     any Referee.handle(_, asked) returned _ { asked == request }
   }
 
   // Asking for a legal but dangerous action leaves the game as it was, and the action waiting.
   claim if not is_put_off
-      and command.parse(line) is some(:play(:act(action)))
+      and said is some(:play(:act(action)))
       and is_allowed(old @referee.game, action)
       and is_risky(old @referee.game, action) {
     identical(@referee.game, old @referee.game) and @referee.question?.action == action
   }
 
   // A line that's refused, or isn't understood, changes nothing in the game or in its record.
-  claim if command.parse(line) is none
-      or (command.parse(line) is some(:play(:act(action)))
-        and not is_allowed(old @referee.game, action)) {
+  claim if said is none
+      or (said is some(:play(:act(action))) and not is_allowed(old @referee.game, action)) {
     identical(@referee.game, old @referee.game) and @referee.ended == old @referee.ended
   }
 
   claim if (old self).awaits_a_person() { @awaits_a_person() }
 
-  typed = command.parse(line)
+  typed = command.parse(line, @referee.game.current_pod())
 
   // Lines that were pasted together go on arriving after one of them is warned of.
   if @referee.question is not none and typed is none | some(:play(:act(_))) {
