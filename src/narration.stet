@@ -7,7 +7,7 @@ import ./game {
 }
 import ./grid { Square }
 import ./majority { Pod, max_pods }
-import ./referee { Action, LineRefusal, Question }
+import ./referee { Action, Foul, Question }
 import ./view { pod_name, pool_name }
 
 pub fn refusal(reason: Refusal) -> Text {
@@ -22,10 +22,11 @@ pub fn refusal(reason: Refusal) -> Text {
   }
 }
 
-pub fn line_refusal(pod: Pod, reason: LineRefusal) -> List<Text> {
-  why = match reason {
+pub fn line_refusal(pod: Pod, foul: Foul) -> List<Text> {
+  why = match foul {
+    :game_over => refusal(:game_over)
     :out_of_turn => "It's {pod_name(pod)}'s turn."
-    :too_many_moves => "That's more than {moves_per_turn} moves in a turn."
+    :too_many_moves(_, _) => "That's more than {moves_per_turn} moves in a turn."
     :refused_move(move, cause) => "{move.text()}: {refusal(cause)}"
   }
 

@@ -3,8 +3,8 @@ import unicode
 import ./command
 import ./forest { top_level }
 import ./game { Game, PodCount, Refusal, has_full_pods, moves_per_turn, swim_range }
-import ./referee { Turn }
-import ./session { Foul, Player, Session }
+import ./referee { Foul, Turn }
+import ./session { Player, Session }
 import ./view { Style, pod_name }
 
 pub type Round = Int where 1 <= it <= top_level
@@ -117,7 +117,8 @@ pub fn Fault.message(self) -> Text {
     :unfinished => "this turn has no `done`, but isn't the last"
     :foul(:game_over) => "the game is already over"
     :foul(:out_of_turn) => "it isn't that pod's turn"
-    :foul(:refused(move, reason)) => "{move.text()} isn't allowed, since {refusal_text(reason)}"
+    :foul(:too_many_moves(move, reason) | :refused_move(move, reason)) =>
+      "{move.text()} isn't allowed, since {refusal_text(reason)}"
   }
 
   "line {@line_number}: {why}"

@@ -17,11 +17,17 @@ pub data Turn { pod: Pod, moves: List<Move>, is_ended: Bool }
 // An action that's held back until the player says yes or no, and why.
 pub data Question { action: Action, risks: List<Risk> }
 
-pub type LineRefusal = out_of_turn | too_many_moves | refused_move(Move, Refusal)
+// Why a turn can't be played. One with too many moves also has a first that isn't allowed. A player
+// is told of the number, and a record's message names the move.
+pub type Foul =
+  | game_over
+  | out_of_turn
+  | too_many_moves(Move, Refusal)
+  | refused_move(Move, Refusal)
 
 pub type Reply =
   | refused(Refusal)
-  | line_refused(LineRefusal)
+  | line_refused(Foul)
   | warned(Question)
   | swam(Move)
   | turn_ended(Drop?)
@@ -76,14 +82,22 @@ pub spec fn is_allowed(game: Game, action: Action) -> Bool {
   }
 }
 
-// This is the first of the line's faults.
-spec fn is_refusal_of(refusal: LineRefusal, game: Game, turn: Turn) -> Bool {
-  if turn.pod != pod_to_move(game) { return refusal is :out_of_turn }
-  if game.moves.size + turn.moves.size > 3 { return refusal is :too_many_moves }
-  refusal is :refused_move(move, _) and any at in 0..turn.moves.size {
-    turn.moves[at] == move
-      and are_legal(game, turn.moves[..at])
-      and not is_legal(after_moves(game, turn.moves[..at]), move)
+// This is the first of the turn's faults.
+pub spec fn is_foul_of(foul: Foul, game: Game, turn: Turn) -> Bool {
+  if game.level == 0 { return foul is :game_over }
+  if turn.pod != pod_to_move(game) { return foul is :out_of_turn }
+  if game.moves.size + turn.moves.size > 3 {
+    foul is :too_many_moves(move, _) and is_first_illegal(move, game, turn.moves)
+  } else {
+    foul is :refused_move(move, _) and is_first_illegal(move, game, turn.moves)
+  }
+}
+
+spec fn is_first_illegal(move: Move, game: Game, moves: [Move]) -> Bool {
+  any at in 0..moves.size {
+    moves[at] == move
+      and are_legal(game, moves[..at])
+      and not is_legal(after_moves(game, moves[..at]), move)
   }
 }
 
@@ -100,11 +114,11 @@ spec fn says_done(reply: Reply, action: Action) -> Bool {
 }
 
 // The reply that each request gets.
-pub spec fn is_reply_to(reply: Reply, request: Request, game: Game, waiting: Question?) -> Bool {
+spec fn is_reply_to(reply: Reply, request: Request, game: Game, waiting: Question?) -> Bool {
   match request {
     :act(action) => if not is_allowed(game, action) {
-      if action is :line(turn) and game.level > 0 {
-        reply is :line_refused(refusal) and is_refusal_of(refusal, game, turn)
+      if action is :line(turn) {
+        reply is :line_refused(foul) and is_foul_of(foul, game, turn)
       } else {
         reply is :refused(_)
       }
@@ -124,7 +138,7 @@ pub spec fn is_reply_to(reply: Reply, request: Request, game: Game, waiting: Que
 }
 
 // The game has changed just as the reply says.
-pub spec fn is_as_reported(after: Game, before: Game, reply: Reply) -> Bool {
+spec fn is_as_reported(after: Game, before: Game, reply: Reply) -> Bool {
   match reply {
     :swam(move) => has_swum(after, before, move)
     :turn_ended(drop) => has_ended_turn(after, before, drop)
@@ -136,7 +150,7 @@ pub spec fn is_as_reported(after: Game, before: Game, reply: Reply) -> Bool {
 }
 
 // The game is as the turn's actions would leave it, one at a time.
-spec fn has_played(after: Game, before: Game, turn: Turn, drop: Drop?) -> Bool {
+pub spec fn has_played(after: Game, before: Game, turn: Turn, drop: Drop?) -> Bool {
   turn.pod == pod_to_move(before)
     and are_legal(before, turn.moves)
     and if turn.is_ended {
@@ -224,11 +238,11 @@ fn Referee.consider(edit self, action: Action) -> Reply {
   proved require @question is none
 
   if action is :swim(move) and @game.refusal(move) is some(refusal) { return :refused(refusal) }
-  if @game.is_over() { return :refused(:game_over) }
+  if action is :end_turn and @game.is_over() { return :refused(:game_over) }
   found = match action {
     :swim(move) => @game.move_risks(move)
     :end_turn => @game.ending_risks()
-    :line(turn) => try_out(@game, turn) catch refusal { return :line_refused(refusal) }
+    :line(turn) => try_out(@game, turn) catch foul { return :line_refused(foul) }
   }
 
   if found.is_empty() { return @perform(action) }
@@ -251,26 +265,34 @@ pub spec fn are_risks_of(found: [Risk], game: Game, action: Action) -> Bool {
   every risk: Risk { found.has(risk) == is_risk(game, action, risk) }
 }
 
-// Makes the line's moves on a copy of the game, and returns the risks of its actions, in order.
+// Makes the turn's moves on a copy of the game, and returns the risks of its actions, in order.
 fn try_out(game: Game, turn: Turn) -> List<Risk> {
-  proved require game.level > 0
   claim succeeds == is_allowed(game, :line(turn))
-  claim if fails LineRefusal(refusal) { is_refusal_of(refusal, game, turn) }
+  claim if fails Foul(foul) { is_foul_of(foul, game, turn) }
   claim if succeeds { are_risks_of(result, game, :line(turn)) }
   claim if succeeds and would_strand_a_dolphin(game, :line(turn)) { result.size > 0 }
 
   proof legal_moves_stand(game, turn.moves)
-  if turn.pod != game.current_pod() { fail LineRefusal.out_of_turn }
-  if turn.moves.size > moves_per_turn - game.moves.size { fail LineRefusal.too_many_moves }
+  if game.is_over() { fail Foul.game_over }
+  if turn.pod != game.current_pod() { fail Foul.out_of_turn }
+  has_too_many = turn.moves.size > moves_per_turn - game.moves.size
   var trial = copy game, found = List<Risk>()
   for at, move in turn.moves {
     invariant identical(trial, after_moves(game, turn.moves[..at]))
     invariant are_legal(game, turn.moves[..at])
+
+    // Without this, the claim about stranding takes a minute to prove.
+    invariant found.size > 0
+      or every made in turn.moves[..at] { not would_be_stranded(game, made.to) }
     invariant every risk: Risk {
       found.has(risk) == any made in turn.moves[..at] { is_move_risk(game, made, risk) }
     }
 
-    trial.swim(move) catch reason { fail LineRefusal.refused_move(move, reason) }
+    trial.swim(move) catch reason {
+      if has_too_many { fail Foul.too_many_moves(move, reason) }
+      fail Foul.refused_move(move, reason)
+    }
+
     found.append(game.move_risks(move))
   }
 

@@ -130,13 +130,9 @@ test "undo can't put back the fish that a drop has awarded" {
 test "nothing is accepted once the game is over" {
   var referee = Referee(lagoon_game(["a1", "a2"]))
   while not referee.game.is_over() { _ = referee.handle(:act(:end_turn)) }
-  action = each(
-    Action.end_turn,
-    Action.swim(move("a1", "b1")),
-    referee.line("done"),
-    referee.line("a1 b1"),
-  )
+  action = each(Action.end_turn, Action.swim(move("a1", "b1")))
   expect referee.handle(:act(action)) == :refused(:game_over)
+  expect referee.handle(:act(referee.line(each("done", "a1 b1")))) == :line_refused(:game_over)
   expect referee.handle(:undo) == :nothing_to_undo
 }
 
@@ -161,10 +157,10 @@ test "a line is refused for its first fault, and none of it is played or warned 
   _ = referee.handle(:act(:swim(move("c3", "b3"))))
   before = referee
   (line, why) = each(
-    ("Rose: c1 d3, c2 b2, b3 a3", LineRefusal.out_of_turn),
-    ("c1 d3, c2 b2, b3 a3", LineRefusal.too_many_moves),
-    ("c1 d3, a1 a2", LineRefusal.refused_move(move("c1", "d3"), :dry_land)),
-    ("c1 e1, c2 e1, done", LineRefusal.refused_move(move("c2", "e1"), :occupied)),
+    ("Rose: c1 d3, c2 b2, b3 a3", Foul.out_of_turn),
+    ("c1 d3, c2 b2, b3 a3", Foul.too_many_moves(move("c1", "d3"), :dry_land)),
+    ("c1 d3, a1 a2", Foul.refused_move(move("c1", "d3"), :dry_land)),
+    ("c1 e1, c2 e1, done", Foul.refused_move(move("c2", "e1"), :occupied)),
   )
   expect referee.handle(:act(referee.line(line))) == :line_refused(why)
   expect referee == before

@@ -3,12 +3,13 @@ import ./command { Command, is_yes }
 import ./computer
 import ./forest { Level }
 import ./game {
-  Drop, Game, Move, Refusal, Risk, continues, has_way_to_river, is_same_turn, pod_to_move,
+  Drop, Game, Move, Risk, continues, has_way_to_river, is_same_turn, legal_moves_stand, pod_to_move,
 }
 import ./grid { Square }
 import ./narration
 import ./referee {
-  Action, Referee, Reply, Request, Turn, is_allowed, is_as_reported, is_risk, is_risky,
+  Action, Foul, Referee, Reply, Request, Turn, has_played, is_allowed, is_foul_of, is_risk,
+  is_risky,
 }
 import ./view { Style }
 
@@ -47,7 +48,10 @@ spec fn may_pass_over(game: Game) -> Bool {
 }
 
 spec fn is_passing_over(game: Game, request: Request) -> Bool {
-  request is :act(:end_turn) and may_pass_over(game) and not is_risky(game, :end_turn)
+  request is :act(:line(turn))
+    and turn.moves.is_empty()
+    and may_pass_over(game)
+    and not is_risky(game, :end_turn)
 }
 
 // The lines name every risk of the action, and then ask whether to go ahead.
@@ -68,22 +72,15 @@ pub fn Session.new(take game: Game, take players: List<Player>, style: Style = :
 
 pub fn Session.is_finished(self) -> Bool { @has_quit or @referee.game.is_over() }
 
-// Why a recorded turn can't be played.
-pub type Foul = game_over | out_of_turn | refused(Move, Refusal)
-
-// Plays a recorded turn, whoever has the pod, with no warnings.
+// Plays a turn that nobody typed: a record's, the computer's, or one that's passed over. It goes
+// through the same referee as a person's line, but needs no warning.
 pub fn Session.follow(edit self, turn: Turn) -> Drop? {
-  proved require @referee.question is none
   claim @referee.question is none
 
-  // It succeeds only in the pod's own turn, and only if none of its actions was refused.
-  claim if succeeds {
-    turn.pod == pod_to_move(old @referee.game) and old @referee.game.level > 0
-  }
-
-  claim if succeeds {
-    every Session.insist(_, _) returned reply { reply is not :refused(_) }
-  }
+  // It's played exactly when the rules allow it, and is otherwise refused for its first fault.
+  claim succeeds == is_allowed(old @referee.game, :line(turn))
+  claim if fails Foul(foul) { is_foul_of(foul, old @referee.game, turn) }
+  claim if succeeds { has_played(@referee.game, old @referee.game, turn, result) }
 
   // The turn then stands just as it was written.
   claim if succeeds and old @referee.game.moves.is_empty() {
@@ -94,24 +91,11 @@ pub fn Session.follow(edit self, turn: Turn) -> Drop? {
     }
   }
 
-  // Nothing that the rules allow is refused.
-  claim if fails Foul.game_over { old @referee.game.level == 0 }
-  claim if fails Foul.out_of_turn { turn.pod != pod_to_move(old @referee.game) }
-  claim if fails Foul.refused(move, _) {
-    turn.moves.has(move) and not is_allowed(@referee.game, :swim(move))
-  }
-
-  if @referee.game.is_over() { fail Foul.game_over }
-  if turn.pod != @referee.game.current_pod() { fail Foul.out_of_turn }
-  for at, move in turn.moves {
-    invariant @referee.question is none and @players == old @players
-    invariant is_same_turn(@referee.game, old @referee.game)
-    invariant @referee.game.moves == old @referee.game.moves + turn.moves[..at]
-
-    if @insist(:swim(move)) is :refused(reason) { fail Foul.refused(move, reason) }
-  }
-
-  if turn.is_ended and @insist(:end_turn) is :turn_ended(drop) { drop } else { none }
+  proof legal_moves_stand(@referee.game, turn.moves)
+  var reply = @referee.handle(:act(:line(turn)))
+  if reply is :warned(_) { reply = @referee.handle(:agree) }
+  if reply is :line_refused(foul) { fail foul }
+  if reply is :line_played(_, drop) { drop } else { none }
 }
 
 pub fn Session.start(edit self) -> List<Text> {
@@ -126,8 +110,6 @@ pub fn Session.start(edit self) -> List<Text> {
 
 // Plays recorded turns, and returns what someone watching would see.
 pub fn Session.replay(edit self, turns: [Turn]) -> List<Text> {
-  proved require @referee.question is none
-
   var lines: List<Text> = [@seats()]
   for turn in turns {
     invariant continues(@referee.game, old @referee.game)
@@ -257,7 +239,7 @@ fn Session.report(edit self, reply: Reply) -> List<Text> {
 
   match reply {
     :refused(reason) => [narration.refusal(reason)]
-    :line_refused(reason) => narration.line_refusal(@referee.game.current_pod(), reason)
+    :line_refused(foul) => narration.line_refusal(@referee.game.current_pod(), foul)
     :warned(_) => []  // Its warnings are the next prompt.
     :swam(move) => ["{narration.swim(@referee.game.current_pod(), move)}."]
     :turn_ended(drop) => @after_turn(drop)
@@ -320,33 +302,17 @@ fn has_choice(game: Game) -> Bool {
   game.level > 1 or game.dolphins.any(dolphin => game.would_strand(dolphin.square))
 }
 
+// Ends the turn for the computer, or for a person who's passed over, after these moves.
 fn Session.play_turn(edit self, moves: [Move]) -> List<Text> {
-  proved require @referee.question is none
   claim @referee.question is none
 
+  turn = Turn { pod: @referee.game.current_pod(), moves, is_ended: true }
   var lines: List<Text> = [""]
   lines.append(narration.planned_swims(@referee.game, moves))
-  if moves.is_empty() { lines.push(narration.wait(@referee.game.current_pod())) }
-
-  for move in moves {
-    invariant @referee.question is none and @players == old @players
-    invariant continues(@referee.game, old @referee.game)
-    invariant is_same_turn(@referee.game, old @referee.game)
-
-    :swam(_) = @insist(:swim(move)) else panic("the computer plans only legal moves")
-  }
-
-  if @insist(:end_turn) is :turn_ended(some(drop)) { lines.append(narration.drop(drop)) }
+  if moves.is_empty() { lines.push(narration.wait(turn.pod)) }
+  drop = @follow(turn) catch _ { panic("the computer plans only legal moves") }
+  if drop is some(event) { lines.append(narration.drop(event)) }
   lines
-}
-
-// The computer and a record go through the same referee as a person, but need no warning.
-fn Session.insist(edit self, action: Action) -> Reply {
-  claim (result is :refused(_) | :line_refused(_)) == not is_allowed(old @referee.game, action)
-  claim is_as_reported(@referee.game, old @referee.game, result)
-
-  reply = @referee.handle(:act(action))
-  if reply is :warned(_) { @referee.handle(:agree) } else { reply }
 }
 
 fn Session.board(self) -> List<Text> {

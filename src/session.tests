@@ -716,8 +716,11 @@ test "a record that's written by hand is refused, or resumed, just as the model 
     var text = "map {seed}\nplayers{" human".repeat(players.size)}"
     if not write_turns(edit text, edit model, edit rng) {
       endings.add("refused")
-      expect record.parse(text) fails record.Fault { problem: :foul(:refused(_, _)), line_number }
-        and line_number == text.lines().size
+      expect record.parse(text) fails record.Fault {
+        problem: :foul(:refused_move(_, _) | :too_many_moves(_, _)),
+        line_number,
+      } and line_number == text.lines().size
+
       continue
     }
 
