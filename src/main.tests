@@ -9,6 +9,66 @@ import server/scenarios {
 
 fn with_tool(scene: fn()) { scenarios.run(main, autostart: false, scene) }
 
+// All that a game printed. Its methods pick out the parts that a test is about.
+type Transcript { text: Text }
+
+// Runs the program, types each of these lines, and expects it to end well.
+fn run_game(arguments: Str, typed: [Str] = []) -> Transcript {
+  run = run_command(arguments, input: typed.join("\n"))
+  expect run.exit_code == 0 and run.stderr == ""
+  Transcript { text: run.stdout }
+}
+
+// Everything, but with each board cut down to its first and last lines.
+fn Transcript.story(self) -> Text {
+  var lines = List<Str>(), is_in_board = false
+  for line in @text.lines() {
+    if line.contains(" to move, ") { is_in_board = false }
+    if not is_in_board { lines.push(line) }
+    if line.starts_with("=== Round") { is_in_board = true }
+  }
+
+  lines.join("\n")
+}
+
+// The story from the first prompt until the input ends.
+fn Transcript.replies(self) -> Text {
+  story = @story()
+  (_, some(rest)) = story.cut_text(" done or help:\n") else panic("no prompt")
+  copy rest.trim_suffix("\nThe game is left unfinished.")
+}
+
+// Each board's heading, and what's said of dangers.
+fn Transcript.cautions(self) -> Text {
+  @lines_with(["===", "Move now", "In danger", "Warning", "(yes or no)", "Canceled"]).join("\n")
+}
+
+fn Transcript.about_saving(self) -> Text {
+  @lines_with(["Saved to", "Can't save", "exists"]).join(" ")
+}
+
+fn Transcript.lines_with(self, marks: [Str]) -> List<Str> {
+  @text.lines().filter(line => marks.any(mark => line.contains(mark)))
+}
+
+fn refused(why: Str) -> CommandResult {
+  CommandResult { exit_code: 1, stderr: "dolphins: {why}\n" }
+}
+
+// A scene starts with a folder of its own, called data.
+fn files() -> List<Text> { io.list_names(".").filter(name => name != "data") }
+
+// Waits for the game to ask for a line, after typing one if it's given.
+fn prompted(game: HostProcess, line: Str? = none) -> Text {
+  before = game.stdout().size
+  if line is some(typed) { game.type_text("{typed}\n") }
+  expect becomes_true(1m, () => {
+    game.stdout().size > before and [":\n", "no)\n"].any(end => game.stdout().ends_with(end))
+  })
+
+  game.stdout()[before..]
+}
+
 const last_chance = "Type save NAME to keep this game, or quit:\n"
 
 test "a game where nobody moves is a draw" with scenarios {
@@ -72,17 +132,11 @@ test "only a terminal gets color" with scenarios {
   })
 }
 
-// Plays a game, and keeps each board's heading and what's said of dangers.
-fn cautions(arguments: Str, typed: Str) -> Text {
-  run = run_command(arguments, input: typed.replace(", ", "\n") + "\n")
-  expect run.exit_code == 0 and run.stderr == ""
-  marks = ["===", "Move now", "In danger", "Warning", "(yes or no)", "Canceled"]
-  run.stdout.lines().filter(line => marks.any(mark => line.contains(mark))).join("\n")
-}
-
 test "a dolphin that has moved isn't told to move, until that's undone" with scenarios {
   with_tool(() => {
-    expect cautions("--seed 3 human computer", "b6 a9, done, d7 d9, yes, map, undo, map") == """
+    expect run_game("--seed 3 human computer", [
+      "b6 a9", "done", "d7 d9", "yes", "map", "undo", "map",
+    ]).cautions() == """
       === Round 1 of 8. The water is at 8. ===
       === Round 2 of 8. The water is at 7. ===
       Move now or be stranded: a9.
@@ -99,8 +153,8 @@ test "a dolphin that has moved isn't told to move, until that's undone" with sce
 
 test "a dolphin whose safe squares are all filled isn't told to move" with scenarios {
   with_tool(() => {
-    typed = "j7 g7, b6 b2, d6 a5, done, a5 d5, b2 b1, g6 h9, done"
-    expect cautions("--seed 272 computer human computer computer", typed) == """
+    typed = ["j7 g7", "b6 b2", "d6 a5", "done", "a5 d5", "b2 b1", "g6 h9", "done"]
+    expect run_game("--seed 272 computer human computer computer", typed).cautions() == """
       === Round 1 of 8. The water is at 8. ===
       === Round 2 of 8. The water is at 7. ===
       Move now or be stranded: a5 b2.
@@ -112,7 +166,7 @@ test "a dolphin whose safe squares are all filled isn't told to move" with scena
 
 test "someone who only watches is told which dolphins can be saved" with scenarios {
   with_tool(() => {
-    expect cautions("--seed 5 computer computer computer", "").ends_with("""
+    expect run_game("--seed 5 computer computer computer").cautions().ends_with("""
       === Round 8 of 8. The water is at 1. ===
       Move now or be stranded: k9.
       In danger, with no safe move: k10 l11.
@@ -134,9 +188,11 @@ test "the rules say that a way out can be blocked" with scenarios {
 
 test "five dolphins to get out are warned of, and two are then lost" with scenarios {
   with_tool(() => {
-    typed = "n5 n9, c6 e8, f5 e7, done, k6 l9, h6 i9, n9 k10, done, yes, "
-      + "l9 k6, i9 j6, e8 f5, map, done, yes"
-    expect cautions("--seed 89 computer human", typed) == """
+    typed = [
+      "n5 n9", "c6 e8", "f5 e7", "done", "k6 l9", "h6 i9", "n9 k10", "done", "yes", "l9 k6",
+      "i9 j6", "e8 f5", "map", "done", "yes",
+    ]
+    expect run_game("--seed 89 computer human", typed).cautions() == """
       === Round 1 of 8. The water is at 8. ===
       === Round 2 of 8. The water is at 7. ===
       Warning: 5 dolphins would have to move in your next turn, and only 3 can: e7 e8 i9 k10 l9.
@@ -155,8 +211,11 @@ test "five dolphins to get out are warned of, and two are then lost" with scenar
 
 test "undo brings the dolphins to get out down to three, and the warning goes" with scenarios {
   with_tool(() => {
-    typed = "n5 n9, c6 e8, f5 e7, done, k6 l9, h6 i9, done, no, undo, done, undo, done"
-    expect cautions("--seed 89 computer human", typed) == """
+    typed = [
+      "n5 n9", "c6 e8", "f5 e7", "done", "k6 l9", "h6 i9", "done", "no", "undo", "done", "undo",
+      "done",
+    ]
+    expect run_game("--seed 89 computer human", typed).cautions() == """
       === Round 1 of 8. The water is at 8. ===
       === Round 2 of 8. The water is at 7. ===
       Warning: 5 dolphins would have to move in your next turn, and only 3 can: e7 e8 i9 l9 n9.
@@ -173,8 +232,8 @@ test "undo brings the dolphins to get out down to three, and the warning goes" w
 
 test "a dolphin that's already in danger isn't one to get out" with scenarios {
   with_tool(() => {
-    typed = "n5 n9, c6 e8, f5 e7, done, k6 l9, n9 m11, yes, done"
-    expect cautions("--seed 89 computer human", typed) == """
+    typed = ["n5 n9", "c6 e8", "f5 e7", "done", "k6 l9", "n9 m11", "yes", "done"]
+    expect run_game("--seed 89 computer human", typed).cautions() == """
       === Round 1 of 8. The water is at 8. ===
       === Round 2 of 8. The water is at 7. ===
       Warning: the next drop would leave a dolphin on m11 too far in to get out.
@@ -188,8 +247,8 @@ test "a dolphin that's already in danger isn't one to get out" with scenarios {
 
 test "the warning of too many follows the others, under one question" with scenarios {
   with_tool(() => {
-    typed = "b6 a9, d6 c7, done, done, done, g6 d7, j6 h4, l7 i6, done, yes"
-    expect cautions("--seed 0 human human", typed) == """
+    typed = ["b6 a9", "d6 c7", "done", "done", "done", "g6 d7", "j6 h4", "l7 i6", "done", "yes"]
+    expect run_game("--seed 0 human human", typed).cautions() == """
       === Round 1 of 8. The water is at 8. ===
       === Round 1 of 8. The water is at 8. ===
       === Round 2 of 8. The water is at 7. ===
@@ -237,34 +296,10 @@ const full = """
 
   """
 
-// Runs the program, and returns what it printed, with each board cut down to its first and last
-// lines.
-fn story_of_input(arguments: Str, input: Str) -> Text {
-  run = run_command(arguments, input: input)
-  expect run.exit_code == 0 and run.stderr == ""
-  var lines = List<Str>(), is_in_board = false
-  for line in run.stdout.lines() {
-    if line.contains(" to move, ") { is_in_board = false }
-    if not is_in_board { lines.push(line) }
-    if line.starts_with("=== Round") { is_in_board = true }
-  }
-
-  lines.join("\n")
-}
-
-// Types a line for each of the commands that the commas separate.
-fn story(arguments: Str, typed: Str = "") -> Text {
-  story_of_input(arguments, typed.replace(", ", "\n"))
-}
-
-fn refused(why: Str) -> CommandResult {
-  CommandResult { exit_code: 1, stderr: "dolphins: {why}\n" }
-}
-
 test "a replay has a board for each round, and moves with no reasons" with scenarios {
   with_tool(() => {
     write_file("Monday.txt", monday)
-    expect story("--replay Monday.txt") == """
+    expect run_game("--replay Monday.txt").story() == """
       Dolphins in the Falling Flood, map 3
       New here? Type rules to learn the game, and help for the commands and the key.
       Rose: human, Slate: computer.
@@ -308,7 +343,7 @@ test "a replay has a board for each round, and moves with no reasons" with scena
 test "a replay of a whole game reads no input, and shows the ending" with scenarios {
   with_tool(() => {
     write_file("full.txt", full)
-    told = story("--replay full.txt", "quit")
+    told = run_game("--replay full.txt", ["quit"]).story()
     expect told.count("=== Round") == 8 and told.count("\n\nRose waits.\n") == 2
     expect told.contains("Slate takes 7 fish.\nA Rose dolphin is stranded on l4.\n")
     expect told.ends_with("""
@@ -334,9 +369,13 @@ test "a replay of a whole game reads no input, and shows the ending" with scenar
 test "a round with no recorded turn has no board" with scenarios {
   with_tool(() => {
     write_file("game", monday.trim_suffix("Rose: j6 i9\n"))
-    expect story("--replay game").ends_with("takes 3 fish.\n\nThe game is left unfinished.")
+    expect run_game("--replay game")
+      .story()
+      .ends_with("takes 3 fish.\n\nThe game is left unfinished.")
     write_file("game", "map 3\nplayers human human")
-    expect story("--replay game").ends_with("Slate: human.\n\nThe game is left unfinished.")
+    expect run_game("--replay game")
+      .story()
+      .ends_with("Slate: human.\n\nThe game is left unfinished.")
   })
 }
 
@@ -377,8 +416,8 @@ const monday_in_round_two = monday.replace(", done\nRose: j6 i9", ", j6 i9")
 test "a resumed game isn't retold, and undo reaches the start of its turn" with scenarios {
   with_tool(() => {
     write_file("Monday.txt", monday_in_round_two)
-    typed = "undo, undo, undo, a9 b7, save Monday.txt, done, j6 i9"
-    expect story("--resume Monday.txt", typed) == """
+    typed = ["undo", "undo", "undo", "a9 b7", "save Monday.txt", "done", "j6 i9"]
+    expect run_game("--resume Monday.txt", typed).story() == """
       Dolphins in the Falling Flood, map 3
       New here? Type rules to learn the game, and help for the commands and the key.
       Rose: human, Slate: computer.
@@ -418,7 +457,7 @@ test "a last turn that has saved its dolphin is resumed, and not passed over" wi
       "MAP 12\r\n  players human computer\r\n\r\nrose: l7 m10 ,  done",
     )
     write_file("late.txt", late.replace("Rose: c3 e5, done\n", "ROSE: C3 E5"))
-    expect story("--resume late.txt", "undo, c3 e5, done") == """
+    expect run_game("--resume late.txt", ["undo", "c3 e5", "done"]).story() == """
       Dolphins in the Falling Flood, map 12
       New here? Type rules to learn the game, and help for the commands and the key.
       Rose: human, Slate: computer.
@@ -445,7 +484,7 @@ test "a last turn that has saved its dolphin is resumed, and not passed over" wi
 test "a finished game shows its ending" with scenarios {
   with_tool(() => {
     write_file("full.txt", full)
-    expect story("--resume full.txt").lines()[2..].join("\n") == """
+    expect run_game("--resume full.txt").story().lines()[2..].join("\n") == """
       Rose: human, Slate: computer.
 
       === Only the river is left. ===
@@ -459,7 +498,7 @@ test "a finished game shows its ending" with scenarios {
 test "other players can try again from an earlier round" with scenarios {
   with_tool(() => {
     write_file("full.txt", full)
-    expect story("--resume full.txt --round 6 --save retry.txt computer computer") == """
+    expect run_game("--resume full.txt --round 6 --save retry.txt computer computer").story() == """
       Dolphins in the Falling Flood, map 12
       New here? Type rules to learn the game, and help for the commands and the key.
       Rose: computer, Slate: computer.
@@ -504,7 +543,7 @@ test "other players can try again from an earlier round" with scenarios {
       Slate wins.
       """
     expect read_file("full.txt") == full
-    expect story("--resume retry.txt") == """
+    expect run_game("--resume retry.txt").story() == """
       Dolphins in the Falling Flood, map 12
       New here? Type rules to learn the game, and help for the commands and the key.
       Rose: computer, Slate: computer.
@@ -520,11 +559,11 @@ test "other players can try again from an earlier round" with scenarios {
 test "a record reaches a round once the one before it has ended" with scenarios {
   with_tool(() => {
     write_file("game", monday)
-    expect story("--resume game --round 1") == story("--seed 3")
-    expect story("--resume game --round 3").contains("Rose, 3 moves left.")
+    expect run_game("--resume game --round 1").story() == run_game("--seed 3").story()
+    expect run_game("--resume game --round 3").story().contains("Rose, 3 moves left.")
     expect run_command("--resume game --round 4") == refused("the record doesn't reach round 4")
     write_file("game", monday.trim_suffix("Rose: j6 i9\n"))
-    expect story("--resume game --round 3").contains("=== Round 3 of 8.")
+    expect run_game("--resume game --round 3").story().contains("=== Round 3 of 8.")
     write_file("game", monday_in_round_two)
     expect run_command("--resume game --round 3") == refused("the record doesn't reach round 3")
   })
@@ -533,14 +572,14 @@ test "a record reaches a round once the one before it has ended" with scenarios 
 test "a person or the computer can take over in mid-turn" with scenarios {
   with_tool(() => {
     write_file("game", "map 3\nplayers human computer\nRose: b6 a9, done\nSlate: c7 a8\n")
-    expect story("--resume game computer human", "undo").ends_with("""
+    expect run_game("--resume game computer human", ["undo"]).story().ends_with("""
       Slate, 2 moves left. Type FROM TO, done or help:
       Your last move is taken back.
       Slate, 3 moves left. Type FROM TO, done or help:
       The game is left unfinished.
       """)
     write_file("game", "map 3\nplayers human human\nRose: b6 a9, done\nSlate: c7 a8\n")
-    expect story("--resume game human computer").contains("""
+    expect run_game("--resume game human computer").story().contains("""
       Rose: human, Slate: computer.
 
       Slate swims h7 to f9, for the fish in pool d9.
@@ -573,20 +612,6 @@ test "--seed can't go with --resume, and --round needs it and a round" with scen
     )
     expect run.exit_code == 2 and run.stdout == ""
   })
-}
-
-// A scene starts with a folder of its own, called data.
-fn files() -> List<Text> { io.list_names(".").filter(name => name != "data") }
-
-// Waits for the game to ask for a line, after typing one if it's given.
-fn prompted(game: HostProcess, line: Str? = none) -> Text {
-  before = game.stdout().size
-  if line is some(typed) { game.type_text("{typed}\n") }
-  expect becomes_true(1m, () => {
-    game.stdout().size > before and [":\n", "no)\n"].any(end => game.stdout().ends_with(end))
-  })
-
-  game.stdout()[before..]
 }
 
 const header = "map 3\nplayers human computer\n"
@@ -633,9 +658,9 @@ test "a game that can't start prints and writes nothing" with scenarios {
 test "--round, --save and --replay leave the record that was read untouched" with scenarios {
   with_tool(() => {
     write_file("game", monday.upper_ascii())
-    _ = story(each("--resume game --round 3", "--replay game"), "d7 d8")
+    _ = run_game(each("--resume game --round 3", "--replay game"), ["d7 d8"])
     expect files() == ["game"]
-    _ = story("--resume game --save new human human", "undo")
+    _ = run_game("--resume game --save new human human", ["undo"])
     expect read_file("new") == monday.replace("computer", "human").trim_suffix("Rose: j6 i9\n")
     expect read_file("game") == monday.upper_ascii()
   })
@@ -717,9 +742,11 @@ test "whatever fails, the file holds a whole record of the game" with scenarios 
 test "save takes a good name that's free, and the file is then kept up to date" with scenarios {
   with_tool(() => {
     write_file("notes.txt", "Buy bait.\n")
-    typed =
-      "b6 a9, done, g7 g8, undo, a9 b7, d7 d9, save notes.txt, save ../up, save Monday.txt, j6 i9"
-    expect story("--seed 3", typed).ends_with("""
+    typed = [
+      "b6 a9", "done", "g7 g8", "undo", "a9 b7", "d7 d9", "save notes.txt", "save ../up",
+      "save Monday.txt", "j6 i9",
+    ]
+    expect run_game("--seed 3", typed).story().ends_with("""
       Rose swims g7 to g8.
       Rose, 2 moves left. Type FROM TO, done or help:
       Your last move is taken back.
@@ -744,14 +771,6 @@ test "save takes a good name that's free, and the file is then kept up to date" 
   })
 }
 
-// Plays a game, and keeps what's said of saving.
-fn answers(arguments: Str, typed: Str) -> Text {
-  story(arguments, typed)
-    .lines()
-    .filter(line => ["Saved to", "Can't save", "exists"].any(words => line.contains(words)))
-    .join(" ")
-}
-
 test "a bad name gets no file" with scenarios {
   with_tool(() => {
     name = each(
@@ -766,17 +785,17 @@ test "a bad name gets no file" with scenarios {
       "é",
       "x".repeat(300),
     )
-    expect answers("--seed 3", "save {name}") == "Can't save to {name}." and files().is_empty()
-    expect answers("--seed 3", "save 9_Az-0.") == "Saved to 9_Az-0.."
+    expect run_game("--seed 3", ["save {name}"]).about_saving() == "Can't save to {name}."
+      and files().is_empty()
+    expect run_game("--seed 3", ["save 9_Az-0."]).about_saving() == "Saved to 9_Az-0.."
   })
 }
 
 test "a new file takes the place of the earlier one, unless it's refused" with scenarios {
   with_tool(() => {
-    expect answers(
-      "--seed 3 --save one",
-      "b6 a9, save two, g7 g8, save one, save data, save ?, undo, undo",
-    ) == "Saved to two. one already exists. data already exists. Can't save to ?."
+    expect run_game("--seed 3 --save one", [
+      "b6 a9", "save two", "g7 g8", "save one", "save data", "save ?", "undo", "undo",
+    ]).about_saving() == "Saved to two. one already exists. data already exists. Can't save to ?."
     expect read_file("one") == header + "Rose: b6 a9\n" and read_file("two") == header
   })
 }
@@ -784,7 +803,7 @@ test "a new file takes the place of the earlier one, unless it's refused" with s
 test "a game that's tried again can't be saved over its record" with scenarios {
   with_tool(() => {
     write_file("game", monday)
-    expect answers("--resume game --round 1", "save game, save new")
+    expect run_game("--resume game --round 1", ["save game", "save new"]).about_saving()
       == "game already exists. Saved to new."
     expect read_file("game") == monday and read_file("new") == header
   })
@@ -802,7 +821,8 @@ test "the game's own file is known by any of its names" with scenarios {
       ("game", "hard"),
     )
     if name == "hard" { file_details.make_hard_link("game", "hard") }
-    expect answers("--resume {given}", "save {name}, b6 a9") == "Saved to {name}."
+    expect run_game("--resume {given}", ["save {name}", "b6 a9"]).about_saving()
+      == "Saved to {name}."
     expect io.read_text("./{name}") == header + "Rose: b6 a9\n"
   })
 }
@@ -812,7 +832,8 @@ test "a link to another file, or to none, is in the way too" with scenarios {
     write_file("notes.txt", "Buy bait.\n")
     target: Path = each("notes.txt", "missing")
     file_details.make_symlink(target, "link")
-    expect answers("--seed 3 --save game", "save link, b6 a9") == "link already exists."
+    expect run_game("--seed 3 --save game", ["save link", "b6 a9"]).about_saving()
+      == "link already exists."
     expect run_command("--save link").exit_code == 1
     expect read_file("notes.txt") == "Buy bait.\n" and read_file("missing") is none
   })
@@ -843,19 +864,12 @@ test "both kinds of help explain saving, resuming and replaying" with scenarios 
   })
 }
 
-// Types these lines, and returns the story from the first prompt until the input ends.
-fn replies(arguments: Str, lines: [Str]) -> Text {
-  told = story_of_input(arguments, lines.join("\n"))
-  (_, some(rest)) = told.cut_text(" done or help:\n") else panic("no prompt")
-  copy rest.trim_suffix("\nThe game is left unfinished.")
-}
-
 test "a whole turn is typed on one line, with or without the pod's name" with scenarios {
   with_tool(() => {
-    expect replies("--seed 3 human computer", [
+    expect run_game("--seed 3 human computer", [
       "b6 a9, d7 a8, done",
       "Rose: a9 a6, a8 a4, j6 i3, done",
-    ]) == """
+    ]).replies() == """
       Rose swims b6 to a9.
       Rose swims d7 to a8.
 
@@ -891,14 +905,14 @@ test "a whole turn is typed on one line, with or without the pod's name" with sc
 
 test "a line without done leaves the turn open, and undo takes back one move" with scenarios {
   with_tool(() => {
-    expect replies("--seed 3 human human", [
+    expect run_game("--seed 3 human human", [
       "  ROSE :B6  a9 ,d7 B6",
       "undo",
       "d7 a8, g7 e9",
       "Rose: done",
       "slate: f6 e3",
       "map",
-    ]) == """
+    ]).replies() == """
       Rose swims b6 to a9.
       Rose swims d7 to b6.
       Rose, 1 move left. Type FROM TO, done or help:
@@ -923,7 +937,7 @@ test "a line without done leaves the turn open, and undo takes back one move" wi
 
 test "a line's first move that isn't allowed is named, and none is played" with scenarios {
   with_tool(() => {
-    expect replies("--seed 3 human computer", [
+    expect run_game("--seed 3 human computer", [
       "b6 a9, G7 E7, c7 a8, done",
       "b6 a9, a9 b7",
       "b6 a8, d7 a8",
@@ -931,7 +945,7 @@ test "a line's first move that isn't allowed is named, and none is played" with 
       "Rose: b6 n6",
       "undo",
       "map",
-    ]) == """
+    ]).replies() == """
       g7 e7: That's dry land.
       Nothing on that line was played.
       Rose, 3 moves left. Type FROM TO, done or help:
@@ -959,7 +973,7 @@ test "a line's first move that isn't allowed is named, and none is played" with 
 
 test "another pod's name is refused first, and then too many moves" with scenarios {
   with_tool(() => {
-    expect replies("--seed 3 human computer", [
+    expect run_game("--seed 3 human computer", [
       "Slate: c7 a8, done",
       "Pearl: done",
       "b6 a9, d7 a8, g7 e9, j6 i3",
@@ -968,7 +982,7 @@ test "another pod's name is refused first, and then too many moves" with scenari
       "b6 a9, d7 a8",
       "Rose: l7 m4",
       "map",
-    ]) == """
+    ]).replies() == """
       It's Rose's turn.
       Nothing on that line was played.
       Rose, 3 moves left. Type FROM TO, done or help:
@@ -999,10 +1013,10 @@ test "another pod's name is refused first, and then too many moves" with scenari
 
 test "a line with any other action, or an empty one, isn't understood" with scenarios {
   with_tool(() => {
-    expect replies("--seed 3 human computer", [
+    expect run_game("--seed 3 human computer", [
       "b6 a9, undo", "b6 a9,", "done, b6 a9", "b6 a9 d7 a8", "Rose:", "Bob: b6 a9",
       "Slate: c7 a8, map", "save a,b", "undo",
-    ]) == """
+    ]).replies() == """
       I don't understand that. Type help for the commands.
       Rose, 3 moves left. Type FROM TO, done or help:
       I don't understand that. Type help for the commands.
@@ -1027,9 +1041,9 @@ test "a line with any other action, or an empty one, isn't understood" with scen
 
 test "a line is saved and resumed like any moves, unless it's refused" with scenarios {
   with_tool(() => {
-    expect replies("--seed 3 human computer", [
+    expect run_game("--seed 3 human computer", [
       "save one.txt", "b6 a9, d7 a8, done", "a9 a6, a8 a4", "j6 i3, l7 m4", "j6 j6, done",
-    ]) == """
+    ]).replies() == """
       Saved to one.txt.
       Rose, 3 moves left. Type FROM TO, done or help:
       Rose swims b6 to a9.
@@ -1068,7 +1082,7 @@ test "a line is saved and resumed like any moves, unless it's refused" with scen
       Rose: a9 a6, a8 a4
 
       """
-    expect replies("--resume one.txt", ["undo", "a8 a4, j6 i3, done"]) == """
+    expect run_game("--resume one.txt", ["undo", "a8 a4, j6 i3, done"]).replies() == """
       Your last move is taken back.
       Rose, 2 moves left. Type FROM TO, done or help:
       Rose swims a8 to a4.
@@ -1114,15 +1128,18 @@ test "a line is warned of before any of it is played or saved, and needs a yes" 
 
 test "help explains a turn on one line" with scenarios {
   with_tool(() => {
-    expect replies("--seed 3", ["help"]).contains("\nb6 a9, d7 a8, done\nRose: b6 a9, d7 a8\n")
+    expect run_game("--seed 3", ["help"])
+      .replies()
+      .contains("\nb6 a9, d7 a8, done\nRose: b6 a9, d7 a8\n")
   })
 }
 
 test "a pasted turn isn't played in place of the one that was warned of" with scenarios {
   with_tool(() => {
-    expect replies("--seed 3", [
+    expect run_game("--seed 3", [
       "Rose: done", "Rose: d7 d9, done", "Rose: j6 i3, done", "", "Rose: i3 j6, done", "no", "map",
     ])
+      .replies()
       .ends_with("""
         Rose, 3 moves left. Type FROM TO, done or help:
         Warning: the next drop would strand a dolphin on d9.
@@ -1148,10 +1165,11 @@ test "a pasted turn isn't played in place of the one that was warned of" with sc
 
 test "a question outlasts the lines that it refuses, but not a command" with scenarios {
   with_tool(() => {
-    expect replies("--seed 3", [
+    expect run_game("--seed 3", [
       "b6 a9", "done", "d7 d9", "done", "oops", "Slate: done", "yes", "undo", "done", "a9 b7",
       "undo", "yes", "a9 b7",
     ])
+      .replies()
       .ends_with("""
         Rose, 3 moves left. Type FROM TO, done or help:
         Warning: the next drop would strand a dolphin on d9.
@@ -1187,9 +1205,10 @@ test "a question outlasts the lines that it refuses, but not a command" with sce
 
 test "two dolphins with one way out between them are warned of" with scenarios {
   with_tool(() => {
-    expect replies("--seed 15 human human", [
+    expect run_game("--seed 15 human human", [
       "done", "done", "done", "d6 d9, g6 e8, done", "no", "d6 d9", "g6 e8", "done", "undo", "done",
     ])
+      .replies()
       .ends_with("""
         Rose, 3 moves left. Type FROM TO, done or help:
         Warning: your own dolphins would be in the way, so these couldn't all get out in your next turn: d9 e8.
@@ -1233,7 +1252,7 @@ test "moving a dolphin aside makes room, but takes one of the three moves" with 
         Slate: c5 a3, j11 k8, n9 l9, done
         """,
     )
-    expect replies("--resume g.txt", [
+    expect run_game("--resume g.txt", [
       "b4 a2, m10 k10, done",
       "no",
       "b4 b2, m10 k10, i10 j8",
@@ -1242,7 +1261,7 @@ test "moving a dolphin aside makes room, but takes one of the three moves" with 
       "undo",
       "b4 a2, m10 k10, i10 j8, done",
       "yes",
-    ]) == """
+    ]).replies() == """
       Warning: the next drop would strand a dolphin on i10.
       Play that line anyway? (yes or no)
       Canceled.
@@ -1279,8 +1298,9 @@ test "moving a dolphin aside makes room, but takes one of the three moves" with 
 test "a game that ends with no file can still be saved" with scenarios {
   with_tool(() => {
     write_file("notes.txt", "mine\n")
-    typed = "done, ".repeat(7) + "map, save notes.txt, save ../up, save lost.txt, save other.txt"
-    expect story("--seed 3", typed).ends_with("""
+    typed = List.filled(7, "done"[..])
+      + ["map", "save notes.txt", "save ../up", "save lost.txt", "save other.txt"]
+    expect run_game("--seed 3", typed).story().ends_with("""
       === Only the river is left. ===
       Rose    0  (0 fish, 0 stranded)
       Slate  56  (56 fish, 0 stranded)
@@ -1294,7 +1314,7 @@ test "a game that ends with no file can still be saved" with scenarios {
       Saved to lost.txt.
       """)
     expect files() == ["lost.txt", "notes.txt"] and read_file("notes.txt") == "mine\n"
-    expect story("--resume lost.txt --round 8").lines()[2..].join("\n") == """
+    expect run_game("--resume lost.txt --round 8").story().lines()[2..].join("\n") == """
       Rose: human, Slate: computer.
 
       Slate waits.
@@ -1387,7 +1407,9 @@ test "a finished game is saved once its own file catches up" with scenarios {
 test "a game between computers ends with no prompt, even if a person began it" with scenarios {
   with_tool(() => {
     write_file("full", full)
-    expect story("--resume full --round 8 computer computer", "save new").ends_with("\nSlate wins.")
+    expect run_game("--resume full --round 8 computer computer", ["save new"])
+      .story()
+      .ends_with("\nSlate wins.")
     expect files() == ["full"]
   })
 }
@@ -1398,10 +1420,10 @@ test "a no-break space is a space, in a record and in a typed line" with scenari
       "mail.txt",
       "map\u{a0}3\nplayers human\u{a0}human\n\u{a0}\nRose:\u{a0}b6 a9, done\u{a0}\n",
     )
-    expect replies("--resume mail.txt", [
+    expect run_game("--resume mail.txt", [
       "c7\u{a0}a8",
       "\u{a0}Slate\u{202f}:\u{a0}h7 f9,\u{a0}done\u{a0}",
-    ]) == """
+    ]).replies() == """
       Slate swims c7 to a8.
       Slate, 2 moves left. Type FROM TO, done or help:
       Slate swims h7 to f9.
@@ -1422,7 +1444,7 @@ test "a no-break space is a space, in a record and in a typed line" with scenari
 
 test "it's an Amber dolphin that's stranded" with scenarios {
   with_tool(() => {
-    told = story("--seed 1 computer computer computer computer")
+    told = run_game("--seed 1 computer computer computer computer").story()
     expect told.contains("\nAn Amber dolphin is stranded on i9.\n")
     expect told.contains("\nA Slate dolphin is stranded on g1.\n")
   })
@@ -1431,10 +1453,10 @@ test "it's an Amber dolphin that's stranded" with scenarios {
 test "a square lists where its dolphin can swim, and a refused move says why" with scenarios {
   with_tool(() => {
     write_file("g.txt", monday.cut_text("Rose: a9").0)
-    expect replies("--resume g.txt", [
+    expect run_game("--resume g.txt", [
       "d7", "a9", "a4", "d7 e7", "d7 n1", "d7 g7", "a4 a3", "a9 b7", "b7", "b7 b6", "d7 d6",
       "g7 g6", "j6", "j6 j5", "no",
-    ]) == """
+    ]).replies() == """
       Safe: a6 b5 b6 b7 c4 c5 c6 c7 c8 d3 d4 d5 d6 e4 e5 e6 f5 f6 f7 g6.
       Dangerous: a7 a8 b8 d8 d9 e8 e9 e10 f9.
       Rose, 3 moves left. Type FROM TO, done or help:
@@ -1474,7 +1496,7 @@ test "a square lists where its dolphin can swim, and a refused move says why" wi
 test "map looks ahead but not back, and tree shows the splits to come" with scenarios {
   with_tool(() => {
     write_file("g.txt", monday.cut_text("Rose: a9").0)
-    expect replies("--resume g.txt", ["map 3", "map 8", "map 9", "tree"]) == """
+    expect run_game("--resume g.txt", ["map 3", "map 8", "map 9", "tree"]).replies() == """
           Now, with the height of the ground            With the water at 3
           a  b  c  d  e  f  g  h  i  j  k  l  m  n      a b c d e f g h i j k l m n
        1  1* 2  6  5  .  7  5  5  6  .  4* 4  5  #   1  3 o # # # # # # # # . . # #
@@ -1516,7 +1538,7 @@ test "map looks ahead but not back, and tree shows the splits to come" with scen
 test "a hint cancels a question and plays nothing, and help lists the commands" with scenarios {
   with_tool(() => {
     write_file("g.txt", monday.cut_text("Rose: a9").0)
-    expect replies("--resume g.txt", [
+    expect run_game("--resume g.txt", [
       "hint",
       "d7 d9",
       "hint",
@@ -1524,7 +1546,7 @@ test "a hint cancels a question and plays nothing, and help lists the commands" 
       "a9 b7, d7 d6, g7 g6",
       "hint",
       "help",
-    ]) == """
+    ]).replies() == """
       Hint: Rose swims a9 to a6, getting out in time.
       Hint: Rose swims d7 to d3, with an eye on pool a1.
       Hint: Rose swims g7 to g11, for the fish in pool g11.
@@ -1584,28 +1606,29 @@ test "a draw can be given up unsaved" with scenarios {
       "map 1\nplayers human human\n"
         + "Rose: done\nSlate: done\nSlate: done\nRose: done\n".repeat(3),
     )
-    expect replies("--resume idle.txt --round 7", ["done", "done", "undo", "quit", "save late.txt"])
-      == """
+    expect run_game("--resume idle.txt --round 7", [
+      "done", "done", "undo", "quit", "save late.txt",
+    ]).replies() == """
 
-        === Round 7 of 8. The water is at 2. ===
-        Slate to move, then the water falls. Dolphins: c5 f6 h7 k7 n6.
-        Slate, 3 moves left. Type FROM TO, done or help:
+      === Round 7 of 8. The water is at 2. ===
+      Slate to move, then the water falls. Dolphins: c5 f6 h7 k7 n6.
+      Slate, 3 moves left. Type FROM TO, done or help:
 
-        The water falls to 1.
+      The water falls to 1.
 
-        Slate waits.
+      Slate waits.
 
-        Rose waits.
+      Rose waits.
 
-        The water falls to 0.
+      The water falls to 0.
 
-        === Only the river is left. ===
-        Rose    0  (0 fish, 0 stranded)
-        Slate   0  (0 fish, 0 stranded)
-        Rose and Slate share the win.
-        Type save NAME to keep this game, or quit:
-        Type save NAME to keep this game, or quit:
-        """
+      === Only the river is left. ===
+      Rose    0  (0 fish, 0 stranded)
+      Slate   0  (0 fish, 0 stranded)
+      Rose and Slate share the win.
+      Type save NAME to keep this game, or quit:
+      Type save NAME to keep this game, or quit:
+      """
     expect files() == ["idle.txt"]
   })
 }
@@ -1613,7 +1636,7 @@ test "a draw can be given up unsaved" with scenarios {
 test "a raid takes the fish of two pools, and costs both dolphins" with scenarios {
   with_tool(() => {
     write_file("raid.txt", "map 3\nplayers human human\nRose: done\nSlate: done\nSlate: done\n")
-    expect replies("--resume raid.txt", ["b6 a9, d7 d9, done", "yes"]) == """
+    expect run_game("--resume raid.txt", ["b6 a9, d7 d9, done", "yes"]).replies() == """
       Warning: the next drop would strand a dolphin on a9.
       Warning: the next drop would strand a dolphin on d9.
       Play that line anyway? (yes or no)
