@@ -6,6 +6,10 @@ import server/scenarios {
   CommandResult, HostProcess, becomes_true, main_host, read_file, run_command, start_command,
   write_file,
 }
+import ./positions {
+  before_the_last_turn, finished, mid_round_two, one_move_into_round_three, start_of_round_three,
+  two_idle_rounds, two_moves_into_turn_two, unplayed,
+}
 
 fn with_tool(scene: fn()) { scenarios.run(main, autostart: false, scene) }
 
@@ -263,42 +267,9 @@ test "the warning of too many follows the others, under one question" with scena
   })
 }
 
-const monday = """
-  map 3
-  players human computer
-  Rose: b6 a9, done
-  Slate: c7 a8, h7 f9, n6 k6, done
-  Slate: a8 a4, f6 e3, f9 g10, done
-  Rose: a9 b7, done
-  Rose: j6 i9
-
-  """
-
-const full = """
-  map 12
-  players human computer
-  Rose: l7 m10, done
-  Slate: c6 e8, f5 i5, n6 m9, done
-  Slate: e8 h9, h7 i9, m9 m5, done
-  Rose: m10 n7, done
-  Rose: j6 l4, n7 n4, done
-  Slate: h9 f11, i9 h6, m5 n2, done
-  Slate: h6 e7, k6 i4, n2 n6, done
-  Rose: n4 m7, done
-  Rose: done
-  Slate: f11 e8, i5 j6, i4 k6, done
-  Slate: e8 d5, e7 c5, k6 h7, done
-  Rose: done
-  Rose: d6 c3, done
-  Slate: d5 c2, c5 d3, done
-  Slate: c2 d5, d3 c6, done
-  Rose: c3 e5, done
-
-  """
-
 test "a replay has a board for each round, and moves with no reasons" with scenarios {
   with_tool(() => {
-    write_file("Monday.txt", monday)
+    write_file("Monday.txt", one_move_into_round_three)
     expect run_game("--replay Monday.txt").story() == """
       Dolphins in the Falling Flood, map 3
       New here? Type rules to learn the game, and help for the commands and the key.
@@ -342,7 +313,7 @@ test "a replay has a board for each round, and moves with no reasons" with scena
 
 test "a replay of a whole game reads no input, and shows the ending" with scenarios {
   with_tool(() => {
-    write_file("full.txt", full)
+    write_file("full.txt", finished)
     told = run_game("--replay full.txt", ["quit"]).story()
     expect told.count("=== Round") == 8 and told.count("\n\nRose waits.\n") == 2
     expect told.contains("Slate takes 7 fish.\nA Rose dolphin is stranded on l4.\n")
@@ -368,7 +339,7 @@ test "a replay of a whole game reads no input, and shows the ending" with scenar
 
 test "a round with no recorded turn has no board" with scenarios {
   with_tool(() => {
-    write_file("game", monday.trim_suffix("Rose: j6 i9\n"))
+    write_file("game", start_of_round_three)
     expect run_game("--replay game")
       .story()
       .ends_with("takes 3 fish.\n\nThe game is left unfinished.")
@@ -397,7 +368,7 @@ test "a record that's at fault, or missing, gets only its reason" with scenarios
 
 test "--replay takes no other argument" with scenarios {
   with_tool(() => {
-    write_file("game", monday)
+    write_file("game", one_move_into_round_three)
     other = each(
       "--seed 3",
       "human computer",
@@ -411,11 +382,9 @@ test "--replay takes no other argument" with scenarios {
   })
 }
 
-const monday_in_round_two = monday.replace(", done\nRose: j6 i9", ", j6 i9")
-
 test "a resumed game isn't retold, and undo reaches the start of its turn" with scenarios {
   with_tool(() => {
-    write_file("Monday.txt", monday_in_round_two)
+    write_file("Monday.txt", two_moves_into_turn_two)
     typed = ["undo", "undo", "undo", "a9 b7", "save Monday.txt", "done", "j6 i9"]
     expect run_game("--resume Monday.txt", typed).story() == """
       Dolphins in the Falling Flood, map 3
@@ -446,17 +415,17 @@ test "a resumed game isn't retold, and undo reaches the start of its turn" with 
       Rose, 2 moves left. Type FROM TO, done or help:
       The game is left unfinished.
       """
-    expect read_file("Monday.txt") == monday
+    expect read_file("Monday.txt") == one_move_into_round_three
   })
 }
 
 test "a last turn that has saved its dolphin is resumed, and not passed over" with scenarios {
   with_tool(() => {
-    late = full.replace(
+    late = before_the_last_turn.replace(
       "map 12\nplayers human computer\nRose: l7 m10, done",
       "MAP 12\r\n  players human computer\r\n\r\nrose: l7 m10 ,  done",
     )
-    write_file("late.txt", late.replace("Rose: c3 e5, done\n", "ROSE: C3 E5"))
+    write_file("late.txt", late + "ROSE: C3 E5")
     expect run_game("--resume late.txt", ["undo", "c3 e5", "done"]).story() == """
       Dolphins in the Falling Flood, map 12
       New here? Type rules to learn the game, and help for the commands and the key.
@@ -477,13 +446,13 @@ test "a last turn that has saved its dolphin is resumed, and not passed over" wi
       Slate  47  (47 fish, 0 stranded)
       Slate wins.
       """
-    expect read_file("late.txt") == full
+    expect read_file("late.txt") == finished
   })
 }
 
 test "a finished game shows its ending" with scenarios {
   with_tool(() => {
-    write_file("full.txt", full)
+    write_file("full.txt", finished)
     expect run_game("--resume full.txt").story().lines()[2..].join("\n") == """
       Rose: human, Slate: computer.
 
@@ -497,7 +466,7 @@ test "a finished game shows its ending" with scenarios {
 
 test "other players can try again from an earlier round" with scenarios {
   with_tool(() => {
-    write_file("full.txt", full)
+    write_file("full.txt", finished)
     expect run_game("--resume full.txt --round 6 --save retry.txt computer computer").story() == """
       Dolphins in the Falling Flood, map 12
       New here? Type rules to learn the game, and help for the commands and the key.
@@ -542,7 +511,7 @@ test "other players can try again from an earlier round" with scenarios {
       Slate  38  (38 fish, 0 stranded)
       Slate wins.
       """
-    expect read_file("full.txt") == full
+    expect read_file("full.txt") == finished
     expect run_game("--resume retry.txt").story() == """
       Dolphins in the Falling Flood, map 12
       New here? Type rules to learn the game, and help for the commands and the key.
@@ -558,13 +527,13 @@ test "other players can try again from an earlier round" with scenarios {
 
 test "a record reaches a round once the one before it has ended" with scenarios {
   with_tool(() => {
-    write_file("game", monday)
+    write_file("game", one_move_into_round_three)
     expect run_game("--resume game --round 1").story() == run_game("--seed 3").story()
     expect run_game("--resume game --round 3").story().contains("Rose, 3 moves left.")
     expect run_command("--resume game --round 4") == refused("the record doesn't reach round 4")
-    write_file("game", monday.trim_suffix("Rose: j6 i9\n"))
+    write_file("game", start_of_round_three)
     expect run_game("--resume game --round 3").story().contains("=== Round 3 of 8.")
-    write_file("game", monday_in_round_two)
+    write_file("game", two_moves_into_turn_two)
     expect run_command("--resume game --round 3") == refused("the record doesn't reach round 3")
   })
 }
@@ -587,13 +556,13 @@ test "a person or the computer can take over in mid-turn" with scenarios {
 
       The water falls to 7.
       """)
-    expect read_file("game") == monday.cut_text("Rose: a9").0
+    expect read_file("game") == mid_round_two
   })
 }
 
 test "a resumed game needs a player for each pod" with scenarios {
   with_tool(() => {
-    write_file("game", monday)
+    write_file("game", one_move_into_round_three)
     expect run_command("--resume game {"human ".repeat(each(1, 3, 5))}")
       == refused("name 2 players for this game, or none")
   })
@@ -601,7 +570,7 @@ test "a resumed game needs a player for each pod" with scenarios {
 
 test "--seed can't go with --resume, and --round needs it and a round" with scenarios {
   with_tool(() => {
-    write_file("game", monday)
+    write_file("game", one_move_into_round_three)
     run = run_command(
       each(
         "--resume game --seed 3",
@@ -614,18 +583,16 @@ test "--seed can't go with --resume, and --round needs it and a round" with scen
   })
 }
 
-const header = "map 3\nplayers human computer\n"
-
 test "the file is up to date at each prompt, and nothing is said of it" with scenarios {
   with_tool(() => {
     expect io.list_names(".") == ["data"]
     game = start_command("--seed 3 --save game")
     _ = prompted(game)
-    expect read_file("game") == header
+    expect read_file("game") == unplayed
     _ = prompted(game, "b6 a9")
-    expect read_file("game") == header + "Rose: b6 a9\n"
+    expect read_file("game") == unplayed + "Rose: b6 a9\n"
     _ = prompted(game, "undo")
-    expect read_file("game") == header
+    expect read_file("game") == unplayed
     game.close_input()
     expect game.wait_for_exit(1m) == 0 and files() == ["game"]
     expect game.stdout() == run_command("--seed 3", input: "b6 a9\nundo\n").stdout
@@ -634,8 +601,8 @@ test "the file is up to date at each prompt, and nothing is said of it" with sce
 
 test "a game that can't start prints and writes nothing" with scenarios {
   with_tool(() => {
-    write_file("game", monday.upper_ascii())
-    write_file("bad", monday + "splash")
+    write_file("game", one_move_into_round_three.upper_ascii())
+    write_file("bad", one_move_into_round_three + "splash")
     run = run_command(
       each(
         "--save game",
@@ -651,18 +618,19 @@ test "a game that can't start prints and writes nothing" with scenarios {
     )
     expect run.exit_code == 1 and run.stdout == "" and run.stderr != ""
     expect files() == ["bad", "game"]
-    expect read_file("game") == monday.upper_ascii() and read_file("bad") == monday + "splash"
+    expect read_file("game") == one_move_into_round_three.upper_ascii()
+      and read_file("bad") == one_move_into_round_three + "splash"
   })
 }
 
 test "--round, --save and --replay leave the record that was read untouched" with scenarios {
   with_tool(() => {
-    write_file("game", monday.upper_ascii())
+    write_file("game", one_move_into_round_three.upper_ascii())
     _ = run_game(each("--resume game --round 3", "--replay game"), ["d7 d8"])
     expect files() == ["game"]
     _ = run_game("--resume game --save new human human", ["undo"])
-    expect read_file("new") == monday.replace("computer", "human").trim_suffix("Rose: j6 i9\n")
-    expect read_file("game") == monday.upper_ascii()
+    expect read_file("new") == start_of_round_three.replace("computer", "human")
+    expect read_file("game") == one_move_into_round_three.upper_ascii()
   })
 }
 
@@ -687,10 +655,10 @@ test "a write that fails is reported, and the file catches up when it can" with 
       Swim there anyway? (yes or no)
 
       """
-    expect read_file("game") == header
+    expect read_file("game") == unplayed
     main_host().edit_disk(disk => disk.free_bytes = 1_000_000)
     expect not prompted(game, "no").contains("save")
-    expect read_file("game") == monday.cut_text("Rose: a9").0
+    expect read_file("game") == mid_round_two
   })
 }
 
@@ -699,7 +667,7 @@ test "a deleted file is made again, but one that's put in its place is left alon
     game = start_command("--seed 3 --save game")
     _ = prompted(game)
     io.remove("game")
-    expect not prompted(game, "").contains("save") and read_file("game") == header
+    expect not prompted(game, "").contains("save") and read_file("game") == unplayed
     write_file("game", "Buy bait.\n")
     expect prompted(game, "b6 a9").contains("Can't save to game.")
     game.close_input()
@@ -711,14 +679,14 @@ test "a deleted file is made again, but one that's put in its place is left alon
 test "of two games that share a file, the second to move doesn't undo the first's save"
     with scenarios {
   with_tool(() => {
-    write_file("game", header)
+    write_file("game", unplayed)
     games = [start_command("--resume game"), start_command("--resume game")]
     expect becomes_true(1m, () => games.all(game => game.stdout().ends_with(":\n")))
     moves = ["b6 a9", "g7 g8"]
     replies = tasks.map_index(2, i => prompted(games[i], moves[i]))
     expect replies.count(reply => reply.contains("Can't save to game.")) == 1
     first = if replies[0].contains("Can't") { 1 } else { 0 }
-    expect read_file("game") == "{header}Rose: {moves[first]}\n"
+    expect read_file("game") == "{unplayed}Rose: {moves[first]}\n"
   })
 }
 
@@ -731,9 +699,9 @@ test "whatever fails, the file holds a whole record of the game" with scenarios 
       ("--resume game", ""),
     )
     is_new = arguments != "--resume game"
-    if not is_new { write_file("game", header) }
+    if not is_new { write_file("game", unplayed) }
     simulate(() => { _ = run_command(arguments, input: "{typed}b6 a9\ng7 g8\n") })
-    records = ["", "Rose: b6 a9\n", "Rose: b6 a9, g7 g8\n"].map(turn => header + turn)
+    records = ["", "Rose: b6 a9\n", "Rose: b6 a9, g7 g8\n"].map(turn => unplayed + turn)
     expect if read_file("game") is some(text) { records.has(text) } else { is_new }
     expect read_file("notes.txt") == "Buy bait.\n"
   })
@@ -766,7 +734,7 @@ test "save takes a good name that's free, and the file is then kept up to date" 
       Rose, 1 move left. Type FROM TO, done or help:
       The game is left unfinished.
       """)
-    expect read_file("Monday.txt") == monday_in_round_two
+    expect read_file("Monday.txt") == two_moves_into_turn_two
     expect read_file("notes.txt") == "Buy bait.\n" and files() == ["Monday.txt", "notes.txt"]
   })
 }
@@ -796,22 +764,22 @@ test "a new file takes the place of the earlier one, unless it's refused" with s
     expect run_game("--seed 3 --save one", [
       "b6 a9", "save two", "g7 g8", "save one", "save data", "save ?", "undo", "undo",
     ]).about_saving() == "Saved to two. one already exists. data already exists. Can't save to ?."
-    expect read_file("one") == header + "Rose: b6 a9\n" and read_file("two") == header
+    expect read_file("one") == unplayed + "Rose: b6 a9\n" and read_file("two") == unplayed
   })
 }
 
 test "a game that's tried again can't be saved over its record" with scenarios {
   with_tool(() => {
-    write_file("game", monday)
+    write_file("game", one_move_into_round_three)
     expect run_game("--resume game --round 1", ["save game", "save new"]).about_saving()
       == "game already exists. Saved to new."
-    expect read_file("game") == monday and read_file("new") == header
+    expect read_file("game") == one_move_into_round_three and read_file("new") == unplayed
   })
 }
 
 test "the game's own file is known by any of its names" with scenarios {
   with_tool(() => {
-    write_file("game", header)
+    write_file("game", unplayed)
     file_details.make_symlink("game", "soft")
     (given, name) = each(
       ("./game", "game"),
@@ -823,7 +791,7 @@ test "the game's own file is known by any of its names" with scenarios {
     if name == "hard" { file_details.make_hard_link("game", "hard") }
     expect run_game("--resume {given}", ["save {name}", "b6 a9"]).about_saving()
       == "Saved to {name}."
-    expect io.read_text("./{name}") == header + "Rose: b6 a9\n"
+    expect io.read_text("./{name}") == unplayed + "Rose: b6 a9\n"
   })
 }
 
@@ -849,7 +817,7 @@ test "a save that fails says so once, and the game keeps the file it had" with s
     expect prompted(game, "save game").starts_with("Can't save to game.\nRose, 2 moves")
     main_host().edit_disk(disk => disk.free_bytes = 1_000_000)
     _ = prompted(game, "")
-    expect read_file("game") == header + "Rose: b6 a9\n" and files() == ["game"]
+    expect read_file("game") == unplayed + "Rose: b6 a9\n" and files() == ["game"]
   })
 }
 
@@ -1075,7 +1043,7 @@ test "a line is saved and resumed like any moves, unless it's refused" with scen
       Nothing on that line was played.
       Rose, 1 move left. Type FROM TO, done or help:
       """
-    expect read_file("one.txt") == header + """
+    expect read_file("one.txt") == unplayed + """
       Rose: b6 a9, d7 a8, done
       Slate: c7 e9, f6 e3, n6 k6, done
       Slate: e9 g10, h7 h11, k6 m8, done
@@ -1100,8 +1068,7 @@ test "a line is saved and resumed like any moves, unless it's refused" with scen
 
 test "a line is warned of before any of it is played or saved, and needs a yes" with scenarios {
   with_tool(() => {
-    round_two = monday.cut_text("Rose: a9").0
-    write_file("game", round_two)
+    write_file("game", mid_round_two)
     game = start_command("--resume game")
     _ = prompted(game)
     line = "Rose: g7 g8, d7 d9, done"
@@ -1111,18 +1078,18 @@ test "a line is warned of before any of it is played or saved, and needs a yes" 
       Play that line anyway? (yes or no)
 
       """
-    expect prompted(game, line) == warning and read_file("game") == round_two
+    expect prompted(game, line) == warning and read_file("game") == mid_round_two
     for other in ["", "Slate: done", "yes, done", "a9 b7"] {
       expect prompted(game, other) == "That line wasn't played. Answer yes or no first.\n{warning}"
-      expect read_file("game") == round_two
+      expect read_file("game") == mid_round_two
     }
 
     expect prompted(game, each("no", "undo")).starts_with("Canceled.")
     expect prompted(game, "yes").starts_with("There's no question to answer.\nRose, 3 moves left.")
-    expect prompted(game, line) == warning and read_file("game") == round_two
+    expect prompted(game, line) == warning and read_file("game") == mid_round_two
     expect prompted(game, "yes")
       .starts_with("Rose swims g7 to g8.\nRose swims d7 to d9.\n\nThe water falls to 6.\n")
-    expect read_file("game") == "{round_two}{line}\n"
+    expect read_file("game") == "{mid_round_two}{line}\n"
   })
 }
 
@@ -1335,8 +1302,8 @@ test "a game that ends with no file can still be saved" with scenarios {
 // Starts a game near its end, and returns the lines that finish it. That's by a person's turn, a
 // yes, the computer's turn, or turns that are passed over.
 fn any_ending() -> (Str, Str) {
-  write_file("full", full)
-  write_file("idle", header + "Rose: done\nSlate: done\nSlate: done\nRose: done\n".repeat(3))
+  write_file("full", finished)
+  write_file("idle", unplayed + two_idle_rounds.repeat(3))
   each(
     ("--resume full --round 8", "c3 e5, done\n"),
     ("--resume full --round 8", "done\nyes\n"),
@@ -1390,7 +1357,7 @@ test "however a person's game ends, it's kept whole unless they give it up" with
 
 test "a finished game is saved once its own file catches up" with scenarios {
   with_tool(() => {
-    write_file("game", full.trim_suffix("Rose: c3 e5, done\n"))
+    write_file("game", before_the_last_turn)
     game = start_command("--resume game")
     _ = prompted(game)
     main_host().edit_disk(disk => disk.free_bytes = 0)
@@ -1400,13 +1367,13 @@ test "a finished game is saved once its own file catches up" with scenarios {
     (line, reply) = each(("save game", "Saved to game.\n"), ("", ""), ("quit", ""))
     game.type_text("{line}\n")
     expect game.wait_for_exit(1m) == 0 and game.stdout() == before + reply
-    expect read_file("game") == full
+    expect read_file("game") == finished
   })
 }
 
 test "a game between computers ends with no prompt, even if a person began it" with scenarios {
   with_tool(() => {
-    write_file("full", full)
+    write_file("full", finished)
     expect run_game("--resume full --round 8 computer computer", ["save new"])
       .story()
       .ends_with("\nSlate wins.")
@@ -1452,7 +1419,7 @@ test "it's an Amber dolphin that's stranded" with scenarios {
 
 test "a square lists where its dolphin can swim, and a refused move says why" with scenarios {
   with_tool(() => {
-    write_file("g.txt", monday.cut_text("Rose: a9").0)
+    write_file("g.txt", mid_round_two)
     expect run_game("--resume g.txt", [
       "d7", "a9", "a4", "d7 e7", "d7 n1", "d7 g7", "a4 a3", "a9 b7", "b7", "b7 b6", "d7 d6",
       "g7 g6", "j6", "j6 j5", "no",
@@ -1495,7 +1462,7 @@ test "a square lists where its dolphin can swim, and a refused move says why" wi
 
 test "map looks ahead but not back, and tree shows the splits to come" with scenarios {
   with_tool(() => {
-    write_file("g.txt", monday.cut_text("Rose: a9").0)
+    write_file("g.txt", mid_round_two)
     expect run_game("--resume g.txt", ["map 3", "map 8", "map 9", "tree"]).replies() == """
           Now, with the height of the ground            With the water at 3
           a  b  c  d  e  f  g  h  i  j  k  l  m  n      a b c d e f g h i j k l m n
@@ -1537,7 +1504,7 @@ test "map looks ahead but not back, and tree shows the splits to come" with scen
 
 test "a hint cancels a question and plays nothing, and help lists the commands" with scenarios {
   with_tool(() => {
-    write_file("g.txt", monday.cut_text("Rose: a9").0)
+    write_file("g.txt", mid_round_two)
     expect run_game("--resume g.txt", [
       "hint",
       "d7 d9",
@@ -1601,11 +1568,7 @@ test "a hint cancels a question and plays nothing, and help lists the commands" 
 
 test "a draw can be given up unsaved" with scenarios {
   with_tool(() => {
-    write_file(
-      "idle.txt",
-      "map 1\nplayers human human\n"
-        + "Rose: done\nSlate: done\nSlate: done\nRose: done\n".repeat(3),
-    )
+    write_file("idle.txt", "map 1\nplayers human human\n" + two_idle_rounds.repeat(3))
     expect run_game("--resume idle.txt --round 7", [
       "done", "done", "undo", "quit", "save late.txt",
     ]).replies() == """
@@ -1718,14 +1681,14 @@ test "a recorded turn with four moves is refused for the first that isn't allowe
       ("b6 a9, d7 d8, g7 g8, j6 j5", "j6 j5 isn't allowed, since the pod has made its 3 moves"),
       ("b6 a9, d7 e7, g7 g8, j6 j5", "d7 e7 isn't allowed, since that's dry land"),
     )
-    write_file("g.txt", "{header}Rose: {moves}, done\n")
+    write_file("g.txt", "{unplayed}Rose: {moves}, done\n")
     expect run_command("--resume g.txt") == refused("\"g.txt\": line 3: {why}")
   })
 }
 
 test "a seed for a resumed game is refused by name" with scenarios {
   with_tool(() => {
-    write_file("g.txt", monday.cut_text("Rose: a9").0)
+    write_file("g.txt", mid_round_two)
     expect run_command("--resume g.txt --seed 3") == CommandResult {
       exit_code: 2,
       stderr: "dolphins: --seed can't be used with --resume (see --help)\n",

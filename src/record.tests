@@ -2,6 +2,7 @@ import random { Rng }
 import ./computer
 import ./drawings { lagoon_game }
 import ./game { Move }
+import ./positions { mid_round_two, one_move_into_turn_two, two_idle_rounds, unplayed }
 
 // Types each of these lines on map 3, against the computer, and returns the record.
 fn record_after(typed: [Str]) -> Text {
@@ -11,24 +12,15 @@ fn record_after(typed: [Str]) -> Text {
   Record.of(3, session).text()
 }
 
-const into_round_two = """
-  map 3
-  players human computer
-  Rose: b6 a9, done
-  Slate: c7 a8, h7 f9, n6 k6, done
-  Slate: a8 a4, f6 e3, f9 g10, done
-  Rose: a9 b7
-
-  """
-
 test "each ended turn has a line, and the turn in progress comes last if it has moves" {
-  expect record_after([]) == "map 3\nplayers human computer\n"
-  expect record_after(["b6 a9", "done", "a9 b7"]) == into_round_two
-  expect record_after(["b6 a9", "done"]) == into_round_two.trim_suffix("Rose: a9 b7\n")
+  expect record_after([]) == unplayed
+  expect record_after(["b6 a9", "done", "a9 b7"]) == one_move_into_turn_two
+  expect record_after(["b6 a9", "done"]) == mid_round_two
 }
 
 test "undone moves, and actions that wait for a yes, are left out" {
-  expect record_after(["b6 a9", "done", "g7 g8", "undo", "a9 b7", "d7 d9"]) == into_round_two
+  expect record_after(["b6 a9", "done", "g7 g8", "undo", "a9 b7", "d7 d9"])
+    == one_move_into_turn_two
   expect record_after(["b6 a9", "done", "a9 b7", "d7 d9", "yes"])
     .ends_with("\nRose: a9 b7, d7 d9\n")
   expect record_after(["b6 a9", "done", "done"]) == record_after(["b6 a9", "done"])
@@ -42,15 +34,15 @@ test "a turn that's passed over has a line too" {
 
 test "a record reads back, whatever its letter case, blank lines and white space" {
   text = each(
-    into_round_two,
-    into_round_two.upper_ascii(),
-    into_round_two.trim(),
-    into_round_two.replace("\n", " \r\n\t\r\n  "),
-    into_round_two.replace(" ", " \t ").replace(",", " ,").replace(":", " :"),
-    into_round_two.replace(", ", ",").replace(": ", ":"),
-    "\u{feff}\n" + into_round_two,
+    one_move_into_turn_two,
+    one_move_into_turn_two.upper_ascii(),
+    one_move_into_turn_two.trim(),
+    one_move_into_turn_two.replace("\n", " \r\n\t\r\n  "),
+    one_move_into_turn_two.replace(" ", " \t ").replace(",", " ,").replace(":", " :"),
+    one_move_into_turn_two.replace(", ", ",").replace(": ", ":"),
+    "\u{feff}\n" + one_move_into_turn_two,
   )
-  expect parse(text).text() == into_round_two
+  expect parse(text).text() == one_move_into_turn_two
 }
 
 // Unicode's White_Space characters, but for the line feed, which ends a line.
@@ -65,7 +57,7 @@ fn spaced(text: Str, space: Char) -> Text {
 
 test "every kind of white space is a space, in a record and in each command" {
   space = each(white_space.char_list())
-  expect parse(spaced(into_round_two, space)).text() == into_round_two
+  expect parse(spaced(one_move_into_turn_two, space)).text() == one_move_into_turn_two
   for line in [
     "b6 a9", "b6", "done", "undo", "yes", "y", "no", "map", "map 3", "tree", "hint", "save Monday",
     "help", "rules", "quit", "b6 a9, done", "Rose: b6 a9, d7 a8",
@@ -77,7 +69,7 @@ test "every kind of white space is a space, in a record and in each command" {
 }
 
 test "any allowed move stands as written, however unwise" {
-  text = into_round_two.replace("Rose: a9 b7", "Rose: d7 d9, done\nRose: done\nSlate: a4 a3")
+  text = mid_round_two + "Rose: d7 d9, done\nRose: done\nSlate: a4 a3\n"
   expect parse(text).text() == text
 }
 
@@ -104,7 +96,8 @@ test "a record starts with its map and its players" {
     == "line 2: expected 2 to 4 players, as in `players human computer`"
 }
 
-const opening = "map 3\nplayers human computer\n\n"
+// A blank line is counted too, so the first turn is on line 4.
+const opening = unplayed + "\n"
 
 test "a malformed turn is refused" {
   line = each(
@@ -155,7 +148,7 @@ test "the first line at fault is the one that's named" {
 }
 
 test "no turn follows the game's end" {
-  whole = opening + "Rose: done\nSlate: done\nSlate: done\nRose: done\n".repeat(4)
+  whole = opening + two_idle_rounds.repeat(4)
   expect parse(whole).turns.size == 16
   expect complaint(whole + each("Rose: done", "Slate: done", "Rose: b6 a6"))
     == "line 20: the game is already over"
