@@ -1,4 +1,5 @@
-// These tests run the real main on a simulated machine.
+// Runs the real main on a simulated machine, for the tests in scenes/, which has a file for each
+// subject.
 import file_details
 import io
 import tasks
@@ -11,20 +12,20 @@ import ./positions {
   two_idle_rounds, two_moves_into_turn_two, unplayed,
 }
 
-fn with_tool(scene: fn()) { scenarios.run(main, autostart: false, scene) }
+pub fn with_tool(scene: fn()) { scenarios.run(main, autostart: false, scene) }
 
 // All that a game printed. Its methods pick out the parts that a test is about.
-type Transcript { text: Text }
+pub type Transcript { text: Text }
 
 // Runs the program, types each of these lines, and expects it to end well.
-fn run_game(arguments: Str, typed: [Str] = []) -> Transcript {
+pub fn run_game(arguments: Str, typed: [Str] = []) -> Transcript {
   run = run_command(arguments, input: typed.join("\n"))
   expect run.exit_code == 0 and run.stderr == ""
   Transcript { text: run.stdout }
 }
 
 // Everything, but with each board cut down to its first and last lines.
-fn Transcript.story(self) -> Text {
+pub fn Transcript.story(self) -> Text {
   var lines = List<Str>(), is_in_board = false
   for line in @text.lines() {
     if line.contains(" to move, ") { is_in_board = false }
@@ -36,18 +37,18 @@ fn Transcript.story(self) -> Text {
 }
 
 // The story from the first prompt until the input ends.
-fn Transcript.replies(self) -> Text {
+pub fn Transcript.replies(self) -> Text {
   story = @story()
   (_, some(rest)) = story.cut_text(" done or help:\n") else panic("no prompt")
   copy rest.trim_suffix("\nThe game is left unfinished.")
 }
 
 // Each board's heading, and what's said of dangers.
-fn Transcript.cautions(self) -> Text {
+pub fn Transcript.cautions(self) -> Text {
   @lines_with(["===", "Move now", "In danger", "Warning", "(yes or no)", "Canceled"]).join("\n")
 }
 
-fn Transcript.about_saving(self) -> Text {
+pub fn Transcript.about_saving(self) -> Text {
   @lines_with(["Saved to", "Can't save", "exists"]).join(" ")
 }
 
@@ -55,15 +56,15 @@ fn Transcript.lines_with(self, marks: [Str]) -> List<Str> {
   @text.lines().filter(line => marks.any(mark => line.contains(mark)))
 }
 
-fn refused(why: Str) -> CommandResult {
+pub fn refused(why: Str) -> CommandResult {
   CommandResult { exit_code: 1, stderr: "dolphins: {why}\n" }
 }
 
 // A scene starts with a folder of its own, called data.
-fn files() -> List<Text> { io.list_names(".").filter(name => name != "data") }
+pub fn files() -> List<Text> { io.list_names(".").filter(name => name != "data") }
 
 // Waits for the game to ask for a line, after typing one if it's given.
-fn prompted(game: HostProcess, line: Str? = none) -> Text {
+pub fn prompted(game: HostProcess, line: Str? = none) -> Text {
   before = game.stdout().size
   if line is some(typed) { game.type_text("{typed}\n") }
   expect becomes_true(1m, () => {
@@ -136,49 +137,6 @@ test "only a terminal gets color" with scenarios {
   })
 }
 
-test "a dolphin that has moved isn't told to move, until that's undone" with scenarios {
-  with_tool(() => {
-    expect run_game("--seed 3 human computer", [
-      "b6 a9", "done", "d7 d9", "yes", "map", "undo", "map",
-    ]).cautions() == """
-      === Round 1 of 8. The water is at 8. ===
-      === Round 2 of 8. The water is at 7. ===
-      Move now or be stranded: a9.
-      Warning: the next drop would strand a dolphin on d9.
-      Swim there anyway? (yes or no)
-      === Round 2 of 8. The water is at 7. ===
-      Move now or be stranded: a9.
-      In danger, with no safe move: d9.
-      === Round 2 of 8. The water is at 7. ===
-      Move now or be stranded: a9.
-      """
-  })
-}
-
-test "a dolphin whose safe squares are all filled isn't told to move" with scenarios {
-  with_tool(() => {
-    typed = ["j7 g7", "b6 b2", "d6 a5", "done", "a5 d5", "b2 b1", "g6 h9", "done"]
-    expect run_game("--seed 272 computer human computer computer", typed).cautions() == """
-      === Round 1 of 8. The water is at 8. ===
-      === Round 2 of 8. The water is at 7. ===
-      Move now or be stranded: a5 b2.
-      === Round 3 of 8. The water is at 6. ===
-      In danger, with no safe move: b1.
-      """
-  })
-}
-
-test "someone who only watches is told which dolphins can be saved" with scenarios {
-  with_tool(() => {
-    expect run_game("--seed 5 computer computer computer").cautions().ends_with("""
-      === Round 8 of 8. The water is at 1. ===
-      Move now or be stranded: k9.
-      In danger, with no safe move: k10 l11.
-      === Only the river is left. ===
-      """)
-  })
-}
-
 test "the rules say that a way out can be blocked" with scenarios {
   with_tool(() => {
     expect run_command("--seed 3 human computer", input: "rules\n").stdout.contains("""
@@ -187,83 +145,6 @@ test "the rules say that a way out can be blocked" with scenarios {
 
       Each fish scores 1
       """)
-  })
-}
-
-test "five dolphins to get out are warned of, and two are then lost" with scenarios {
-  with_tool(() => {
-    typed = [
-      "n5 n9", "c6 e8", "f5 e7", "done", "k6 l9", "h6 i9", "n9 k10", "done", "yes", "l9 k6",
-      "i9 j6", "e8 f5", "map", "done", "yes",
-    ]
-    expect run_game("--seed 89 computer human", typed).cautions() == """
-      === Round 1 of 8. The water is at 8. ===
-      === Round 2 of 8. The water is at 7. ===
-      Warning: 5 dolphins would have to move in your next turn, and only 3 can: e7 e8 i9 k10 l9.
-      End your turn anyway? (yes or no)
-      === Round 3 of 8. The water is at 6. ===
-      Move now or be stranded: e7 e8 i9 k10 l9.
-      === Round 3 of 8. The water is at 6. ===
-      In danger, with no safe move: e7 k10.
-      Warning: the next drop would strand a dolphin on e7.
-      Warning: the next drop would strand a dolphin on k10.
-      End your turn anyway? (yes or no)
-      === Round 4 of 8. The water is at 5. ===
-      """
-  })
-}
-
-test "undo brings the dolphins to get out down to three, and the warning goes" with scenarios {
-  with_tool(() => {
-    typed = [
-      "n5 n9", "c6 e8", "f5 e7", "done", "k6 l9", "h6 i9", "done", "no", "undo", "done", "undo",
-      "done",
-    ]
-    expect run_game("--seed 89 computer human", typed).cautions() == """
-      === Round 1 of 8. The water is at 8. ===
-      === Round 2 of 8. The water is at 7. ===
-      Warning: 5 dolphins would have to move in your next turn, and only 3 can: e7 e8 i9 l9 n9.
-      End your turn anyway? (yes or no)
-      Canceled.
-      Warning: 4 dolphins would have to move in your next turn, and only 3 can: e7 e8 l9 n9.
-      End your turn anyway? (yes or no)
-      Canceled.
-      === Round 3 of 8. The water is at 6. ===
-      Move now or be stranded: e7 e8 n9.
-      """
-  })
-}
-
-test "a dolphin that's already in danger isn't one to get out" with scenarios {
-  with_tool(() => {
-    typed = ["n5 n9", "c6 e8", "f5 e7", "done", "k6 l9", "n9 m11", "yes", "done"]
-    expect run_game("--seed 89 computer human", typed).cautions() == """
-      === Round 1 of 8. The water is at 8. ===
-      === Round 2 of 8. The water is at 7. ===
-      Warning: the next drop would leave a dolphin on m11 too far in to get out.
-      Swim there anyway? (yes or no)
-      === Round 3 of 8. The water is at 6. ===
-      Move now or be stranded: e7 e8 l9.
-      In danger, with no safe move: m11.
-      """
-  })
-}
-
-test "the warning of too many follows the others, under one question" with scenarios {
-  with_tool(() => {
-    typed = ["b6 a9", "d6 c7", "done", "done", "done", "g6 d7", "j6 h4", "l7 i6", "done", "yes"]
-    expect run_game("--seed 0 human human", typed).cautions() == """
-      === Round 1 of 8. The water is at 8. ===
-      === Round 1 of 8. The water is at 8. ===
-      === Round 2 of 8. The water is at 7. ===
-      === Round 2 of 8. The water is at 7. ===
-      Move now or be stranded: a9.
-      Warning: the next drop would strand a dolphin on a9.
-      Warning: 4 dolphins would have to move in your next turn, and only 3 can: c7 d7 h4 i6.
-      End your turn anyway? (yes or no)
-      === Round 3 of 8. The water is at 6. ===
-      Move now or be stranded: c7 d7 h4 i6.
-      """
   })
 }
 
@@ -1066,199 +947,11 @@ test "a line is saved and resumed like any moves, unless it's refused" with scen
   })
 }
 
-test "a line is warned of before any of it is played or saved, and needs a yes" with scenarios {
-  with_tool(() => {
-    write_file("game", mid_round_two)
-    game = start_command("--resume game")
-    _ = prompted(game)
-    line = "Rose: g7 g8, d7 d9, done"
-    warning = """
-      Warning: the next drop would strand a dolphin on d9.
-      Warning: the next drop would strand a dolphin on a9.
-      Play that line anyway? (yes or no)
-
-      """
-    expect prompted(game, line) == warning and read_file("game") == mid_round_two
-    for other in ["", "Slate: done", "yes, done", "a9 b7"] {
-      expect prompted(game, other) == "That line wasn't played. Answer yes or no first.\n{warning}"
-      expect read_file("game") == mid_round_two
-    }
-
-    expect prompted(game, each("no", "undo")).starts_with("Canceled.")
-    expect prompted(game, "yes").starts_with("There's no question to answer.\nRose, 3 moves left.")
-    expect prompted(game, line) == warning and read_file("game") == mid_round_two
-    expect prompted(game, "yes")
-      .starts_with("Rose swims g7 to g8.\nRose swims d7 to d9.\n\nThe water falls to 6.\n")
-    expect read_file("game") == "{mid_round_two}{line}\n"
-  })
-}
-
 test "help explains a turn on one line" with scenarios {
   with_tool(() => {
     expect run_game("--seed 3", ["help"])
       .replies()
       .contains("\nb6 a9, d7 a8, done\nRose: b6 a9, d7 a8\n")
-  })
-}
-
-test "a pasted turn isn't played in place of the one that was warned of" with scenarios {
-  with_tool(() => {
-    expect run_game("--seed 3", [
-      "Rose: done", "Rose: d7 d9, done", "Rose: j6 i3, done", "", "Rose: i3 j6, done", "no", "map",
-    ])
-      .replies()
-      .ends_with("""
-        Rose, 3 moves left. Type FROM TO, done or help:
-        Warning: the next drop would strand a dolphin on d9.
-        Play that line anyway? (yes or no)
-        That line wasn't played. Answer yes or no first.
-        Warning: the next drop would strand a dolphin on d9.
-        Play that line anyway? (yes or no)
-        That line wasn't played. Answer yes or no first.
-        Warning: the next drop would strand a dolphin on d9.
-        Play that line anyway? (yes or no)
-        That line wasn't played. Answer yes or no first.
-        Warning: the next drop would strand a dolphin on d9.
-        Play that line anyway? (yes or no)
-        Canceled.
-        Rose, 3 moves left. Type FROM TO, done or help:
-
-        === Round 2 of 8. The water is at 7. ===
-        Rose to move, then the water falls. Dolphins: b6 d7 g7 j6 l7.
-        Rose, 3 moves left. Type FROM TO, done or help:
-        """)
-  })
-}
-
-test "a question outlasts the lines that it refuses, but not a command" with scenarios {
-  with_tool(() => {
-    expect run_game("--seed 3", [
-      "b6 a9", "done", "d7 d9", "done", "oops", "Slate: done", "yes", "undo", "done", "a9 b7",
-      "undo", "yes", "a9 b7",
-    ])
-      .replies()
-      .ends_with("""
-        Rose, 3 moves left. Type FROM TO, done or help:
-        Warning: the next drop would strand a dolphin on d9.
-        Swim there anyway? (yes or no)
-        That line wasn't played. Answer yes or no first.
-        Warning: the next drop would strand a dolphin on d9.
-        Swim there anyway? (yes or no)
-        That line wasn't played. Answer yes or no first.
-        Warning: the next drop would strand a dolphin on d9.
-        Swim there anyway? (yes or no)
-        That line wasn't played. Answer yes or no first.
-        Warning: the next drop would strand a dolphin on d9.
-        Swim there anyway? (yes or no)
-        Rose swims d7 to d9.
-        Rose, 2 moves left. Type FROM TO, done or help:
-        Your last move is taken back.
-        Rose, 3 moves left. Type FROM TO, done or help:
-        Warning: the next drop would strand a dolphin on a9.
-        End your turn anyway? (yes or no)
-        That line wasn't played. Answer yes or no first.
-        Warning: the next drop would strand a dolphin on a9.
-        End your turn anyway? (yes or no)
-        Canceled.
-        You haven't moved in this turn.
-        Rose, 3 moves left. Type FROM TO, done or help:
-        There's no question to answer.
-        Rose, 3 moves left. Type FROM TO, done or help:
-        Rose swims a9 to b7.
-        Rose, 2 moves left. Type FROM TO, done or help:
-        """)
-  })
-}
-
-test "two dolphins with one way out between them are warned of" with scenarios {
-  with_tool(() => {
-    expect run_game("--seed 15 human human", [
-      "done", "done", "done", "d6 d9, g6 e8, done", "no", "d6 d9", "g6 e8", "done", "undo", "done",
-    ])
-      .replies()
-      .ends_with("""
-        Rose, 3 moves left. Type FROM TO, done or help:
-        Warning: your own dolphins would be in the way, so these couldn't all get out in your next turn: d9 e8.
-        Play that line anyway? (yes or no)
-        Canceled.
-        Rose, 3 moves left. Type FROM TO, done or help:
-        Rose swims d6 to d9.
-        Rose, 2 moves left. Type FROM TO, done or help:
-        Rose swims g6 to e8.
-        Rose, 1 move left. Type FROM TO, done or help:
-        Warning: your own dolphins would be in the way, so these couldn't all get out in your next turn: d9 e8.
-        End your turn anyway? (yes or no)
-        Canceled.
-        Your last move is taken back.
-        Rose, 2 moves left. Type FROM TO, done or help:
-
-        The water falls to 6.
-        Pool c8 is cut off (Rose 1). Rose takes 8 fish.
-
-        === Round 3 of 8. The water is at 6. ===
-        Rose to move, then Slate. Dolphins: b6 d9 g6 j5 l6.
-        Move now or be stranded: d9.
-        Rose, 3 moves left. Type FROM TO, done or help:
-        """)
-  })
-}
-
-test "moving a dolphin aside makes room, but takes one of the three moves" with scenarios {
-  with_tool(() => {
-    write_file(
-      "g.txt",
-      """
-        map 892
-        players human computer
-        Rose: g6 f3, j5 j9, l7 k9, done
-        Slate: f5 g4, n6 n2, k6 k8, done
-        Slate: h6 e7, g4 f5, n2 n5, done
-        Rose: d6 e8, f3 d5, j9 m10, done
-        Rose: d5 b4, e8 d5, k9 i10, done
-        Slate: e7 c5, k8 j11, n5 n9, done
-        Slate: c5 a3, j11 k8, n9 l9, done
-        """,
-    )
-    expect run_game("--resume g.txt", [
-      "b4 a2, m10 k10, done",
-      "no",
-      "b4 b2, m10 k10, i10 j8",
-      "undo",
-      "undo",
-      "undo",
-      "b4 a2, m10 k10, i10 j8, done",
-      "yes",
-    ]).replies() == """
-      Warning: the next drop would strand a dolphin on i10.
-      Play that line anyway? (yes or no)
-      Canceled.
-      Rose, 3 moves left. Type FROM TO, done or help:
-      Rose swims b4 to b2.
-      Rose swims m10 to k10.
-      Rose swims i10 to j8.
-      Rose, 0 moves left. Type done or undo:
-      Your last move is taken back.
-      Rose, 1 move left. Type FROM TO, done or help:
-      Your last move is taken back.
-      Rose, 2 moves left. Type FROM TO, done or help:
-      Your last move is taken back.
-      Rose, 3 moves left. Type FROM TO, done or help:
-      Warning: your own dolphins would be in the way, so these couldn't all get out in your next turn: a2 j8 k10.
-      Play that line anyway? (yes or no)
-      Rose swims b4 to a2.
-      Rose swims m10 to k10.
-      Rose swims i10 to j8.
-
-      The water falls to 4.
-      Pool a2 is cut off (Rose 1, Slate 1). Rose and Slate take 2 fish each, and 1 gets away.
-      Pool k8 is cut off (Rose 2, Slate 2). Rose and Slate take 2 fish each.
-
-      === Round 5 of 8. The water is at 4. ===
-      Rose to move, then Slate. Dolphins: a2 b5 d5 j8 k10.
-      Move now or be stranded: j8 k10.
-      In danger, with no safe move: a2.
-      Rose, 3 moves left. Type FROM TO, done or help:
-      """
   })
 }
 
