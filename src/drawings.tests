@@ -28,25 +28,28 @@ pub fn lagoon() -> Forest {
   ])
 }
 
-pub fn lagoon_fish() -> Fish {
+// Puts this many fish on each of these squares.
+pub fn fish_on(shoals: [(Str, Int)]) -> Fish {
   var fish: Fish = [0; square_count]
-  fish[at("e1")] = 3
-  fish[at("i1")] = 4
-  fish[at("e4")] = 5
+  for (name, count) in shoals { fish[at(name)] = count }
   fish
 }
+
+pub fn lagoon_fish() -> Fish { fish_on([("e1", 3), ("i1", 4), ("e4", 5)]) }
 
 pub fn move(from: Str, to: Str) -> Move { Move { from: at(from), to: at(to) } }
 
 // Each text lists the squares of one pod's dolphins.
-pub fn lagoon_game(pods: [Str]) -> Game {
+pub fn game_on(take forest: Forest, pods: [Str], fish: Fish = [0; square_count]) -> Game {
   var dolphins = List<Dolphin>()
   for pod, names in pods {
     for name in names.words() { dolphins.push(Dolphin { pod, square: at(name) }) }
   }
 
-  Game(lagoon(), lagoon_fish(), pods.size, dolphins)
+  Game(forest, fish, pods.size, dolphins)
 }
+
+pub fn lagoon_game(pods: [Str]) -> Game { game_on(lagoon(), pods, lagoon_fish()) }
 
 // Every pod that has yet to move passes.
 pub fn finish_round(edit game: Game) -> Drop {

@@ -1,6 +1,4 @@
-import ./drawings { at, drawn, finish_round, lagoon, lagoon_fish, lagoon_game, move }
-import ./fishery { Fish }
-import ./majority { Dolphin }
+import ./drawings { at, drawn, finish_round, fish_on, game_on, lagoon_game, move }
 
 fn first_drop(pods: [Str]) -> List<Text> {
   var game = lagoon_game(pods)
@@ -16,7 +14,9 @@ test "an award names the pods that were there, and what each took" {
 
 test "a and an suit the word that follows, whichever pod a drop feeds and strands" {
   pod = each(0..max_pods)
-  var game = Game(lagoon(), lagoon_fish(), max_pods, [Dolphin { pod, square: at("e1") }])
+  var pods: List<Str> = ["", "", "", ""]
+  pods[pod] = "e1"
+  var game = lagoon_game(pods)
   told = drop(finish_round(edit game)) + drop(finish_round(edit game))
   expect told.any(line => line.contains("{pod_name(pod)} dolphin is stranded"))
   text = told.join(" ").lower_ascii()
@@ -43,11 +43,7 @@ test "no dolphin is told to move once the turn's moves are used up" {
 }
 
 test "an escape into a pool that a rival will win isn't said to be for the fish" {
-  var fish: Fish = [0; grid.square_count]
-  fish[at("c1")] = 5
-  dolphins =
-    [(0, "d1"), (0, "e1"), (1, "g1")].map(((pod, name)) => Dolphin { pod, square: at(name) })
-  var game = Game(drawn(["0733383"]), fish, 2, dolphins)
+  var game = game_on(drawn(["0733383"]), ["d1 e1", "g1"], fish_on([("c1", 5)]))
   _ = finish_round(edit game)
   expect hint(game) == ["Hint: Slate swims g1 to c1, getting out in time."]
 }

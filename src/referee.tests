@@ -1,7 +1,5 @@
 import ./command
-import ./drawings { at, drawn, finish_round, lagoon_game, move }
-import ./majority { Dolphin }
-import ./grid
+import ./drawings { at, drawn, finish_round, game_on, lagoon_game, move }
 
 // It's Slate's turn, and the lagoon has just been cut off.
 fn after_first_drop(slate: Str) -> Referee {
@@ -65,8 +63,7 @@ test "neither a rival's dolphin nor a trapped one counts as one to get out" {
 // Four of Rose's dolphins wait on ground of this height, until her turn with the water just over
 // it.
 fn in_the_shallows(height: Int) -> Referee {
-  dolphins = ["b1", "c1", "d1", "e1"].map(name => Dolphin { pod: 0, square: at(name) })
-  var game = Game(drawn(["0" + "{height}".repeat(4)]), [0; grid.square_count], 2, dolphins)
+  var game = game_on(drawn(["0" + "{height}".repeat(4)]), ["b1 c1 d1 e1", ""])
   while game.level > height or game.current_pod() != 0 { _ = game.end_turn() }
   Referee(game)
 }
@@ -85,9 +82,7 @@ test "every round but the last warns of too many to get out" {
 
 // Rose is about to end the first round. Ground of height 8 will be mud in her next turn.
 fn ending_in_creek(creek: Str, rose: Str, slate: Str = "") -> Reply {
-  dolphins = rose.words().map(name => Dolphin { pod: 0, square: at(name) })
-    + slate.words().map(name => Dolphin { pod: 1, square: at(name) })
-  var referee = Referee(Game(drawn([creek]), [0; grid.square_count], 2, dolphins))
+  var referee = Referee(game_on(drawn([creek]), [rose, slate]))
   referee.handle(:act(:end_turn))
 }
 

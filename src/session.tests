@@ -1,7 +1,5 @@
 import random { Rng }
-import ./drawings { at, drawn, lagoon_game }
-import ./fishery { Fish }
-import ./majority { Dolphin }
+import ./drawings { at, drawn, fish_on, game_on, lagoon_game }
 import ./model { Model }
 import ./record
 
@@ -118,10 +116,7 @@ test "the last round asks only while there's a dolphin to save" {
 }
 
 test "a pod that's safe still gets its last turn, and can win by blocking a rival's way out" {
-  var fish: Fish = [0; grid.square_count]
-  fish[at("e1")] = 2
-  dolphins = [Dolphin { pod: 0, square: at("e1") }, Dolphin { pod: 1, square: at("a2") }]
-  var game = Game(drawn(["02111", "0"]), fish, 2, dolphins)
+  var game = game_on(drawn(["02111", "0"]), ["e1", "a2"], fish_on([("e1", 2)]))
   while game.level > 2 { _ = game.end_turn() }
   var session = Session(game, [:human, :human])
   _ = session.enter("done")
@@ -507,8 +502,7 @@ fn crowded_creek(edit rng: Rng) -> Game {
   forest = drawn([rows[0], rows[1]])
   var squares = grid.squares.filter(square => forest.reaches_river(8, square))
   rng.shuffle(edit squares)
-  dolphins = List.filled_by(6, i => Dolphin { pod: i / 5, square: squares[i] })
-  Game(forest, [0; grid.square_count], 2, dolphins)
+  game_on(forest, [names_of(squares[..5].map(square => Int(square))), grid.name(squares[5])])
 }
 
 test "dolphins in a crowded creek are warned of as the model says" {
