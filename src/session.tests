@@ -233,6 +233,10 @@ fn Table.type_move(edit self, from: Int, to: Int) {
 
   lines = @ask(line, [to], 1) else return
   expect lines[0] == "{pod_names[@model.pod()]} swims {grid.name(from)} to {grid.name(to)}."
+  @swim_in_model(from, to)
+}
+
+fn Table.swim_in_model(edit self, from: Int, to: Int) {
   @history.push(@model)
   @model.swim(from, to)
 }
@@ -270,17 +274,17 @@ fn Table.expect_board(edit self, edit events: Deque<Text>) {
   expect events.pop_front() is some(line) and line.starts_with("{pod_names[@model.pod()]} to move")
   in_danger = @model.own().filter(square => @model.is_dangerous(square))
   savable = in_danger.filter(square => @model.can_save(square))
-  others = in_danger.filter(square => not savable.has(square))
+  stuck = in_danger.filter(square => not savable.has(square))
   if not savable.is_empty() {
     @seen.add("can be saved")
     expect events.pop_front() == "Move now or be stranded: {names_of(savable)}."
   }
 
-  if not others.is_empty() {
-    expect events.pop_front() == "In danger, with no safe move: {names_of(others)}."
+  if not stuck.is_empty() {
+    expect events.pop_front() == "In danger, with no safe move: {names_of(stuck)}."
   }
 
-  for square in others {
+  for square in stuck {
     @seen.add(
       if @model.arrivals.has(square) {
         "moved into danger"
@@ -329,7 +333,11 @@ fn Table.ask_for_hint(edit self) {
 }
 
 fn Table.end_turn(edit self) {
-  lines = @ask("done", @model.unmoved(), 2) else return
+  if @ask("done", @model.unmoved(), 2) is some(lines) { @expect_turn_to_end(lines) }
+}
+
+// Ends the model's turn too, and checks all that the session printed from there on.
+fn Table.expect_turn_to_end(edit self, lines: [Text]) {
   @history.clear()
   var events = events_in(lines)
   @end_model_turn(edit events)
@@ -630,16 +638,8 @@ fn Table.type_a_line(edit self) {
 
   lines = @expect_same_as_one_at_a_time(line, actions) else return
   if not @history.is_empty() { @seen.add("after earlier moves") }
-  for move in moves {
-    @history.push(@model)
-    @model.swim(move.from, move.to)
-  }
-
-  if not is_ended { return }
-  @history.clear()
-  var events = events_in(lines[moves.size..])
-  @end_model_turn(edit events)
-  @follow(events, lines)
+  for move in moves { @swim_in_model(move.from, move.to) }
+  if is_ended { @expect_turn_to_end(lines[moves.size..]) }
 }
 
 test "games of whole lines match the model, and the same actions typed one at a time" {
