@@ -2,7 +2,10 @@ import random { Rng }
 import ./computer
 import ./drawings { lagoon_game }
 import ./game { Move }
+import ./grid
+import ./model { Model }
 import ./positions { mid_round_two, one_move_into_turn_two, two_idle_rounds, unplayed }
+import ./side_by_side { Table, model_of, names_of, pod_names }
 
 // Types each of these lines on map 3, against the computer, and returns the record.
 fn record_after(typed: [Str]) -> Text {
@@ -195,4 +198,60 @@ test "a game that's resumed before every line goes on as one that never stopped"
     text = Record.of(seed, resumed).text()
     expect text == Record.of(seed, steady).text()
   }
+}
+
+// Writes random turns, and plays them on the model. Now and then it writes a move that the model
+// doesn't allow, and stops there, returning false.
+fn write_turns(edit text: Text, edit model: Model, edit rng: Rng) -> Bool {
+  while model.level > 0 {
+    var actions = List<Text>()
+    text.add("\n{pod_names[model.pod()]}: ")
+    for _ in 0..8 {
+      from =
+        rng.choice(if rng.below(4) == 0 { model.dolphins.keys() } else { model.own() }) else break
+      to = (from + rng.between(-2, 2) * grid.width + rng.between(-3, 3)).floor_mod(
+        grid.square_count
+      )
+      is_allowed = model.allows(from, to)
+      if not is_allowed and rng.below(100) > 0 { continue }
+      actions.push(names_of([from, to]))
+      if is_allowed { model.swim(from, to) }
+      if not is_allowed or rng.below(60) == 0 {
+        text.add(actions.join(", "))
+        return is_allowed
+      }
+    }
+
+    text.add((actions + ["done"]).join(", "))
+    model.end_turn()
+  }
+
+  true
+}
+
+test "a record that's written by hand is refused, or resumed, just as the model says" {
+  set_time_limit(120s)
+  var endings = Set<Text>()
+  for seed in 0..30 {
+    players = List.filled(2 + seed % 3, Player.human)
+    var rng = random.new(seed), model = model_of(Game.from_seed(seed, players.size))
+    var text = "map {seed}\nplayers{" human".repeat(players.size)}"
+    if not write_turns(edit text, edit model, edit rng) {
+      endings.add("refused")
+      expect parse(text) fails Fault {
+        problem: :foul(:refused_move(_, _) | :too_many_moves(_, _)),
+        line_number,
+      } and line_number == text.lines().size
+
+      continue
+    }
+
+    endings.add(if model.level == 0 { "finished" } else { "in mid-turn" })
+    var both = Table(parse(text).resume(), model, rng)
+    _ = both.session.start()
+    expect both.model.level == 0 or not both.model.is_passed_over()
+    both.expect_same_game()
+  }
+
+  expect endings.keys().sorted() == ["finished", "in mid-turn", "refused"]
 }
