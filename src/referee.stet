@@ -101,6 +101,19 @@ spec fn is_first_illegal(move: Move, game: Game, moves: [Move]) -> Bool {
   }
 }
 
+pub spec fn is_risk(game: Game, action: Action, risk: Risk) -> Bool {
+  match action {
+    :swim(move) => is_move_risk(game, move, risk)
+    :end_turn => is_ending_risk(game, risk)
+    :line(turn) => (any move in turn.moves { is_move_risk(game, move, risk) })
+      or (turn.is_ended and is_ending_risk(after_moves(game, turn.moves), risk))
+  }
+}
+
+spec fn are_risks_of(found: [Risk], game: Game, action: Action) -> Bool {
+  every risk: Risk { found.has(risk) == is_risk(game, action, risk) }
+}
+
 pub spec fn is_risky(game: Game, action: Action) -> Bool {
   any risk: Risk { is_risk(game, action, risk) }
 }
@@ -188,17 +201,30 @@ spec fn would_strand_a_dolphin(game: Game, action: Action) -> Bool {
   }
 }
 
+// If the reply says that an action was played, it's the one that the question was about.
+spec fn plays_only(reply: Reply, asked: Question) -> Bool {
+  match reply {
+    :swam(move) => asked.action == :swim(move)
+    :turn_ended(_) => asked.action == :end_turn
+    :line_played(turn, _) => asked.action == :line(turn)
+    else => true
+  }
+}
+
 pub fn Referee.handle(edit self, request: Request) -> Reply {
+  // Each request gets its reply, and the game and the ended turns change just as the reply says.
   claim is_reply_to(result, request, old @game, old @question)
   claim is_as_reported(@game, old @game, result)
+  claim is_kept_as_reported(@ended, old @ended, old @game, result)
+
+  // A question waits only straight after its warning.
+  claim @question == if result is :warned(asked) { some(asked) } else { none }
 
   // A move by itself does just what it does in a line.
   claim if result is :swam(move) { identical(@game, after_move(old @game, move)) }
 
-  // A turn is kept when it ends, with just the moves that stand, and never changes after that.
-  claim is_kept_as_reported(@ended, old @ended, old @game, result)
-
-  // Undo never reaches back past a drop, or into another pod's turn.
+  // The rest are harms that must never happen, even if the rules above were wrong. Undo never
+  // reaches back past a drop, or into another pod's turn.
   claim if request is :undo { is_same_turn(@game, old @game) }
 
   // Asking for something that would strand a dolphin never does it, but gets a warning or a
@@ -207,20 +233,12 @@ pub fn Referee.handle(edit self, request: Request) -> Reply {
     identical(@game, old @game) and (result is :warned(_) | :refused(_) | :line_refused(_))
   }
 
-  // Agreeing does only what the reply just before it warned about.
-  claim @question == if result is :warned(asked) { some(asked) } else { none }
-  claim if request is :agree and old @question is none { identical(@game, old @game) }
-  claim if request is :agree and result is :swam(move) { (old @question)?.action == :swim(move) }
-  claim if request is :agree and result is :turn_ended(_) { (old @question)?.action == :end_turn }
-  claim if request is :agree and result is :line_played(_, _) {
-    (old @question)?.action is some(:line(_))
-  }
-
-  claim if result is not :swam(_) | :turn_ended(_) | :line_played(_, _) | :undone {
+  // A yes plays only what was asked about. A no, or a yes to no question, plays nothing.
+  claim if request is :agree and old @question is some(asked) {
+    plays_only(result, asked)
+  } else if request is :agree | :decline {
     identical(@game, old @game)
   }
-
-  claim if request is :decline { identical(@game, old @game) }
 
   waiting = @question.take()
   match request {
@@ -250,19 +268,6 @@ fn Referee.consider(edit self, action: Action) -> Reply {
   asked = Question { action, risks: found }
   @question = asked
   :warned(asked)
-}
-
-pub spec fn is_risk(game: Game, action: Action, risk: Risk) -> Bool {
-  match action {
-    :swim(move) => is_move_risk(game, move, risk)
-    :end_turn => is_ending_risk(game, risk)
-    :line(turn) => (any move in turn.moves { is_move_risk(game, move, risk) })
-      or (turn.is_ended and is_ending_risk(after_moves(game, turn.moves), risk))
-  }
-}
-
-pub spec fn are_risks_of(found: [Risk], game: Game, action: Action) -> Bool {
-  every risk: Risk { found.has(risk) == is_risk(game, action, risk) }
 }
 
 // Makes the turn's moves on a copy of the game, and returns the risks of its actions, in order.
