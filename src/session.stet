@@ -50,6 +50,7 @@ spec fn may_pass_over(game: Game) -> Bool {
 spec fn is_passing_over(game: Game, request: Request) -> Bool {
   request is :act(:line(turn))
     and turn.moves.is_empty()
+    and turn.is_ended
     and may_pass_over(game)
     and not is_risky(game, :end_turn)
 }
@@ -129,61 +130,76 @@ fn Session.seats(self) -> Text {
   "{seats.join(", ")}."
 }
 
+// The request is what a person said, and the game stands as it did then. Nothing but their yes
+// agrees for them, and only to the question that was already waiting.
+spec fn is_as_said(
+  request: Request,
+  said: Command?,
+  line: Str,
+  now: Referee,
+  then: Referee,
+) -> Bool {
+  match request {
+    :decline => true
+    :agree => is_yes(line) and identical(now, then)
+    :act(_) | :undo => said == :play(request) and identical(now.game, then.game)
+  }
+}
+
+// A question waits exactly when an allowed but risky action was asked for, and that's held back.
+spec fn asks_if_risky(after: Referee, before: Referee, said: Command?) -> Bool {
+  if said is some(:play(:act(action)))
+      and is_allowed(before.game, action)
+      and is_risky(before.game, action) {
+    after.question?.action == action and identical(after.game, before.game)
+  } else {
+    after.question is none
+  }
+}
+
+// At most, a move has been taken back.
+spec fn has_played_nothing(after: Referee, before: Referee) -> Bool {
+  is_same_turn(after.game, before.game)
+    and after.game.moves.is_prefix_of(before.game.moves)
+    and after.ended == before.ended
+}
+
+spec fn is_mistake(said: Command?, game: Game) -> Bool {
+  said is none or (said is some(:play(:act(action))) and not is_allowed(game, action))
+}
+
 pub fn Session.answer(edit self, line: Str) -> Answer {
   spec said = command.parse(line, pod_to_move(old @referee.game))
 
-  // In a person's turn, the referee is only asked to do what this line says, in the game as it
-  // stood when they typed it.
-  claim before Referee.handle(asked, request) {
-    if is_persons_turn(old @players, asked.game) and request is not :decline {
-      is_passing_over(asked.game, request)
-        or (said == :play(request) and identical(asked.game, old @referee.game))
-    }
-  }
-
-  // Nothing but their yes agrees for them, and only to the warning that was already waiting.
-  claim before Referee.handle(asked, request) {
-    if is_persons_turn(old @players, asked.game) and request is :agree {
-      is_yes(line) and identical(asked, old @referee)
-    }
-  }
-
-  // While a question waits, only a yes plays anything. At most, another line takes a move back.
-  claim if old @referee.question is not none and not is_yes(line) {
-    is_same_turn(@referee.game, old @referee.game)
-      and @referee.game.moves.is_prefix_of(old @referee.game.moves)
-      and @referee.ended == old @referee.ended
-  }
-
-  // A line that neither answers the question nor is another command leaves it waiting.
-  spec is_put_off = old @referee.question is not none and said is none | some(:play(:act(_)))
-  claim if is_put_off {
+  // While a question waits, a line that neither answers it nor is another command is put off.
+  // Otherwise what's typed gets to the referee.
+  claim if old @referee.question is not none and said is none | some(:play(:act(_))) {
     identical(self, old self) and result.lines == [narration.answer_first]
-  }
-
-  // Otherwise an action waits for a yes only if this line asked for it.
-  claim if @referee.question is some(asked) { is_put_off or said == :play(:act(asked.action)) }
-
-  // What's typed gets to the referee.
-  claim if not is_put_off and said is some(:play(request)) {
-    any Referee.handle(_, asked) returned _ { asked == request }
-  }
-
-  // Asking for a legal but dangerous action leaves the game as it was, and the action waiting.
-  claim if not is_put_off
-      and said is some(:play(:act(action)))
-      and is_allowed(old @referee.game, action)
-      and is_risky(old @referee.game, action) {
-    identical(@referee.game, old @referee.game) and @referee.question?.action == action
-  }
-
-  // A line that's refused, or isn't understood, changes nothing in the game or in its record.
-  claim if said is none
-      or (said is some(:play(:act(action))) and not is_allowed(old @referee.game, action)) {
-    identical(@referee.game, old @referee.game) and @referee.ended == old @referee.ended
+  } else {
+    asks_if_risky(@referee, old @referee, said)
+      and if said is some(:play(request)) {
+        any Referee.handle(_, asked) returned _ { asked == request }
+      }
   }
 
   claim if (old self).awaits_a_person() { @awaits_a_person() }
+
+  // The rest are harms that must never happen. A person's pod does only what they type.
+  claim before Referee.handle(now, request) {
+    if is_persons_turn(old @players, now.game) {
+      is_as_said(request, said, line, now, old @referee) or is_passing_over(now.game, request)
+    }
+  }
+
+  // While a question waits, only a yes plays anything.
+  claim if old @referee.question is not none and not is_yes(line) {
+    has_played_nothing(@referee, old @referee)
+  }
+
+  // A line that's refused, or isn't understood, changes nothing in the game or in its record.
+  claim if is_mistake(said, old @referee.game) {
+    identical(@referee.game, old @referee.game) and @referee.ended == old @referee.ended
+  }
 
   typed = command.parse(line, @referee.game.current_pod())
 
