@@ -1,17 +1,80 @@
 # Dolphins in the Falling Flood
 
-A majority game for the terminal. Two to four pods of river dolphins hunt in a flooded forest, where
-one great lake divides into pools as the water drops. Be the largest pod in a pool when it's cut
-off, and then get out while you can. People and the computer can play in any mix.
+This is a board game that you play in a terminal, against the computer or with friends. Two to four
+pods of river dolphins hunt in a flooded forest. The water falls after every round, and one great
+lake divides into smaller pools. When a pool is cut off from the river, the largest pod in it takes
+its fish, but dolphins that stay too long are stranded. You win by taking the most fish while losing
+few dolphins.
 
-    stet build                            # writes tmp/main
-    tmp/main                              # you against the computer, on a new map
-    tmp/main --seed 3                     # the same map each time
-    tmp/main human human computer         # name who plays each pod
-    tmp/main computer computer            # watch a game
-    tmp/main --save Monday.txt            # keep the game in a new file
-    tmp/main --resume Monday.txt          # go on with it
-    tmp/main --replay Monday.txt          # watch it again
+## Your first game
+Build the program, and start a game against the computer on map 3.
+
+    stet build
+    tmp/main --seed 3
+
+You play the pod called Rose, and the game begins by showing you the board.
+
+    Dolphins in the Falling Flood, map 3
+    New here? Type rules to learn the game, and help for the commands and the key.
+    Rose: human, Slate: computer.
+
+    === Round 1 of 8. The water is at 8. ===
+
+        Now, with the height of the ground            With the water at 7
+        a  b  c  d  e  f  g  h  i  j  k  l  m  n      a b c d e f g h i j k l m n
+     1  1* 2  6  5  8  7  5  5  6  8  4* 4  5  #   1  ~ ~ ~ ~ . ~ ~ ~ ~ . 3 o o #
+     2  2  5  6  1* 3  4  7  6  8  3* 8  4  8  2   2  ~ ~ ~ ~ ~ ~ ~ ~ . ~ . o . ~
+     3  6  6  2  1  2  4  2  5  4  3  4  #  2  1*  3  ~ ~ ~ ~ ~ ~ ~ ~ ~ ~ ~ # ~ ~
+     4  6  4  1* 2  4  1* 1  2  5  3  3  #  2  2   4  ~ ~ ~ ~ ~ ~ ~ ~ ~ ~ ~ # ~ ~
+     5  7  4  2  4  4  3  2  4  4  6  3  8  4  3   5  ~ ~ ~ ~ ~ ~ ~ ~ ~ ~ ~ . ~ ~
+     6  ~ R~  7  ~  ~ S~  3  ~  ~ R~  7  ~  ~ S~   6  ~R~ ~ ~ ~S~ ~ ~ ~R~ ~ ~ ~S~
+     7  8  ~ S~ R~  #  ~ R~ S~  7  ~ S~ R~  4  ~   7  . ~S~R~ # ~R~S~ ~ ~S~R~ ~ ~
+     8  5  8  7  8  7  #  7  7  4  6  6  6  1* 4   8  o . ~ . o # ~ ~ ~ ~ ~ ~ ~ ~
+     9  4* #  #  6* 6  7  8  4  3* 4  6  8  3  2   9  7 # # 8 o o . ~ ~ ~ ~ . ~ ~
+    10  4  5  #  #  7  #  5  8  4  8  4  6  2  1* 10  o o # # o # ~ . ~ . ~ ~ ~ ~
+    11  5  5  8  8  #  5  4* 4  7  4  3* 4  7  2  11  o o . . # ~ ~ ~ ~ ~ ~ ~ ~ ~
+
+    Next drop:  k1 (3 fish), a9 (7 fish), d9 (8 fish)
+    Drop to 6:  g11 (3 fish)
+    Drop to 5:  a1 (3 fish), i9 (4 fish), k11 (3 fish)
+    Drop to 4:  j2 (5 fish)
+    Drop to 3:  d2 (9 fish), m8 (7 fish)
+    Drop to 2:  n3 (9 fish), f4 (3 fish)
+
+    Rose    0  (0 fish, 0 stranded)
+    Slate   0  (0 fish, 0 stranded)
+    Rose to move, then Slate. Dolphins: b6 d7 g7 j6 l7.
+    Rose, 3 moves left. Type FROM TO, done or help:
+
+The left map shows the forest as it is now. A digit is the height of the ground under the water, `~`
+is the river, and `*` marks fish. Your dolphins are the five `R`s, and the computer's are the `S`s.
+
+The right map shows the water after the next drop. There `~` is water that still reaches the river,
+`o` is water that's cut off, and a digit counts the fish in such water. On both maps, `.` is mud and
+`#` is dry land.
+
+The line that starts with `Next drop` says that the pool at a9 is about to be cut off, with seven
+fish in it. Send two dolphins there, and end your turn. You type only what follows each `>`.
+
+    > b6 a9
+    Rose swims b6 to a9.
+    Rose, 2 moves left. Type FROM TO, done or help:
+    > d7 a8
+    Rose swims d7 to a8.
+    Rose, 1 move left. Type FROM TO, done or help:
+    > done
+
+    Slate swims c7 to e9, for the fish in pool d9.
+    Slate swims f6 to e3, with an eye on pool a1.
+    Slate swims n6 to k6, with an eye on pool i9.
+
+    The water falls to 7.
+    Pool a9 is cut off (Rose 2). Rose takes 7 fish.
+    Pool d9 is cut off (Slate 1). Slate takes 8 fish.
+
+You've won your first seven fish. The computer now starts round 2, and your next board says
+`Move now or be stranded: a8 a9.` Type `a9 a6`, `a8 a4` and `done` to swim out over the mud, and play
+on until the eighth round ends. If you're unsure what to do, type `hint`.
 
 ## Rules
 - Squares have heights from 0 (the river) to 9. The water starts at 8, and covers all ground that's
@@ -28,17 +91,14 @@ off, and then get out while you can. People and the computer can play in any mix
 - A fish scores 1, and a stranded dolphin costs 3. The highest score wins when the water reaches 0.
 
 ## Playing
-This is part of map 3. The left map has the heights, with `*` for fish and a letter for each
-dolphin. The right one is the water after the next drop: `~` still reaches the river, `o` is cut
-off, and a digit counts fish. `.` is mud, and `#` is dry land.
+Without `--seed`, each game is on a new map. To choose who plays, name `human` or `computer` for each
+of two to four pods. The first command below starts a game for two people and the computer, and the
+second lets you watch the computer play itself.
 
-        a  b  c  d  e  f  g      a b c d e f g
-     6  ~ R~  7  ~  ~ S~  3   6  ~R~ ~ ~ ~S~ ~
-     7  8  ~ S~ R~  #  ~ R~   7  . ~S~R~ # ~R~
-     8  5  8  7  8  7  #  7   8  o . ~ . o # ~
-     9  4* #  #  6* 6  7  8   9  7 # # 8 o o .
+    tmp/main human human computer
+    tmp/main computer computer
 
-As Rose, type `b6 a9` and then `done` to go for those seven fish. Next turn, `a9 b7` gets out again.
+In your turn, you can type any of these.
 
 | Type | To |
 |-|-|
@@ -50,29 +110,40 @@ As Rose, type `b6 a9` and then `done` to go for those seven fish. Next turn, `a9
 | `tree` | see the tree of future splits |
 | `hint` | ask what the computer would do |
 | `save Monday.txt` | keep the game in that file from now on |
-| `help`, `rules`, `quit` | |
+| `help`, `rules` | read about the commands, or the rules |
+| `quit` | stop playing |
 
-If the next drop would strand a dolphin that you move or leave behind, you're warned, and asked for
-`yes` or `no`. While a question waits, a move, `done`, a turn on one line, a blank line or one that
-isn't understood gets `That line wasn't played. Answer yes or no first.`, and you're warned and asked
-again. `no` and the other commands cancel the question.
+Your turn is passed over if you have no dolphins, or if it's the last round and every pod's dolphins
+are safe. A turn that's resumed with a move already made is never passed over.
+
+The computer reads each coming contest off the tree of splits. It searches combinations of moves,
+and weighs the fish, its rivals' replies, and the cost of getting out.
 
 A terminal gets the maps in color, unless NO_COLOR is set.
 
-A dolphin is *in danger* if its square would be listed as Dangerous. Each board names those of the
-pod to move: first the ones that could swim to a safe square right now, and then the others.
+## Warnings
+A dolphin is *in danger* if the next drop would strand it, or if a later drop would, however it swam
+in the turns between. Otherwise it's *safe*. Each dolphin is judged as if it were alone on the map.
+When you ask where one can swim, the squares are listed as Safe or Dangerous by this rule.
+
+Each board names the dolphins in danger of the pod to move. First come the ones that could swim to a
+safe square right now, and then the others.
 
     Move now or be stranded: a9.
     In danger, with no safe move: d9.
 
-You're also warned at `done` if more than three dolphins that aren't in danger now would be in your
-next turn, since you couldn't get them all out. With one to three, you're warned if your own dolphins
-would be in the way: even with no rivals on the map, no moves in that turn could leave all your
-dolphins that are safe now on safe squares. Moving one aside takes one of the three moves. Answer
-`no`, and you can still `undo`.
+You're warned, and asked for `yes` or `no`, in four cases. The computer and a record get no warnings.
+- You move a dolphin into danger.
+- You type `done` while a dolphin that you haven't moved in this turn is in danger.
+- You type `done` with more than three dolphins *to get out*, which are those that are safe now, but
+  would be in danger on the same squares in your next turn. You couldn't move them all.
+- You type `done` with one to three to get out, but your own dolphins would be in the way. Even with
+  no rivals on the map, no moves in your next turn could leave all your dolphins that are safe now on
+  safe squares. Moving one aside takes one of the three moves.
 
-The computer reads each coming contest off the tree of splits. It searches combinations of moves,
-and weighs the fish, its rivals' replies, and the cost of getting out.
+If you answer `no`, you can still `undo`. Other commands, such as `map`, cancel the question too. But
+a move, `done`, a turn on one line, a blank line or one that isn't understood gets
+`That line wasn't played. Answer yes or no first.`, and you're warned and asked again.
 
 ## A turn on one line
 You can type or paste a turn as a record has it, with or without your pod's name. Commas separate
@@ -96,7 +167,8 @@ after any of the last three, `Nothing on that line was played.`
 | more moves than you have left | `That's more than 3 moves in a turn.` |
 | a move that isn't allowed | the first such move and why, as in `g7 e7: That's dry land.` |
 
-A line gets the same warnings as its actions would one at a time. They all come before any of it is
+A line that's allowed gets the same warnings as its actions would one at a time, so its `done` is
+judged with the dolphins where its moves would leave them. The warnings all come before any of it is
 played, under one question, `Play that line anyway? (yes or no)`. A yes plays the whole line, and
 a no plays none of it.
 
@@ -104,9 +176,15 @@ a no plays none of it.
 turn may be played in its place.
 
 ## Saving, resuming and replaying
-A game's record is plain text. Each ended turn has a line, even one that was passed over. The turn in
-progress comes last, without `done`, if it has any moves. Undone moves, and actions that await a
-yes, are left out.
+You can keep a game in a file, go on with it later, or watch it again.
+
+    tmp/main --save Monday.txt
+    tmp/main --resume Monday.txt
+    tmp/main --replay Monday.txt
+
+The file holds the game's record, which is plain text. Each ended turn has a line, even one that was
+passed over. The turn in progress comes last, without `done`, if it has any moves. Undone moves, and
+actions that await a yes, are left out.
 
     map 3
     players human computer
@@ -153,7 +231,7 @@ error says why, with the first such line's number.
 | 2 | `--seed` with `--resume`, `--round` without it or out of range, `--replay` with any other argument, or any other wrong option |
 
 ## What's proved
-These hold on any map, for people and the computer alike.
+Stet's prover has shown that these hold on any map, for people and the computer alike.
 
 **Water and fish**
 - Two squares share a pool exactly when water connects them, at every level.
@@ -172,7 +250,8 @@ These hold on any map, for people and the computer alike.
   then starts a fresh round on the same map.
 - Undo takes back exactly the last move of this turn, and does nothing if there's none.
 - A pod's score is its fish, less 3 for each stranded dolphin. The winners are exactly the pods with
-  the highest score, and there's always at least one.
+  the highest score, and there's always at least one. The line that names a sole winner names the
+  right one.
 
 **A turn on one line**
 - A line is allowed exactly when the game isn't over, it names no other pod, and each move is allowed
@@ -182,9 +261,9 @@ These hold on any map, for people and the computer alike.
 - A line that's played makes its moves just as they'd be made one at a time, and ends the turn only
   if it has `done`. They're added to the turn's earlier moves, and undo treats them the same.
 
-**Warnings** (only for what you type, since the computer and a record get none)
+**Warnings**
 
-A dolphin is *in danger* if the next drop would strand it, or a later one would however it swam.
+These are about what you type, since the computer and a record get no warnings.
 - An allowed move is held back exactly when it would leave that dolphin in danger.
 - `done` is held back exactly when a dolphin that you haven't moved is in danger, or your next turn
   couldn't get out those that aren't in danger now, but would be then. That's when there are more
@@ -217,53 +296,46 @@ A dolphin is *in danger* if the next drop would strand it, or a later one would 
   file, having found it missing or holding what this game read or wrote there. Each write is the whole
   text of a record.
 - If the game has a file, then before each line is read, and at the end, either that file is up to
-  date or the program knows that it couldn't save. That saves succeed, and that you're told
-  `Can't save to NAME.` when one doesn't, are only tested.
+  date or the program knows that it couldn't save.
 - Once you're asked to save a finished game, the program only ends normally when the game is saved,
-  at `quit`, or at the end of the input. When you're asked is only tested.
+  at `quit`, or at the end of the input.
 - A replay reads no input and writes no file.
 
-## Where the proofs stop
-- They don't say that the program never panics, that it always finishes, or that it doesn't stop
-  before the last drop.
-- They take a command as it was understood. Only `yes` is proved down to its letters, once Stet's
-  library has split the line into words. Reading the other commands, a turn on one line, white space,
-  and the names of squares and pods, are only tested.
-- Of what's printed, they cover the warnings, though their order, and the wording of the one about
-  being too far in, are only tested. The lines on dolphins in danger, and the one that names a sole
-  winner, are proved right, but that they're printed is only tested. So is writing out a list of
-  squares in order, and the reason that's given for refusing a move.
-- Danger is judged for one dolphin alone, and rivals may fill the squares that one needs. Your own
-  are judged together only one turn ahead. So you can lose a dolphin though you only ever moved to
-  safe squares. That moving a dolphin that's already in danger could never make room is only tested.
-- Writing and reading a record are only tested: that it holds the whole game, with the turn in
-  progress, that a faulty one is refused whole, and that a resumed game goes on as if it had never
-  stopped.
-- Which file is the game's is only tested, and so is that `--round` leaves its FILE untouched. So are
-  the rule for a file's name, and the answers to `save`.
-- That a file is replaced all at once is up to Stet's library. A kill may leave its hidden temporary
-  file behind, and another program's write in the instant before a save can be lost.
+The proofs don't say that the program never panics, that it always finishes, or that it doesn't stop
+before the last drop. Nor do they promise that you'll keep every dolphin that only ever moved to safe
+squares. Rivals may fill the squares that one needs, and your own are judged together only one turn
+ahead.
 
 Three things are checked as the program runs, and it panics if one fails: that the river has room for
 all the dolphins at the start, that each move the computer has chosen is allowed, and that a record
 that was accepted can be played again.
 
 ## What's only tested
-Whole games of random typing are compared with a plain model of the rules, with people and the
-computer in every mix of seats. They include undo and turns that are passed over, and some aim to
-leave too many dolphins to get out. With random positions in a crowded creek, every kind of warning
-comes up. They also check what's printed: the moves, where a dolphin can swim, the warnings, each
-board's dolphins in danger, the strandings, the scores and the winners. When a hint or the computer
-says that a move is for the fish, gets out in time or has no way back, they check that it's so.
+These jobs have tests, but no proofs.
+- **Reading what you type.** The proofs take a command as it was understood. Only `yes` is proved
+  down to its letters, once Stet's library has split the line into words. Tests cover the other
+  commands, a turn on one line, white space, the names of squares and pods, and the options.
+- **What's printed.** The proofs show that a waiting question's warnings are printed. Tests cover
+  their order, the wording of the one about being too far in, and that the lines about dolphins in
+  danger and about the winner are printed. They also cover the maps, the tree of splits, lists of
+  squares, the words for awards, and the reason that's given for refusing a move.
+- **Making room.** The search for your dolphins' way out ignores those that are already in danger.
+  That moving one of those could never make room is only tested.
+- **Records.** Tests show that a record holds the whole game, with the turn in progress, that a faulty
+  one is refused whole, and that a resumed game goes on as if it had never stopped.
+- **Saving.** Tests cover which file is the game's, the rule for its name, the answers to `save`, and
+  when you're asked to save a finished game. They show that saves succeed, that you're told when one
+  doesn't, and that `--round` leaves its FILE untouched. That a file is replaced all at once is up to
+  Stet's library. A kill may leave its hidden temporary file behind, and another program's write in
+  the instant before a save can be lost.
+- **The maps and the computer.** Tests cover the maps that are generated, how well the computer plays,
+  and that the reasons that it gives for its moves and hints are true.
 
-Games of random turns on one line are compared with the model too, refusals and all. Each line that's
-played has to print, warn of and leave just what its actions do in a second game, one at a time.
+Besides examples, the tests compare whole games of random typing with a plain model of the rules,
+with people and the computer in every mix of seats, until every kind of warning has come up. Each
+random turn on one line has to do just what its actions do one at a time. Other games are written
+down and resumed before every line, and random records are compared with the model too. Saving is
+simulated with kills, power cuts, a failing disk and two games on one file. Two scripts run the built
+program on real pipes and a real disk.
 
-Games of random typing are also written down and resumed before every line, and have to print just
-what an unbroken game does. Random records, some with a move that isn't allowed, are compared with
-the model. Saving is simulated with kills, power cuts, a failing disk and two games on one file.
-
-Other tests cover the maps that are generated, the tree of splits, the drawing of the maps, the
-words for awards and refusals, the options, and how well the computer plays. A script checks that
-prompts reach a real pipe before the program waits for a line, and another saves, kills, resumes and
-replays on a real disk.
+To run the proofs and the tests, use `stet prove --thorough` and `stet test --thorough --scripts`.

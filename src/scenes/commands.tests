@@ -1,4 +1,4 @@
-// The commands that only show something, and the words for what happens.
+// The commands that only show something, the words for what happens, and a first game.
 import server/scenarios { run_command, write_file }
 import ../main { run_game, with_tool }
 import ../positions { mid_round_two }
@@ -212,5 +212,58 @@ test "it's an Amber dolphin that's stranded" with scenarios {
     told = run_game("--seed 1 computer computer computer computer").story()
     expect told.contains("\nAn Amber dolphin is stranded on i9.\n")
     expect told.contains("\nA Slate dolphin is stranded on g1.\n")
+  })
+}
+
+test "the first game in README.md runs as it's shown" with scenarios {
+  with_tool(() => {
+    run = run_command("--seed 3", input: "b6 a9\nd7 a8\ndone\na9 a6\na8 a4\ndone\n")
+    expect run.stdout.starts_with("""
+      Dolphins in the Falling Flood, map 3
+      New here? Type rules to learn the game, and help for the commands and the key.
+      Rose: human, Slate: computer.
+
+      === Round 1 of 8. The water is at 8. ===
+
+          Now, with the height of the ground            With the water at 7
+          a  b  c  d  e  f  g  h  i  j  k  l  m  n      a b c d e f g h i j k l m n
+       1  1* 2  6  5  8  7  5  5  6  8  4* 4  5  #   1  ~ ~ ~ ~ . ~ ~ ~ ~ . 3 o o #
+       2  2  5  6  1* 3  4  7  6  8  3* 8  4  8  2   2  ~ ~ ~ ~ ~ ~ ~ ~ . ~ . o . ~
+       3  6  6  2  1  2  4  2  5  4  3  4  #  2  1*  3  ~ ~ ~ ~ ~ ~ ~ ~ ~ ~ ~ # ~ ~
+       4  6  4  1* 2  4  1* 1  2  5  3  3  #  2  2   4  ~ ~ ~ ~ ~ ~ ~ ~ ~ ~ ~ # ~ ~
+       5  7  4  2  4  4  3  2  4  4  6  3  8  4  3   5  ~ ~ ~ ~ ~ ~ ~ ~ ~ ~ ~ . ~ ~
+       6  ~ R~  7  ~  ~ S~  3  ~  ~ R~  7  ~  ~ S~   6  ~R~ ~ ~ ~S~ ~ ~ ~R~ ~ ~ ~S~
+       7  8  ~ S~ R~  #  ~ R~ S~  7  ~ S~ R~  4  ~   7  . ~S~R~ # ~R~S~ ~ ~S~R~ ~ ~
+       8  5  8  7  8  7  #  7  7  4  6  6  6  1* 4   8  o . ~ . o # ~ ~ ~ ~ ~ ~ ~ ~
+       9  4* #  #  6* 6  7  8  4  3* 4  6  8  3  2   9  7 # # 8 o o . ~ ~ ~ ~ . ~ ~
+      10  4  5  #  #  7  #  5  8  4  8  4  6  2  1* 10  o o # # o # ~ . ~ . ~ ~ ~ ~
+      11  5  5  8  8  #  5  4* 4  7  4  3* 4  7  2  11  o o . . # ~ ~ ~ ~ ~ ~ ~ ~ ~
+
+      Next drop:  k1 (3 fish), a9 (7 fish), d9 (8 fish)
+      Drop to 6:  g11 (3 fish)
+      Drop to 5:  a1 (3 fish), i9 (4 fish), k11 (3 fish)
+      Drop to 4:  j2 (5 fish)
+      Drop to 3:  d2 (9 fish), m8 (7 fish)
+      Drop to 2:  n3 (9 fish), f4 (3 fish)
+
+      Rose    0  (0 fish, 0 stranded)
+      Slate   0  (0 fish, 0 stranded)
+      Rose to move, then Slate. Dolphins: b6 d7 g7 j6 l7.
+      Rose, 3 moves left. Type FROM TO, done or help:
+      Rose swims b6 to a9.
+      Rose, 2 moves left. Type FROM TO, done or help:
+      Rose swims d7 to a8.
+      Rose, 1 move left. Type FROM TO, done or help:
+
+      Slate swims c7 to e9, for the fish in pool d9.
+      Slate swims f6 to e3, with an eye on pool a1.
+      Slate swims n6 to k6, with an eye on pool i9.
+
+      The water falls to 7.
+      Pool a9 is cut off (Rose 2). Rose takes 7 fish.
+      Pool d9 is cut off (Slate 1). Slate takes 8 fish.
+      """)
+    expect run.stdout.contains("\nMove now or be stranded: a8 a9.\n")
+    expect run.stdout.contains("=== Round 3") and not run.stdout.contains("Warning")
   })
 }
