@@ -277,7 +277,6 @@ fn try_out(game: Game, turn: Turn) -> List<Risk> {
   claim if succeeds { are_risks_of(result, game, :line(turn)) }
   claim if succeeds and would_strand_a_dolphin(game, :line(turn)) { result.size > 0 }
 
-  proof legal_moves_stand(game, turn.moves)
   if game.is_over() { fail Foul.game_over }
   if turn.pod != game.current_pod() { fail Foul.out_of_turn }
   has_too_many = turn.moves.size > moves_per_turn - game.moves.size

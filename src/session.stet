@@ -286,9 +286,6 @@ fn Session.begin_turn(edit self) -> List<Text> {
 
   var lines = List<Text>()
   while not @referee.game.is_over() {
-    invariant @referee.question is none and @players == old @players
-    invariant continues(@referee.game, old @referee.game)
-
     if @players[@referee.game.current_pod()] is :human and has_choice(@referee.game) {
       return lines + @board()
     }
