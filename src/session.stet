@@ -76,6 +76,7 @@ pub fn Session.is_finished(self) -> Bool { @has_quit or @referee.game.is_over() 
 // Plays a turn that nobody typed: a record's, the computer's, or one that's passed over. It goes
 // through the same referee as a person's line, but needs no warning.
 pub fn Session.follow(edit self, turn: Turn) -> Drop? {
+  proved require @referee.question is none
   claim @referee.question is none
 
   // It's played exactly when the rules allow it, and is otherwise refused for its first fault.
@@ -102,8 +103,8 @@ pub fn Session.follow(edit self, turn: Turn) -> Drop? {
 pub fn Session.start(edit self) -> List<Text> {
   proved require @referee.question is none
   claim @referee.question is none and @awaits_a_person()
-  claim before Referee.handle(asked, request) {
-    if is_persons_turn(old @players, asked.game) { is_passing_over(asked.game, request) }
+  claim before Referee.handle(now, request) {
+    if is_persons_turn(old @players, now.game) { is_passing_over(now.game, request) }
   }
 
   [@seats()] + @begin_turn()
@@ -111,6 +112,8 @@ pub fn Session.start(edit self) -> List<Text> {
 
 // Plays recorded turns, and returns what someone watching would see.
 pub fn Session.replay(edit self, turns: [Turn]) -> List<Text> {
+  proved require @referee.question is none
+
   var lines: List<Text> = [@seats()]
   for turn in turns {
     invariant continues(@referee.game, old @referee.game)
@@ -178,7 +181,7 @@ pub fn Session.answer(edit self, line: Str) -> Answer {
   } else {
     asks_if_risky(@referee, old @referee, said)
       and if said is some(:play(request)) {
-        any Referee.handle(_, asked) returned _ { asked == request }
+        any Referee.handle(_, given) returned _ { given == request }
       }
   }
 
@@ -280,8 +283,8 @@ fn Session.after_turn(edit self, drop: Drop?) -> List<Text> {
 fn Session.begin_turn(edit self) -> List<Text> {
   proved require @referee.question is none
   claim @referee.question is none and @awaits_a_person()
-  claim before Referee.handle(asked, request) {
-    if is_persons_turn(old @players, asked.game) { is_passing_over(asked.game, request) }
+  claim before Referee.handle(now, request) {
+    if is_persons_turn(old @players, now.game) { is_passing_over(now.game, request) }
   }
 
   var lines = List<Text>()
@@ -317,6 +320,7 @@ fn has_choice(game: Game) -> Bool {
 
 // Ends the turn for the computer, or for a person who's passed over, after these moves.
 fn Session.play_turn(edit self, moves: [Move]) -> List<Text> {
+  proved require @referee.question is none
   claim @referee.question is none
 
   turn = Turn { pod: @referee.game.current_pod(), moves, is_ended: true }
